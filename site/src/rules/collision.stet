@@ -23,6 +23,22 @@ pub fn Ball.advanced(self, distance: F64) -> Ball {
 }
 
 pub fn next_contact(ball: Ball, cushions: [Segment]) -> Contact {
+  (obstacle, hit) = nearest_hit(ball, cushions)
+  arrived = ball.advanced(hit.distance)
+  Contact { obstacle, ball: Ball { ..arrived, heading: ball.heading.reflected(hit.normal) } }
+}
+
+fn nearest_hit(ball: Ball, cushions: [Segment]) -> (Obstacle, Hit) {
+  // No cushion is passed over, whether or not it's the one that the plan has next.
+  claim every cushion in cushions {
+    if cushion_hit(ball, cushion) is some(hit) { not (hit.distance < result.1.distance) }
+  }
+
+  // The cushion that's named is the one that the ball bounces off.
+  claim if result.0 is :cushion(index) {
+    0 <= index < cushions.size and identical(cushion_hit(ball, cushions[index]), some(result.1))
+  }
+
   var obstacle = Obstacle.rail, nearest = rail_hit(ball)
   for pocket in cloth.pockets {
     if circle_hit(ball, pocket, cloth.pocket_radius) is some(hit)
@@ -37,8 +53,7 @@ pub fn next_contact(ball: Ball, cushions: [Segment]) -> Contact {
     }
   }
 
-  arrived = ball.advanced(nearest.distance)
-  Contact { obstacle, ball: Ball { ..arrived, heading: ball.heading.reflected(nearest.normal) } }
+  (obstacle, nearest)
 }
 
 fn rail_hit(ball: Ball) -> Hit {

@@ -18,7 +18,31 @@ pub type Shot {
   pub readonly rest: Ball,
 }
 
+// The ball as it sets off, after this many of the contacts.
+spec fn ball_after(start: Ball, contacts: [Contact], count: Int) -> Ball {
+  require 0 <= count <= contacts.size
+
+  if count == 0 { start } else { contacts[count - 1].ball }
+}
+
 pub fn roll(setup: Setup) -> Shot {
+  claim identical(result.start, setup.ball)
+
+  // Each contact is the first thing in the ball's way after the one before.
+  claim every i in 0..result.contacts.size {
+    identical(
+      result.contacts[i],
+      next_contact(ball_after(setup.ball, result.contacts, i), setup.cushions),
+    )
+  }
+
+  // No contact is left off the end, unless the ball has dropped or is wedged.
+  spec last = ball_after(setup.ball, result.contacts, result.contacts.size)
+  claim result.is_pocketed()
+    or result.contacts.size == setup.cushions.size + spare_contacts
+    or (next_contact(last, setup.cushions).ball.rolled > setup.range
+      and identical(result.rest, last.advanced(setup.range - last.rolled)))
+
   var contacts = List<Contact>(), ball = setup.ball
   while contacts.size < setup.cushions.size + spare_contacts {
     contact = next_contact(ball, setup.cushions)
@@ -50,5 +74,10 @@ pub fn Shot.ball_at(self, rolled: F64) -> Ball {
 
 // The chalk that the ball has left by the time it has rolled this far.
 pub fn Shot.chalk(self, rolled: F64) -> List<Vector> {
+  // Between its two ends, the line only bends where the ball touched something.
+  claim every i in 1..result.size - 1 {
+    any contact in @contacts { identical(result[i], contact.ball.at) }
+  }
+
   [@start.at] + @contacts_by(rolled).map(contact => contact.ball.at) + [@ball_at(rolled).at]
 }
