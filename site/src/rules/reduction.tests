@@ -1,0 +1,43 @@
+import random
+import ./segment { runs_through }
+
+// Follows the runs between some corners in steps of five, wobbling by up to two each way.
+fn by_hand(corners: [Vector], seed: u32) -> List<Vector> {
+  var rng = random.new(seed), points = List<Vector>()
+  for run in runs_through(corners) {
+    for step in 0..=run.length().to_int_clamped() by 5 {
+      wobble = Vector(rng.float() - 0.5, rng.float() - 0.5) * 4.0
+      points.push(run.from + run.direction() * F64(step) + wobble)
+    }
+  }
+
+  points
+}
+
+expect reduce([]) == []
+expect reduce([Vector(5, 5)]) == [Vector(5, 5)]
+expect reduce([Vector(0, 0), Vector(50, 8), Vector(100, 0)]).size == 2
+expect reduce([Vector(0, 0), Vector(50, 9), Vector(100, 0)]).size == 3
+
+test "a line that doubles back keeps its turning point" {
+  expect reduce([Vector(0, 0), Vector(100, 0), Vector(200, 0), Vector(150, 0), Vector(50, 0)])
+    == [Vector(0, 0), Vector(200, 0), Vector(50, 0)]
+}
+
+test "a shaky star comes out as five runs" {
+  star = [(300, 450), (450, 50), (600, 450), (230, 200), (670, 200), (300, 450)].map(
+    ((x, y)) => Vector(F64(x), F64(y))
+  )
+  for seed in 0..50 {
+    corners = reduce(by_hand(star, u32(seed)))
+    expect corners.size == 6
+    for i, corner in corners { expect corner.distance_to(star[i]) < 10.0 }
+  }
+}
+
+test "every point of a scribble is close to a run" (corners: List<(u8, u8)>, seed: u32) {
+  scribble = by_hand(corners.map(((x, y)) => Vector(F64(x), F64(y))), seed)
+  if scribble.size < 2 { return }
+  runs = runs_through(reduce(scribble))
+  for point in scribble { expect runs.any(run => run.distance_to(point) <= 8.000001) }
+}
