@@ -1,0 +1,23 @@
+// Figures that several files' tests share.
+import random
+import ./cloth
+import ./vector { Vector }
+
+pub fn points(pairs: [(Int, Int)]) -> List<Vector> { pairs.map(((x, y)) => Vector(F64(x), F64(y))) }
+
+pub fn star() -> List<Vector> {
+  points([(300, 450), (450, 50), (600, 450), (230, 200), (670, 200), (300, 450)])
+}
+
+// Corners all over the table and up against its rails. A small `stride` makes a tight knot.
+pub fn tangle(seed: u32, size: Int, stride: F64) -> List<Vector> {
+  var rng = random.new(seed), figure = List<Vector>()
+  var at = Vector(rng.float() * cloth.width, rng.float() * cloth.height)
+  for _ in 0..size {
+    next = at + Vector(rng.normal(), rng.normal()) * stride
+    at = Vector(next.x.clamp(0.0, cloth.width).round(), next.y.clamp(0.0, cloth.height).round())
+    figure.push(at)
+  }
+
+  figure
+}

@@ -1,0 +1,134 @@
+// Moves and drops a figure's corners until every one has room for a cushion.
+import math { tau }
+import ./cloth
+import ./route { Clash, Route }
+import ./segment { Segment }
+import ./vector { Vector }
+
+pub const most_cushions = 100
+
+// Corners stay this far from the rails, which leaves room for a cushion and avoids the pockets.
+const margin = 30.0
+
+// A corner may move by any of these distances, in any of twelve directions.
+const nudge_distances = [3.0, 6.0, 10.0, 15.0, 21.0, 28.0, 36.0]
+const nudges: List<Vector> = [Vector {}] + nudge_distances.flat_map(ring)
+
+fn ring(radius: F64) -> List<Vector> {
+  List.filled_by(12, i => Vector((tau * F64(i) / 12.0).cos(), (tau * F64(i) / 12.0).sin()) * radius)
+}
+
+// Where each corner of the figure ends up, or none if it's dropped.
+pub fn place_corners(figure: [Vector]) -> List<Vector?> {
+  claim result.size == figure.size
+
+  var route = Route.through(figure.map(within_margin))
+  while route.stops.size > most_cushions + 2 {
+    route.remove(least_missed(route, List.filled_by(route.stops.size, i => i)))
+  }
+
+  // Each pass leaves fewer clashes or fewer stops, so this ends.
+  while route.first_clash() is some(clash) { mend(edit route, clash, figure) }
+
+  // Mending one clash can take away the reason for an earlier change.
+  while take_back_changes(edit route, figure) {}
+
+  List.filled_by(figure.size, corner => route.stops.first_where(it => it.corner == corner)?.at)
+}
+
+fn within_margin(point: Vector) -> Vector {
+  Vector(point.x.clamp(margin, cloth.width - margin), point.y.clamp(margin, cloth.height - margin))
+}
+
+// The places that a corner may take, with the nearest first.
+fn places_for(drawn: Vector) -> List<Vector> {
+  home = within_margin(drawn)
+  nudges.map(nudge => within_margin(home + nudge))
+}
+
+// `gain` is how many clashes it gets rid of, and `distance` is from where the corner was drawn.
+data Move { index: Int, to: Vector, gain: Int, distance: F64 }
+
+fn mend(edit route: Route, clash: Clash, figure: [Vector]) {
+  var moves = List<Move>()
+  for index in clash.suspects {
+    if best_move(edit route, index, figure[route.stops[index].corner]) is some(move) {
+      moves.push(move)
+    }
+  }
+
+  if moves.min_by(move => move.distance / F64(move.gain)) is some(move) {
+    route.move(move.index, move.to)
+  } else {
+    route.remove(least_missed(route, clash.suspects))
+  }
+}
+
+// The nearest of the places that leave the fewest clashes. The route is left as it was.
+fn best_move(edit route: Route, index: Int, drawn: Vector) -> Move? {
+  current = copy route.stops[index].at
+  before = route.clashes_around(index)
+  var best: Move? = none, fewest = before
+  for to in places_for(drawn) {
+    route.move(index, to)
+    left = route.clashes_around(index, enough: fewest)
+    if left < fewest {
+      best = Move { index, to, gain: before - left, distance: drawn.distance_to(to) }
+      fewest = left
+    }
+
+    if fewest == 0 { break }
+  }
+
+  route.move(index, current)
+  best
+}
+
+// Of some stops, the one whose loss would change the line least.
+fn least_missed(route: Route, indexes: [Int]) -> Int {
+  last = route.stops.size - 1
+  indexes.min_by(index => {
+    shortcut = Segment(
+      route.stops[if index == 0 { 1 } else { index - 1 }].at,
+      route.stops[if index == last { last - 1 } else { index + 1 }].at,
+    )
+    shortcut.distance_to(route.stops[index].at)
+  }) else panic("there's no stop to choose from")
+}
+
+// Puts back each dropped corner that now has room, and brings each moved one as near home as it
+// can go. Returns whether anything changed.
+fn take_back_changes(edit route: Route, figure: [Vector]) -> Bool {
+  var has_changed = false
+  for corner, drawn in figure {
+    index = route.stops.partition_point(stop => stop.corner < corner)
+    if route.stops.get(index)?.corner == corner {
+      current = copy route.stops[index].at
+      nearer = places_for(drawn).filter(to => drawn.distance_to(to) < drawn.distance_to(current))
+      if settle(edit route, index, nearer) {
+        has_changed = true
+      } else {
+        route.move(index, current)
+      }
+    } else if route.stops.size < most_cushions + 2 {
+      route.insert(index, corner, drawn)
+      if settle(edit route, index, places_for(drawn)) {
+        has_changed = true
+      } else {
+        route.remove(index)
+      }
+    }
+  }
+
+  has_changed
+}
+
+// Moves a stop to the first of the places where nothing clashes, and returns whether there was one.
+fn settle(edit route: Route, index: Int, places: [Vector]) -> Bool {
+  for place in places {
+    route.move(index, place)
+    if route.clashes_around(index, enough: 1) == 0 { return true }
+  }
+
+  false
+}
