@@ -1,0 +1,43 @@
+// What the page's tests do at the table, and what they read from it. Places are on the cloth.
+import test_tabs { BrowserTab, css }
+import ./rules/vector { Vector }
+
+pub const table_top = css("svg.play")
+
+pub const star = [(300, 450), (450, 50), (600, 450), (230, 200), (670, 200), (300, 450)]
+
+pub fn point_at(tab: BrowserTab, place: (Int, Int)) {
+  tab.point_at(table_top, F64(place.0), F64(place.1))
+}
+
+// Presses at the first place and moves through the rest, without letting go.
+pub fn begin_stroke(tab: BrowserTab, places: [(Int, Int)]) {
+  point_at(tab, places[0])
+  tab.pointer_down()
+  for place in places[1..] { point_at(tab, place) }
+}
+
+pub fn stroke(tab: BrowserTab, places: [(Int, Int)]) {
+  begin_stroke(tab, places)
+  tab.pointer_up()
+}
+
+pub fn numbers_in(tab: BrowserTab, selector: Str, attribute: Str) -> List<F64> {
+  text = tab.attribute(css(selector), attribute) else panic("{selector} has no {attribute}")
+  spaced = text.replace(",", " ").replace("(", " ").replace(")", " ")
+  spaced.words().list().filter_map(word => word.to_float())
+}
+
+pub fn points_in(tab: BrowserTab, selector: Str, attribute: Str) -> List<Vector> {
+  numbers = numbers_in(tab, selector, attribute)
+  List.filled_by(numbers.size / 2, i => Vector(numbers[2 * i], numbers[2 * i + 1]))
+}
+
+pub fn chalk(tab: BrowserTab) -> List<Vector> { points_in(tab, ".chalk .core", "points") }
+
+// Whether a line goes through these places, to the nearest unit.
+pub fn follows(line: [Vector], places: [(Int, Int)]) -> Bool {
+  line.size == places.size and every i in 0..line.size {
+    line[i].distance_to(Vector(F64(places[i].0), F64(places[i].1))) < 1.0
+  }
+}

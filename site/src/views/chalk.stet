@@ -1,0 +1,51 @@
+// Lines of chalk.
+import random
+import ../rules/vector { Vector }
+
+// The side of a tile of specks, which repeats all along a line.
+const tile = 64
+const specks: Text = scatter_specks()
+
+fn scatter_specks() -> Text {
+  var rng = random.new(8), path = ""
+  for _ in 0..620 {
+    (x, y) = (rng.float() * F64(tile), rng.float() * F64(tile))
+    path.add("M{x.to_fixed(1)} {y.to_fixed(1)}h.1")
+  }
+
+  path
+}
+
+// The points as a polyline's attribute takes them.
+pub fn listed(points: [Vector]) -> Text {
+  points.map(point => "{point.x.to_fixed(1)},{point.y.to_fixed(1)}").join(" ")
+}
+
+// Draw this once, in the picture that has the chalk.
+pub view ChalkDust() {
+  <defs>
+    <pattern id="dust" width={tile} height={tile} patternUnits="userSpaceOnUse">
+      <path class="dust" d={specks}/>
+    </pattern>
+    <pattern
+      id="gaps"
+      width={tile}
+      height={tile}
+      patternUnits="userSpaceOnUse"
+      patternTransform="rotate(37)"
+    >
+      <path class="gaps" d={specks}/>
+    </pattern>
+  </defs>
+}
+
+pub view Chalk(points: List<Vector>) {
+  live line = listed(points)
+
+  <g class="chalk">
+    <polyline class="haze" points={@line}/>
+    <polyline class="loose" points={@line} stroke="url(#dust)"/>
+    <polyline class="core" points={@line}/>
+    <polyline class="worn" points={@line} stroke="url(#gaps)"/>
+  </g>
+}

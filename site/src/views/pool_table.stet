@@ -1,0 +1,49 @@
+// The table, with whatever is on it.
+import ../game
+import ../hand
+import ../rules/plan { Plan }
+import ../rules/shot { Shot }
+import ../rules/vector { Vector }
+import ./chalk { Chalk, ChalkDust, listed }
+import ./furniture { Furniture }
+import ./pieces { BallPiece, CushionPiece }
+
+// The event gives pixels on the screen, and the table may be drawn at any size.
+fn on_cloth(event: PointerEvent) -> Vector {
+  Vector(event.x, event.y) * (furniture.outer_width / event.width)
+    - Vector(furniture.rail, furniture.rail)
+}
+
+pub view PoolTable() {
+  <div class="pool-table">
+    <Furniture/>
+    <svg
+      class="play"
+      viewBox={furniture.view_box}
+      role="img"
+      aria-label="The pool table"
+      on.pointerdown={if event.button == 0 { hand.press(event.id, on_cloth(event)) }}
+      on.pointermove={hand.move(event.id, on_cloth(event))}
+      on.pointerup={hand.release(event.id)}
+      on.pointercancel={hand.cancel(event.id)}
+    >
+      <ChalkDust/>
+      if hand.sketch is some(sketch) {
+        <polyline class="sketch" points={listed(sketch.points)}/>
+      } else if game.plan is some(plan) and game.shot is some(shot) {
+        <Arrangement plan={plan} shot={shot}/>
+      } else {
+        <text class="invitation" x="500" y="280">"Draw here"</text>
+      }
+    </svg>
+  </div>
+}
+
+view Arrangement(plan: Plan, shot: Shot) {
+  <polyline class="scribble" points={listed(game.drawing.scribble.points)}/>
+  <Chalk points={shot.chalk(shot.rest.rolled)}/>
+  for i, cushion in plan.cushions key i {
+    <CushionPiece spine={cushion.spine()} fit={cushion.fit()}/>
+  }
+  <BallPiece at={shot.rest.at}/>
+}
