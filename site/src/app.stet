@@ -1,5 +1,7 @@
 // Draw a figure, and one billiard ball traces it in chalk.
 import ./views/pool_table { PoolTable }
+import ./views/scoreboard { Scoreboard }
+import ./views/transport { Transport }
 
 view Page() {
   <div class="room dark">
@@ -10,7 +12,11 @@ view Page() {
     <main>
       <div class="stage">
         <PoolTable/>
+        <Transport/>
       </div>
+      <aside>
+        <Scoreboard/>
+      </aside>
     </main>
   </div>
 }

@@ -1,12 +1,12 @@
 import test_tabs { css, open_tab }
-import ./player { begin_stroke, chalk, follows, points_in, star, stroke, table_top }
+import ./player { begin_stroke, chalk, follows, points_in, star, stroke, table_top, trace_out }
 import ./rules/vector { Vector }
 
 with test_tabs
 
 test "a star that's drawn gets a cushion at each corner, and is traced in chalk" {
   tab = open_tab("/")
-  stroke(tab, star)
+  trace_out(tab, star)
   expect tab.count(css(".cushion")) == 4
   expect follows(chalk(tab), star)
 }
@@ -19,7 +19,7 @@ test "a cushion stands behind its corner, square to the turn" {
 
 test "the table is empty but for the stroke while it's being drawn" {
   tab = open_tab("/")
-  stroke(tab, star)
+  trace_out(tab, star)
   begin_stroke(tab, [(100, 100), (200, 100), (200, 300)])
   expect follows(points_in(tab, ".sketch", "points"), [(100, 100), (200, 100), (200, 300)])
   expect tab.count(css(".cushion")) == 0 and tab.count(css(".chalk")) == 0
@@ -27,14 +27,14 @@ test "the table is empty but for the stroke while it's being drawn" {
 
 test "a stray tap leaves the figure alone" {
   tab = open_tab("/")
-  stroke(tab, star)
+  trace_out(tab, star)
   stroke(tab, [(850, 400), (855, 405)])
   expect follows(chalk(tab), star)
 }
 
 test "a second finger doesn't join in, and a stroke that's interrupted is forgotten" {
   tab = open_tab("/")
-  stroke(tab, star)
+  trace_out(tab, star)
   tab.finger_down(table_top, 100, 100)
   tab.finger_move(table_top, 200, 300)
   tab.finger_down(table_top, 900, 400, finger: 2)

@@ -1,5 +1,6 @@
 // What the pointer is doing on the table.
 import ./game
+import ./playback
 import ./rules/scribble { Scribble }
 import ./rules/vector { Vector }
 
@@ -28,6 +29,8 @@ pub fn move(pointer: Int, at: Vector) {
     held.scribble.add(at)
     if held.start.distance_to(at) >= least_stroke { held.is_stroke = true }
   }
+
+  if @sketch is not none { playback.finish() }
 }
 
 pub fn release(pointer: Int) {

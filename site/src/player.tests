@@ -22,6 +22,16 @@ pub fn stroke(tab: BrowserTab, places: [(Int, Int)]) {
   tab.pointer_up()
 }
 
+// Draws a figure, and skips to the end of its shot.
+pub fn trace_out(tab: BrowserTab, places: [(Int, Int)]) {
+  stroke(tab, places)
+  skip_to_end(tab)
+}
+
+pub fn skip_to_end(tab: BrowserTab) { tab.type("Progress of the shot", "1000") }
+
+pub fn call(tab: BrowserTab) -> List<Text> { tab.texts(css(".call > *")) }
+
 pub fn numbers_in(tab: BrowserTab, selector: Str, attribute: Str) -> List<F64> {
   text = tab.attribute(css(selector), attribute) else panic("{selector} has no {attribute}")
   spaced = text.replace(",", " ").replace("(", " ").replace(")", " ")

@@ -1,12 +1,13 @@
 // The table, with whatever is on it.
 import ../game
 import ../hand
+import ../playback
 import ../rules/plan { Plan }
 import ../rules/shot { Shot }
 import ../rules/vector { Vector }
 import ./chalk { Chalk, ChalkDust, listed }
 import ./furniture { Furniture }
-import ./pieces { BallPiece, CushionPiece }
+import ./pieces { BallPiece, Cue, CushionPiece }
 
 // The event gives pixels on the screen, and the table may be drawn at any size.
 fn on_cloth(event: PointerEvent) -> Vector {
@@ -31,7 +32,7 @@ pub view PoolTable() {
       if hand.sketch is some(sketch) {
         <polyline class="sketch" points={listed(sketch.points)}/>
       } else if game.plan is some(plan) and game.shot is some(shot) {
-        <Arrangement plan={plan} shot={shot}/>
+        <Arrangement key={listed(game.drawing.figure)} plan={plan} shot={shot}/>
       } else {
         <text class="invitation" x="500" y="280">"Draw here"</text>
       }
@@ -40,10 +41,21 @@ pub view PoolTable() {
 }
 
 view Arrangement(plan: Plan, shot: Shot) {
+  live touched = shot.contacts[..game.contacts_made].map(contact => contact.obstacle)
+
   <polyline class="scribble" points={listed(game.drawing.scribble.points)}/>
-  <Chalk points={shot.chalk(shot.rest.rolled)}/>
+  <Chalk points={shot.chalk(game.rolled)}/>
   for i, cushion in plan.cushions key i {
-    <CushionPiece spine={cushion.spine()} fit={cushion.fit()}/>
+    <CushionPiece
+      spine={cushion.spine()}
+      fit={cushion.fit()}
+      turn={F64(i) / F64(plan.cushions.size)}
+      is_hit={@touched.has(:cushion(i))}
+    />
   }
-  <BallPiece at={shot.rest.at}/>
+  <BallPiece
+    at={shot.ball_at(game.rolled).at}
+    is_pocketed={playback.is_over and shot.is_pocketed()}
+  />
+  if playback.phase != :still { <Cue key={playback.takes} ball={shot.start}/> }
 }

@@ -1,0 +1,41 @@
+// Puts the judge's verdict into words. People count cushions from one.
+import ./rules/collision { Obstacle }
+import ./rules/verdict { Verdict }
+
+pub fn headline(verdict: Verdict) -> Str {
+  if verdict is :complete { "Shot complete" } else { "Not complete" }
+}
+
+pub fn explanation(verdict: Verdict, cushion_count: Int) -> Text {
+  match verdict {
+    :complete if cushion_count == 0 => "A straight line needs no cushions. Try some corners."
+    :complete if cushion_count == 1 => "The ball hit its one cushion, and nothing else."
+    :complete => "The ball hit all {cushion_count} cushions in order, and nothing else."
+    :stopped_short(after) => "The ball stopped without reaching cushion {after + 1}."
+    :strayed(after, into) if after == cushion_count =>
+      "After its last cushion, the ball {meeting(into)}."
+    :strayed(after, into) => "Cushion {after + 1} was next, but the ball {meeting(into)}."
+  }
+}
+
+fn meeting(obstacle: Obstacle) -> Text {
+  match obstacle {
+    :cushion(index) => "hit cushion {index + 1}"
+    :rail => "hit the rail"
+    :pocket => "dropped into a pocket"
+  }
+}
+
+pub fn label(obstacle: Obstacle) -> Text {
+  match obstacle {
+    :cushion(index) => "{index + 1}"
+    :rail => "rail"
+    :pocket => "pocket"
+  }
+}
+
+expect explanation(:stopped_short(2), 4) == "The ball stopped without reaching cushion 3."
+expect explanation(:strayed(2, :cushion(0)), 4) == "Cushion 3 was next, but the ball hit cushion 1."
+
+expect explanation(:strayed(4, :pocket), 4)
+  == "After its last cushion, the ball dropped into a pocket."
