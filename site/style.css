@@ -8,7 +8,8 @@
   --chalk: #f6f8f2;
   --sketch: #8fd3ff;
   --full: #e9b44c;
-  --adjusted: #f2803d;
+  --shifted: #ee8b3e;
+  --shortened: #c79af0;
   --good: #7fdca4;
   --bad: #ff8f9c;
 

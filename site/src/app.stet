@@ -1,4 +1,7 @@
 // Draw a figure, and one billiard ball traces it in chalk.
+import ./game
+import ./hand
+import ./views/changes { Changes }
 import ./views/pool_table { PoolTable }
 import ./views/scoreboard { Scoreboard }
 import ./views/transport { Transport }
@@ -16,6 +19,7 @@ view Page() {
       </div>
       <aside>
         <Scoreboard/>
+        if hand.sketch is none and game.plan is some(plan) { <Changes plan={plan}/> }
       </aside>
     </main>
   </div>

@@ -6,6 +6,7 @@ import ../rules/plan { Plan }
 import ../rules/shot { Shot }
 import ../rules/vector { Vector }
 import ./chalk { Chalk, ChalkDust, listed }
+import ./changes { CornerMarks }
 import ./furniture { Furniture }
 import ./pieces { BallPiece, Cue, CushionPiece }
 
@@ -53,6 +54,7 @@ view Arrangement(plan: Plan, shot: Shot) {
       is_hit={@touched.has(:cushion(i))}
     />
   }
+  <CornerMarks corners={plan.corners}/>
   <BallPiece
     at={shot.ball_at(game.rolled).at}
     is_pocketed={playback.is_over and shot.is_pocketed()}
