@@ -23,3 +23,8 @@ pub const pockets: List<Vector> = [
   Vector(width / 2.0, height + 8.0),
   Vector(width, height),
 ]
+
+// The nearest point that's at least `margin` from every rail.
+pub fn keep_inside(point: Vector, margin: F64) -> Vector {
+  Vector(point.x.clamp(margin, width - margin), point.y.clamp(margin, height - margin))
+}

@@ -36,9 +36,7 @@ pub fn place_corners(figure: [Vector]) -> List<Vector?> {
   List.filled_by(figure.size, corner => route.stops.first_where(it => it.corner == corner)?.at)
 }
 
-fn within_margin(point: Vector) -> Vector {
-  Vector(point.x.clamp(margin, cloth.width - margin), point.y.clamp(margin, cloth.height - margin))
-}
+fn within_margin(point: Vector) -> Vector { cloth.keep_inside(point, margin) }
 
 // The places that a corner may take, with the nearest first.
 fn places_for(drawn: Vector) -> List<Vector> {

@@ -21,7 +21,7 @@ pub fn Scribble.through(points: [Vector]) -> Scribble {
 pub fn Scribble.is_out_of_chalk(self) -> Bool { @points.size == most_points }
 
 pub fn Scribble.add(edit self, at: Vector) {
-  point = Vector(at.x.clamp(0.0, cloth.width).round(), at.y.clamp(0.0, cloth.height).round())
+  point = cloth.keep_inside(Vector(at.x.round(), at.y.round()), 0.0)
   if @is_out_of_chalk() { return }
   if @points.last() is some(last) and last.distance_to(point) < least_spacing { return }
   @points.push(point)

@@ -1,0 +1,61 @@
+// One cushion that's been knocked out of place. A bump is kept apart from the plan, so that
+// restoring the cushion is just forgetting the bump.
+import ./cloth
+import ./cushion { Cushion }
+import ./plan { Plan }
+import ./segment { Segment }
+import ./shot { Setup, Shot, roll }
+import ./vector { Vector }
+import ./verdict { is_as_planned }
+
+pub const most_twist = 20
+const furthest_slide = 60.0
+
+// This is in degrees, clockwise.
+pub type Twist = Int where -most_twist <= it <= most_twist
+
+pub data Bump { cushion: Int, twist: Twist = 0, slide: Vector = Vector {} }
+
+// The cushion stays near its place, and on the cloth.
+pub fn Bump.applied_to(self, cushion: Cushion) -> Cushion {
+  angle = F64(@twist).to_radians()
+  Cushion {
+    ..cushion,
+    anchor: cloth.keep_inside(cushion.anchor + @limited_slide(), cloth.cushion_radius),
+    along: cushion.along * angle.cos() + cushion.along.perpendicular() * angle.sin(),
+  }
+}
+
+pub fn Bump.limited_slide(self) -> Vector { @slide.unit() * min(@slide.length(), furthest_slide) }
+
+// The table as it stands.
+pub fn set_up(plan: Plan, bump: Bump?) -> Setup {
+  // The ball is struck just as it was, and every other cushion stays where it was.
+  claim identical(result, Setup { ..plan.setup, cushions: result.cushions })
+  claim result.cushions.size == plan.setup.cushions.size
+  claim every i in 0..result.cushions.size {
+    bump?.cushion == i or identical(result.cushions[i], plan.setup.cushions[i])
+  }
+
+  var setup = plan.setup
+  if bump is some(knock) and plan.cushions.get(knock.cushion) is some(cushion) {
+    setup.cushions[knock.cushion] = knock.applied_to(cushion).spine()
+  }
+
+  setup
+}
+
+pub fn shoot(plan: Plan, bump: Bump?) -> Shot {
+  // Once the cushion is restored, the replay is the very same shot, and so it's complete.
+  claim if bump is none {
+    identical(result, roll(plan.setup)) and is_as_planned(result.contacts, plan.cushions.size)
+  }
+
+  roll(set_up(plan, bump))
+}
+
+// The cushion that's nearest to a point, if any is within `distance` of it.
+pub fn cushion_near(spines: [Segment], point: Vector, distance: F64) -> Int? {
+  nearest = try List.filled_by(spines.size, i => i).min_by(i => spines[i].distance_to(point))
+  if spines[nearest].distance_to(point) <= distance { nearest } else { none }
+}

@@ -1,0 +1,60 @@
+import ./figures { points, star }
+import ./verdict { Verdict, judge }
+
+fn planned(figure: [Vector]) -> Plan { Plan.of(figure) else panic("there's no plan") }
+
+// The ball goes 200 east, and comes 100 straight back off an upright cushion.
+fn there_and_back() -> Plan { planned(points([(100, 200), (300, 200), (200, 200)])) }
+
+fn verdict_of(plan: Plan, bump: Bump) -> Verdict {
+  judge(shoot(plan, bump).contacts, plan.cushions.size)
+}
+
+test "twisting a cushion turns the ball by twice as much" {
+  rest = shoot(there_and_back(), Bump { cushion: 0, twist: 15 }).rest
+  expect rest.heading.distance_to(Vector(-(0.75.sqrt()), -0.5)) < 1e-9
+}
+
+test "a cushion that's slid out of the way is missed" {
+  expect verdict_of(there_and_back(), Bump { cushion: 0, slide: Vector(0, 40) })
+    == :stopped_short(0)
+}
+
+test "a bump that still leaves every contact in order doesn't spoil the shot" {
+  expect verdict_of(there_and_back(), Bump { cushion: 0, slide: Vector(0, 10) }) == :complete
+}
+
+test "a bump sends a star astray, from that cushion on" {
+  expect verdict_of(planned(star()), Bump { cushion: 1, twist: 6 }) is :strayed(2, _)
+}
+
+test "a cushion slides only so far, and never off the cloth" {
+  far = set_up(there_and_back(), Bump { cushion: 0, slide: Vector(500, 0) })
+  expect far.cushions[0].from.x == 370.5
+
+  near_rail = planned(points([(500, 200), (40, 200), (300, 200)]))
+  expect set_up(near_rail, Bump { cushion: 0, slide: Vector(-60, 0) }).cushions[0].from.x == 3.5
+}
+
+type Offset = Int where -80 <= it <= 80
+
+test "however a cushion is bumped, the ball stays on the table" (
+  which: u8,
+  twist: Twist,
+  x: Offset,
+  y: Offset,
+) {
+  plan =
+    planned(points([(40, 40), (70, 60), (30, 90), (500, 30), (960, 510), (930, 470), (45, 45)]))
+  shot = shoot(plan, Bump { cushion: which % 5, twist, slide: Vector(F64(x), F64(y)) })
+  for at in shot.chalk(plan.setup.range) {
+    expect 6.999 < at.x < 993.001 and 6.999 < at.y < 533.001
+  }
+}
+
+test "the nearest cushion is picked, and only if it's close" {
+  spines = [Segment(Vector(0, 0), Vector(40, 0)), Segment(Vector(0, 20), Vector(40, 20))]
+  expect cushion_near(spines, Vector(20, 12), 15) == 1
+  expect cushion_near(spines, Vector(20, 40), 15) is none
+  expect cushion_near([], Vector(20, 12), 15) is none
+}
