@@ -1,6 +1,7 @@
 // Draw a figure, and one billiard ball traces it in chalk.
 import ./game
 import ./hand
+import ./views/bumper { Bumper }
 import ./views/changes { Changes }
 import ./views/pool_table { PoolTable }
 import ./views/scoreboard { Scoreboard }
@@ -19,7 +20,10 @@ view Page() {
       </div>
       <aside>
         <Scoreboard/>
-        if hand.sketch is none and game.plan is some(plan) { <Changes plan={plan}/> }
+        if hand.sketch is none and game.plan is some(plan) {
+          if not plan.cushions.is_empty() { <Bumper cushion_count={plan.cushions.size}/> }
+          <Changes plan={plan}/>
+        }
       </aside>
     </main>
   </div>

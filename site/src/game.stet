@@ -1,18 +1,27 @@
 // The figure that's on the table, and all that follows from it.
 import ./playback
+import ./rules/bump { Bump, set_up, shoot }
 import ./rules/plan { Plan }
 import ./rules/reduction { reduce }
 import ./rules/scribble { Scribble }
-import ./rules/shot { Shot, roll }
+import ./rules/segment { Segment }
+import ./rules/shot { Shot }
 import ./rules/vector { Vector }
+
+// How far a tap twists a cushion, in degrees.
+const knock_twist = 6
 
 // `figure` is the scribble's two ends, and the corners between them.
 pub data Drawing { scribble: Scribble = Scribble(), figure: List<Vector> = [] }
 
 pub var drawing = Drawing {}
+pub var bump: Bump? = none
 
 pub live plan: Plan? = Plan.of(@drawing.figure)
-pub live shot: Shot? = @plan.map(it => roll(it.setup))
+pub live shot: Shot? = @plan.map(it => shoot(it, @bump))
+
+// The cushions as they stand, with the bump.
+pub live spines: List<Segment> = @plan.map(it => set_up(it, @bump).cushions) else []
 
 // How far the ball has come on the screen, and how many contacts it has made on the way.
 pub live rolled = (@shot?.rest.rolled else 0.0) * playback.share_rolled
@@ -24,5 +33,31 @@ pub fn replay() {
 
 pub fn draw(scribble: Scribble) {
   @drawing = Drawing { scribble, figure: reduce(scribble.points) }
+  @bump = none
   replay()
+}
+
+// The cushion's bump, which is one that does nothing if it hasn't been bumped.
+pub fn bump_of(cushion: Int) -> Bump {
+  if @bump is some(current) and current.cushion == cushion { current } else { Bump { cushion } }
+}
+
+// Changes the bump, and shows at once what comes of it.
+pub fn adjust(changed: Bump?) {
+  @bump = changed
+  playback.finish()
+}
+
+pub fn knock(cushion: Int) {
+  @bump = Bump { cushion, twist: knock_twist }
+  replay()
+}
+
+pub fn restore() {
+  @bump = none
+  replay()
+}
+
+pub fn knock_or_restore(cushion: Int) {
+  if @bump?.cushion == cushion { restore() } else { knock(cushion) }
 }

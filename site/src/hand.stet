@@ -1,44 +1,88 @@
-// What the pointer is doing on the table.
+// What the pointer is doing on the table: tapping a cushion, pushing one, or drawing.
 import ./game
 import ./playback
+import ./rules/bump { Bump, cushion_near }
 import ./rules/scribble { Scribble }
 import ./rules/vector { Vector }
 
-// A press becomes a stroke once it has moved this far, so a stray tap never wipes the table.
-const least_stroke = 24.0
+// These are in pixels on the screen. A tap can be well off its cushion, but a push has to start
+// right on it, or there'd be nowhere to begin a stroke on a crowded table.
+const tap_distance = 20.0
+const grab_distance = 8.0
+const least_push = 6.0
 
-// `pointer` tells this finger from any other that's on the screen.
-data Gesture { pointer: Int, start: Vector, scribble: Scribble, is_stroke: Bool = false }
+// This is large enough that a stray tap never wipes the table.
+const least_stroke = 20.0
+
+// One pointer's place on the cloth. `id` tells a finger from any other that's on the screen, and
+// `pixel` is how much of the cloth one pixel covers.
+pub data Touch { id: Int, at: Vector, pixel: F64 }
+
+// What a press turns into once it moves. `grabbed` is the cushion's bump as it was at the press.
+type Intent = draw(Scribble) | push(grabbed: Bump)
+
+// `bump_before` is what a push goes back to if it's interrupted.
+data Gesture { start: Touch, intent: Intent, bump_before: Bump?, has_begun: Bool = false }
 
 var gesture: Gesture? = none
 
+// Whether the pointer is resting on a cushion.
+pub var can_grab = false
+
 // The scribble that's being drawn just now.
-pub live sketch: Scribble? = if @gesture is some(held) and held.is_stroke {
-  held.scribble
-} else {
-  none
+pub live sketch: Scribble? = match @gesture {
+  some(Gesture { intent: :draw(scribble), has_begun: true, .. }) => scribble
+  else => none
 }
 
-pub fn press(pointer: Int, at: Vector) {
-  if @gesture is some(held) and held.pointer != pointer { return }
-  @gesture = Gesture { pointer, start: at, scribble: Scribble.through([at]) }
-}
-
-pub fn move(pointer: Int, at: Vector) {
-  if edit @gesture is some(held) and held.pointer == pointer {
-    held.scribble.add(at)
-    if held.start.distance_to(at) >= least_stroke { held.is_stroke = true }
+pub fn press(touch: Touch) {
+  if @gesture is some(held) and held.start.id != touch.id { return }
+  intent: Intent = match cushion_under(touch, grab_distance) {
+    some(index) => :push(game.bump_of(index))
+    none => :draw(Scribble.through([touch.at]))
   }
 
-  if @sketch is not none { playback.finish() }
+  @gesture = Gesture { start: touch, intent, bump_before: game.bump }
 }
 
-pub fn release(pointer: Int) {
-  if @gesture?.pointer != pointer { return }
-  if @sketch is some(scribble) { game.draw(scribble) }
-  @gesture = none
+pub fn move(touch: Touch) {
+  if @gesture is none { @can_grab = cushion_under(touch, grab_distance) is not none }
+  if @gesture?.start.id != touch.id { return }
+  if edit @gesture is some(held) { held.follow(touch.at) }
+  if @gesture is some(held) and held.has_begun {
+    match held.intent {
+      :draw(_) => playback.finish()
+      :push(grabbed) => {
+        game.adjust(Bump { ..grabbed, slide: grabbed.limited_slide() + touch.at - held.start.at })
+      }
+    }
+  }
 }
 
-pub fn cancel(pointer: Int) {
-  if @gesture?.pointer == pointer { @gesture = none }
+fn Gesture.follow(edit self, at: Vector) {
+  threshold = if @intent is :push(_) { least_push } else { least_stroke }
+  if at.distance_to(@start.at) >= threshold * @start.pixel { @has_begun = true }
+  if edit @intent is :draw(scribble) { scribble.add(at) }
+}
+
+pub fn release(id: Int) {
+  held = end_gesture(id) else return
+  if not held.has_begun {
+    if cushion_under(held.start, tap_distance) is some(index) { game.knock_or_restore(index) }
+  } else if held.intent is :draw(scribble) {
+    game.draw(scribble)
+  }
+}
+
+pub fn cancel(id: Int) {
+  held = end_gesture(id) else return
+  if held.has_begun and held.intent is :push(_) { game.adjust(held.bump_before) }
+}
+
+fn end_gesture(id: Int) -> Gesture? {
+  if @gesture?.start.id == id { @gesture.take() } else { none }
+}
+
+fn cushion_under(touch: Touch, pixels: F64) -> Int? {
+  cushion_near(game.spines, touch.at, pixels * touch.pixel)
 }

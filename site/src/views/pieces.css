@@ -1,6 +1,7 @@
 .cushion { --rubber: var(--full); stroke-linecap: round }
 .cushion.shifted { --rubber: var(--shifted) }
 .cushion.shortened { --rubber: var(--shortened) }
+.cushion.bumped { --rubber: #ff5468 }
 .shadow { stroke: #021a12; opacity: 0.5; translate: 1px 2.5px }
 .body { stroke: var(--rubber) }
 .shine { stroke: white; stroke-width: 1.6; opacity: 0.4; translate: -0.6px -1.2px }

@@ -6,10 +6,15 @@ import ../rules/segment { Segment }
 import ../rules/vector { Vector }
 
 // `turn` says when it's set out, from zero for the first cushion to one for the last.
-pub view CushionPiece(spine: Segment, fit: Fit, turn: F64, is_hit: Bool) {
+pub view CushionPiece(spine: Segment, fit: Fit, turn: F64, is_bumped: Bool, is_hit: Bool) {
   live outline = "M {spine.from.x.to_fixed(1)} {spine.from.y.to_fixed(1)} L {spine.to.x.to_fixed(1)} {spine.to.y.to_fixed(1)}"
 
-  <g class="cushion {fit.name}" class.hit={is_hit} style.animation-delay="{turn * 0.7}s">
+  <g
+    class="cushion {fit.name}"
+    class.bumped={is_bumped}
+    class.hit={is_hit}
+    style.animation-delay="{turn * 0.7}s"
+  >
     <path class="shadow" d={@outline} stroke-width={2.0 * cloth.cushion_radius + 1.0}/>
     <path class="body" d={@outline} stroke-width={2.0 * cloth.cushion_radius}/>
     <path class="shine" d={@outline}/>

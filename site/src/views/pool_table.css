@@ -13,6 +13,8 @@
   user-select: none;
 }
 
+.play.can-grab { cursor: grab }
+
 polyline { fill: none; stroke-linecap: round; stroke-linejoin: round }
 .sketch { stroke: var(--sketch); stroke-width: 4 }
 .scribble { stroke: var(--sketch); stroke-width: 2; opacity: 0.3 }

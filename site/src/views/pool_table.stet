@@ -8,12 +8,14 @@ import ../rules/vector { Vector }
 import ./chalk { Chalk, ChalkDust, listed }
 import ./changes { CornerMarks }
 import ./furniture { Furniture }
+import ./mishap { Intended, Mishap }
 import ./pieces { BallPiece, Cue, CushionPiece }
 
 // The event gives pixels on the screen, and the table may be drawn at any size.
-fn on_cloth(event: PointerEvent) -> Vector {
-  Vector(event.x, event.y) * (furniture.outer_width / event.width)
-    - Vector(furniture.rail, furniture.rail)
+fn touch_of(event: PointerEvent) -> hand.Touch {
+  pixel = furniture.outer_width / event.width
+  at = Vector(event.x, event.y) * pixel - Vector(furniture.rail, furniture.rail)
+  hand.Touch { id: event.id, at, pixel }
 }
 
 pub view PoolTable() {
@@ -21,11 +23,12 @@ pub view PoolTable() {
     <Furniture/>
     <svg
       class="play"
+      class.can-grab={hand.can_grab}
       viewBox={furniture.view_box}
       role="img"
       aria-label="The pool table"
-      on.pointerdown={if event.button == 0 { hand.press(event.id, on_cloth(event)) }}
-      on.pointermove={hand.move(event.id, on_cloth(event))}
+      on.pointerdown={if event.button == 0 { hand.press(touch_of(event)) }}
+      on.pointermove={hand.move(touch_of(event))}
       on.pointerup={hand.release(event.id)}
       on.pointercancel={hand.cancel(event.id)}
     >
@@ -44,17 +47,25 @@ pub view PoolTable() {
 view Arrangement(plan: Plan, shot: Shot) {
   live touched = shot.contacts[..game.contacts_made].map(contact => contact.obstacle)
 
-  <polyline class="scribble" points={listed(game.drawing.scribble.points)}/>
+  if game.bump is some(bump) {
+    <Intended plan={plan} bumped={bump.cushion}/>
+  } else {
+    <polyline class="scribble" points={listed(game.drawing.scribble.points)}/>
+  }
   <Chalk points={shot.chalk(game.rolled)}/>
   for i, cushion in plan.cushions key i {
     <CushionPiece
-      spine={cushion.spine()}
+      spine={game.spines[i]}
       fit={cushion.fit()}
       turn={F64(i) / F64(plan.cushions.size)}
+      is_bumped={game.bump?.cushion == i}
       is_hit={@touched.has(:cushion(i))}
     />
   }
   <CornerMarks corners={plan.corners}/>
+  if game.bump is some(bump) {
+    <Mishap plan={plan} shot={shot} bumped={bump.cushion}/>
+  }
   <BallPiece
     at={shot.ball_at(game.rolled).at}
     is_pocketed={playback.is_over and shot.is_pocketed()}

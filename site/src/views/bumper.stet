@@ -1,0 +1,38 @@
+// The controls for bumping a cushion without pointing at it, and for restoring it.
+import icons { Icon }
+import ../game
+import ../rules/bump { Bump, most_twist }
+
+pub view Bumper(cushion_count: Int) {
+  <section>
+    <h2>"Spoil it"</h2>
+    <p>"Tap a cushion to knock it askew, or drag it and watch the line go wrong."</p>
+    <div class="controls">
+      <select
+        aria-label="Bumped cushion"
+        value={game.bump?.cushion else -1}
+        on.change={if value < 0 { game.restore() } else { game.knock(value) }}
+      >
+        <option value="-1">"None bumped"</option>
+        for index in 0..cushion_count { <option value={index}>"Cushion {index + 1}"</option> }
+      </select>
+      <button disabled={game.bump is none} on.click={game.restore()}>
+        <Icon name={icons.rotate_ccw}/>
+        "Restore"
+      </button>
+    </div>
+    if game.bump is some(bump) {
+      <div class="controls">
+        <input
+          type="range"
+          aria-label="Twist"
+          min={-most_twist}
+          max={most_twist}
+          value={bump.twist}
+          on.input={game.adjust(Bump { ..bump, twist: value })}
+        />
+        <span class="twist">"Twist {bump.twist}°"</span>
+      </div>
+    }
+  </section>
+}

@@ -1,0 +1,90 @@
+import test_tabs { BrowserTab, css, open_tab }
+import ../player {
+  call, chalk, follows, numbers_in, points_in, skip_to_end, star, stroke, table_top, trace_out,
+}
+
+with test_tabs
+
+// The ball goes 400 east, and 300 straight back off an upright cushion at x = 510.5.
+const there_and_back = [(100, 200), (500, 200), (200, 200)]
+
+fn tab_with(figure: [(Int, Int)]) -> BrowserTab {
+  tab = open_tab("/")
+  trace_out(tab, figure)
+  tab
+}
+
+test "tapping a cushion spoils the star, and Restore brings it back for the replay" {
+  tab = tab_with(star)
+  expect tab.is_disabled("Restore")
+  stroke(tab, [(610, 460)])
+  expect call(tab)[0] == "Lining up"
+  skip_to_end(tab)
+  expect call(tab) == ["Not complete", "Cushion 3 was next, but the ball hit the rail."]
+  expect follows(chalk(tab)[..2], star[..2])
+  expect tab.texts(css(".beads .planned")) == ["1", "2"] and tab.texts(css(".stray"))[0] == "rail"
+  expect tab.texts(css(".tag")) == ["2", "3"] and tab.texts(css(".tag.bumped")) == ["2"]
+
+  // The third run should climb at 34 degrees. It climbs at 46, and so meets the top rail at x
+  // = 173.
+  expect numbers_in(tab, ".wrong-contact", "cx")[0].round() == 173.0
+  expect numbers_in(tab, ".wrong-contact", "cy")[0].round() == 7.0
+  expect follows(points_in(tab, ".intended", "points"), star)
+
+  tab.click("Restore")
+  expect call(tab)[0] == "Lining up"
+  skip_to_end(tab)
+  expect call(tab)[0] == "Shot complete" and follows(chalk(tab), star)
+  expect tab.count(css(".bumped, .intended, .wrong-contact")) == 0
+}
+
+test "only one cushion is bumped at a time, and a second tap restores it" {
+  tab = tab_with(star)
+  stroke(tab, [(610, 460)])
+  stroke(tab, [(450, 40)])
+  expect tab.count(css(".cushion.bumped")) == 1 and tab.texts(css(".tag.bumped")) == ["1"]
+  stroke(tab, [(450, 40)])
+  expect tab.count(css(".cushion.bumped")) == 0
+}
+
+test "the chalk follows a cushion that's dragged, and a second drag goes on from the first" {
+  tab = tab_with(there_and_back)
+  stroke(tab, [(510, 200), (490, 200)])
+  expect follows(chalk(tab), [(100, 200), (480, 200), (160, 200)])
+  expect call(tab)[0] == "Shot complete"
+
+  stroke(tab, [(490, 200), (490, 240)])
+  expect follows(points_in(tab, ".cushion .body", "d"), [(490, 260), (490, 220)])
+  expect follows(chalk(tab), [(100, 200), (800, 200)])
+  expect call(tab) == ["Not complete", "The ball stopped without reaching cushion 1."]
+}
+
+test "a drag that's interrupted leaves the cushion where it was" {
+  tab = tab_with(there_and_back)
+  tab.finger_down(table_top, 510, 200)
+  tab.finger_move(table_top, 510, 240)
+  expect call(tab)[0] == "Not complete"
+  tab.cancel_touch()
+  expect follows(chalk(tab), there_and_back) and tab.is_disabled("Restore")
+}
+
+test "a cushion can be bumped and twisted without the pointer" {
+  tab = tab_with(there_and_back)
+  tab.type("Bumped cushion", "Cushion 1")
+  tab.type("Twist", "-15")
+
+  // The ball meets the face 0.4 early, and leaves 30 degrees off its line with 300.4 to go.
+  expect tab.is_visible("Twist -15°")
+  expect follows(chalk(tab), [(100, 200), (500, 200), (239, 350)])
+
+  tab.type("Bumped cushion", "None bumped")
+  skip_to_end(tab)
+  expect follows(chalk(tab), there_and_back)
+}
+
+test "a new figure starts with nothing bumped" {
+  tab = tab_with(star)
+  stroke(tab, [(610, 460)])
+  trace_out(tab, [(100, 100), (200, 400), (300, 100), (400, 400)])
+  expect call(tab)[0] == "Shot complete" and tab.is_disabled("Restore")
+}
