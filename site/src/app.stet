@@ -1,6 +1,7 @@
 // Draw a figure, and one billiard ball traces it in chalk.
 import ./game
 import ./hand
+import ./views/beads { Beads }
 import ./views/bumper { Bumper }
 import ./views/changes { Changes }
 import ./views/pool_table { PoolTable }
@@ -17,6 +18,9 @@ view Page() {
       <div class="stage">
         <PoolTable/>
         <Transport/>
+        if hand.sketch is none and game.plan is some(plan) and game.shot is some(shot) {
+          <Beads shot={shot} cushion_count={plan.cushions.size}/>
+        }
       </div>
       <aside>
         <Scoreboard/>
