@@ -1,4 +1,5 @@
 // The figure that's on the table, and all that follows from it.
+import extra/undo
 import ./playback
 import ./rules/bump { Bump, set_up, shoot }
 import ./rules/plan { Plan }
@@ -16,6 +17,15 @@ pub data Drawing { scribble: Scribble = Scribble(), figure: List<Vector> = [] }
 
 pub var drawing = Drawing {}
 pub var bump: Bump? = none
+var history = undo.History<Drawing>.new(max_steps: 50)
+
+// Whether the shot that's playing is the first of a figure that's just been drawn by hand.
+var is_first_take = false
+
+pub live can_undo = @history.can_undo()
+
+// Until the ball is struck, another stroke joins the figure. After that, it starts a new one.
+pub live takes_more_strokes = @is_first_take and playback.phase == :lining_up
 
 pub live plan: Plan? = Plan.of(@drawing.figure)
 pub live shot: Shot? = @plan.map(it => shoot(it, @bump))
@@ -28,13 +38,25 @@ pub live rolled = (@shot?.rest.rolled else 0.0) * playback.share_rolled
 pub live contacts_made = @shot?.contacts_by(@rolled).size else 0
 
 pub fn replay() {
-  if @shot is some(shot) { playback.play(shot.rest.rolled) }
+  @is_first_take = false
+  if @shot is some(shot) { playback.play(shot.rest.rolled) } else { playback.finish() }
 }
 
 pub fn draw(scribble: Scribble) {
-  @drawing = Drawing { scribble, figure: reduce(scribble.points) }
-  @bump = none
-  replay()
+  show(Drawing { scribble, figure: reduce(scribble.points) })
+  @is_first_take = true
+}
+
+pub fn clear() { show(Drawing {}) }
+
+pub fn undo_drawing() {
+  if @history.undo(edit @drawing) { restore() }
+}
+
+fn show(next: Drawing) {
+  if next != @drawing { @history.record(@drawing) }
+  @drawing = next
+  restore()
 }
 
 // The cushion's bump, which is one that does nothing if it hasn't been bumped.

@@ -37,12 +37,16 @@ pub live sketch: Scribble? = match @gesture {
 
 pub fn press(touch: Touch) {
   if @gesture is some(held) and held.start.id != touch.id { return }
-  intent: Intent = match cushion_under(touch, grab_distance) {
-    some(index) => :push(game.bump_of(index))
-    none => :draw(Scribble.through([touch.at]))
+  @gesture = Gesture { start: touch, intent: intent_at(touch), bump_before: game.bump }
+}
+
+fn intent_at(touch: Touch) -> Intent {
+  if game.takes_more_strokes {
+    return :draw(Scribble.through(game.drawing.scribble.points + [touch.at]))
   }
 
-  @gesture = Gesture { start: touch, intent, bump_before: game.bump }
+  index = cushion_under(touch, grab_distance) else return :draw(Scribble.through([touch.at]))
+  :push(game.bump_of(index))
 }
 
 pub fn move(touch: Touch) {

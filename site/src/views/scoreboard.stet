@@ -42,6 +42,8 @@ view Commentary(shot: Shot, cushion_count: Size) {
     >
       {wording.explanation(@verdict, cushion_count)}
     </Call>
+  } else if game.takes_more_strokes {
+    <Call title="Lining up">"Not finished? Draw again now to add to it."</Call>
   } else if playback.phase == :lining_up {
     <Call title="Lining up">"{cushion_count.with_noun("cushion")}, and one ball."</Call>
   } else {

@@ -1,2 +1,3 @@
-.transport { display: flex; align-items: center; gap: 0.6rem }
-input { flex: 1; min-width: 4rem; margin-inline: 0.4rem }
+.transport { display: flex; flex-wrap: wrap; align-items: center; justify-content: center; gap: 0.6rem }
+.tools { display: flex; flex-wrap: wrap; justify-content: center }
+input { flex: 1 1 11rem; margin-inline: 0.4rem }

@@ -1,4 +1,4 @@
-// The controls for watching a shot again.
+// The controls under the table.
 import icons { Icon }
 import ../game
 import ../playback
@@ -22,5 +22,15 @@ pub view Transport() {
       value={@notch}
       on.input={playback.seek(F64(value) / F64(notches))}
     />
+    <div class="tools">
+      <button class="ghost" disabled={not game.can_undo} on.click={game.undo_drawing()}>
+        <Icon name={icons.undo_2}/>
+        "Undo"
+      </button>
+      <button class="ghost" disabled={game.drawing.figure.is_empty()} on.click={game.clear()}>
+        <Icon name={icons.eraser}/>
+        "Clear"
+      </button>
+    </div>
   </div>
 }
