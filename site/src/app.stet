@@ -1,12 +1,16 @@
 // Draw a figure, and one billiard ball traces it in chalk.
 import ./game
 import ./hand
+import ./samples { Sample }
 import ./views/beads { Beads }
 import ./views/bumper { Bumper }
 import ./views/changes { Changes }
+import ./views/gallery { Gallery }
 import ./views/pool_table { PoolTable }
 import ./views/scoreboard { Scoreboard }
 import ./views/transport { Transport }
+
+task greet { game.open(Sample.hello.scribble()) }
 
 view Page() {
   <div class="room dark">
@@ -24,6 +28,7 @@ view Page() {
       </div>
       <aside>
         <Scoreboard/>
+        <Gallery/>
         if hand.sketch is none and game.plan is some(plan) {
           if not plan.cushions.is_empty() { <Bumper cushion_count={plan.cushions.size}/> }
           <Changes plan={plan}/>

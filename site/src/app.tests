@@ -1,5 +1,7 @@
-import test_tabs { css, open_tab }
-import ./player { begin_stroke, chalk, follows, points_in, star, stroke, table_top, trace_out }
+import test_tabs { css, open_blank_tab, open_tab, wait }
+import ./player {
+  begin_stroke, call, chalk, follows, points_in, skip_to_end, star, stroke, table_top, trace_out,
+}
 import ./rules/vector { Vector }
 
 with test_tabs
@@ -44,4 +46,31 @@ test "a second finger doesn't join in, and a stroke that's interrupted is forgot
   expect sketch.last() == Vector(200, 300) and sketch.all(point => point.x <= 200.0)
   tab.cancel_touch()
   expect follows(chalk(tab), star)
+}
+
+test "the page opens with a signature, which plays by itself" {
+  tab = open_tab("/")
+  tab.set_frame_rate(5)
+  expect call(tab)[0] == "Lining up" and tab.is_disabled("Undo")
+  wait(12s)
+  expect call(tab)[0] == "Shot complete"
+}
+
+test "someone who asks for less motion finds the first shot already played" {
+  tab = open_blank_tab()
+  tab.set_reduced_motion(true)
+  tab.visit("/")
+  expect call(tab)[0] == "Shot complete"
+}
+
+test "a sample replaces the figure, and choosing it twice is one step to undo" {
+  tab = open_tab("/")
+  tab.click("Star")
+  tab.click("Star")
+  skip_to_end(tab)
+  expect follows(chalk(tab), [
+    (641, 486), (272, 218), (728, 218), (359, 486), (500, 52), (641, 486),
+  ])
+  tab.click("Undo")
+  expect tab.is_disabled("Undo") and tab.count(css(".cushion")) > 30
 }

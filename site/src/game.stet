@@ -42,9 +42,18 @@ pub fn replay() {
   if @shot is some(shot) { playback.play(shot.rest.rolled) } else { playback.finish() }
 }
 
+pub fn set_out(scribble: Scribble) { show(Drawing { scribble, figure: reduce(scribble.points) }) }
+
 pub fn draw(scribble: Scribble) {
-  show(Drawing { scribble, figure: reduce(scribble.points) })
+  set_out(scribble)
   @is_first_take = true
+}
+
+// Sets out the page's first figure, which has nothing before it to undo to.
+pub fn open(scribble: Scribble) {
+  set_out(scribble)
+  @history.clear()
+  if Window.matches_media("(prefers-reduced-motion: reduce)") { playback.finish() }
 }
 
 pub fn clear() { show(Drawing {}) }

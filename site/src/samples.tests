@@ -1,0 +1,9 @@
+import ./rules/plan { Plan }
+import ./rules/reduction { reduce }
+
+test "every sample can be traced without dropping a corner" {
+  sample = each(Sample.all)
+  plan = Plan.of(reduce(sample.scribble().points)) else panic("there's no plan")
+  expect plan.cushions.size >= 4
+  expect plan.corners.all(corner => corner.fate() != :dropped)
+}
