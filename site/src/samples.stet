@@ -9,7 +9,7 @@ pub table Sample | label: Str {
   star           | "Star"
   heart          | "Heart"
   house          | "House"
-  spiral         | "Spiral"
+  cat            | "Cat"
   rosette        | "Rosette"
 }
 
@@ -21,7 +21,7 @@ pub fn Sample.scribble(self) -> Scribble {
     :star => List.filled_by(6, i => around(tau * (0.4 + F64(i) * 0.4), 240.0) + Vector(0, 22))
     :heart => List.filled_by(121, i => on_heart(pi + tau * F64(i) / 120.0))
     :house => points(house)
-    :spiral => List.filled_by(29, i => around(F64(i) * 1.5, 22.0 + F64(i) * 8.0))
+    :cat => points(cat)
     :rosette => List.filled_by(18, i => around(tau * F64(i) * 7.0 / 17.0, 232.0))
   })
 }
@@ -39,6 +39,12 @@ const hello = [
 const house = [
   (370, 480), (370, 220), (500, 55), (630, 220), (370, 220), (630, 480), (630, 220), (370, 480),
   (630, 480),
+]
+
+const cat = [
+  (350, 490), (330, 400), (380, 245), (330, 200), (320, 130), (335, 45), (390, 100), (450, 100),
+  (505, 45), (520, 130), (510, 200), (470, 245), (550, 330), (580, 440), (645, 425), (670, 360),
+  (635, 280), (670, 210), (720, 230), (695, 285), (730, 360), (690, 470), (580, 495), (350, 490),
 ]
 
 fn points(pairs: [(Int, Int)]) -> List<Vector> { pairs.map(((x, y)) => Vector(F64(x), F64(y))) }
