@@ -1,7 +1,7 @@
 // Draw a figure, and one billiard ball traces it in chalk.
+import widgets/toasts
 import ./game
 import ./hand
-import ./samples { Sample }
 import ./views/beads { Beads }
 import ./views/bumper { Bumper }
 import ./views/changes { Changes }
@@ -9,8 +9,6 @@ import ./views/gallery { Gallery }
 import ./views/pool_table { PoolTable }
 import ./views/scoreboard { Scoreboard }
 import ./views/transport { Transport }
-
-task greet { game.open(Sample.hello.scribble()) }
 
 view Page() {
   <div class="room dark">
@@ -35,5 +33,6 @@ view Page() {
         }
       </aside>
     </main>
+    <toasts.ToastList/>
   </div>
 }

@@ -1,7 +1,9 @@
 // The figure that's on the table, and all that follows from it.
+import router
 import extra/undo
 import ./playback
 import ./rules/bump { Bump, set_up, shoot }
+import ./rules/link
 import ./rules/plan { Plan }
 import ./rules/reduction { reduce }
 import ./rules/scribble { Scribble }
@@ -13,9 +15,13 @@ import ./rules/vector { Vector }
 const knock_twist = 6
 
 // `figure` is the scribble's two ends, and the corners between them.
-pub data Drawing { scribble: Scribble = Scribble(), figure: List<Vector> = [] }
+pub data Drawing { scribble: Scribble, figure: List<Vector> }
 
-pub var drawing = Drawing {}
+pub fn Drawing.of(scribble: Scribble) -> Drawing {
+  Drawing { scribble, figure: reduce(scribble.points) }
+}
+
+pub var drawing = Drawing.of(Scribble())
 pub var bump: Bump? = none
 var history = undo.History<Drawing>.new(max_steps: 50)
 
@@ -42,28 +48,34 @@ pub fn replay() {
   if @shot is some(shot) { playback.play(shot.rest.rolled) } else { playback.finish() }
 }
 
-pub fn set_out(scribble: Scribble) { show(Drawing { scribble, figure: reduce(scribble.points) }) }
+pub fn set_out(scribble: Scribble) {
+  show(Drawing.of(scribble))
+  update_address()
+}
 
 pub fn draw(scribble: Scribble) {
   set_out(scribble)
   @is_first_take = true
 }
 
-// Sets out the page's first figure, which has nothing before it to undo to.
-pub fn open(scribble: Scribble) {
-  set_out(scribble)
-  @history.clear()
+pub fn clear() { set_out(Scribble()) }
+
+pub fn undo_drawing() {
+  if not @history.undo(edit @drawing) { return }
+  restore()
+  update_address()
+}
+
+// Sets out a figure that came with the address, and so plays without being asked for.
+pub fn open(arrived: Drawing) {
+  show(arrived)
   if Window.matches_media("(prefers-reduced-motion: reduce)") { playback.finish() }
 }
 
-pub fn clear() { show(Drawing {}) }
-
-pub fn undo_drawing() {
-  if @history.undo(edit @drawing) { restore() }
-}
+pub fn update_address() { router.replace("#{link.encode(@drawing.figure)}") }
 
 fn show(next: Drawing) {
-  if next != @drawing { @history.record(@drawing) }
+  if next != @drawing and not @drawing.figure.is_empty() { @history.record(@drawing) }
   @drawing = next
   restore()
 }

@@ -3,7 +3,7 @@ import ./cloth
 import ./vector { Vector }
 
 // This keeps the reduction and the link small. It allows for at least eight lengths of the table.
-const most_points = 2000
+pub const most_points = 2000
 const least_spacing = 4.0
 
 // The points are on the cloth, and are whole numbers so that a link can hold them exactly.

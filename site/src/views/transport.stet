@@ -2,6 +2,7 @@
 import icons { Icon }
 import ../game
 import ../playback
+import ../sharing
 
 const notches = 1000
 
@@ -30,6 +31,10 @@ pub view Transport() {
       <button class="ghost" disabled={game.drawing.figure.is_empty()} on.click={game.clear()}>
         <Icon name={icons.eraser}/>
         "Clear"
+      </button>
+      <button class="ghost" disabled={game.plan is none} on.click={sharing.copy_link()}>
+        <Icon name={icons.link}/>
+        "Copy link"
       </button>
     </div>
   </div>

@@ -1,0 +1,20 @@
+import ./figures { points, tangle }
+
+type CornerCount = Int where 2 <= it <= 2000
+
+// Links that people have already sent depend on this.
+expect encode(points([(1, 2), (1000, 540)])) == "AAEAAgPoAhw"
+
+test "a figure comes back from its link exactly" (seed: u32, size: CornerCount) {
+  figure = tangle(seed, size, 200)
+  expect decode(encode(figure)) == figure
+}
+
+test "a link that's cut short, off the cloth or too long is refused" {
+  expect decode("") is none
+  expect decode("not a figure") is none
+  expect decode("AAEAAgPo") is none
+  expect decode(encode(points([(1, 2)]))) is none
+  expect decode(encode(points([(1, 2), (1001, 540)]))) is none
+  expect decode(encode(tangle(1, 2001, 200))) is none
+}

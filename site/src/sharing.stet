@@ -1,0 +1,40 @@
+// Links to a figure, coming in and going out. The address holds the figure after its "#".
+import browser
+import router
+import widgets/toasts
+import ./game { Drawing }
+import ./rules/link
+import ./rules/scribble { Scribble }
+import ./samples { Sample }
+
+var has_opened = false
+
+task open_address {
+  restart on router.fragment()
+
+  // The page changes its own address to match each new figure, and there's nothing to open then.
+  if @has_opened and router.fragment() == link.encode(game.drawing.figure) { return }
+  @has_opened = true
+
+  // A link's corners aren't reduced again, so that a friend gets the same cushions.
+  if link.decode(router.fragment()) is some(figure) {
+    game.open(Drawing { scribble: Scribble.through(figure), figure })
+  } else {
+    game.open(Drawing.of(Sample.hello.scribble()))
+    if not router.fragment().is_empty() {
+      toasts.show("That link's figure couldn't be read, so here's one of ours.", kind: :warning)
+    }
+  }
+}
+
+pub action copy_link() {
+  skip if running
+
+  address = "{window.origin}{window.location.pathname}#{link.encode(game.drawing.figure)}"
+  if await Clipboard.write(address) {
+    toasts.show("Link copied. Whoever opens it will see this figure traced.", kind: :success)
+  } else {
+    game.update_address()
+    toasts.show("This browser wouldn't copy the link. Copy it from the address bar.", kind: :error)
+  }
+}

@@ -1,0 +1,48 @@
+import test_tabs { css, open_tab }
+import ./player { call, chalk, follows, skip_to_end, star, trace_out }
+
+with test_tabs
+
+const unreadable = "That link's figure couldn't be read, so here's one of ours."
+
+test "a friend who opens a copied link sees the same chalk line" {
+  tab = open_tab("/")
+  tab.click("Copy link")
+  (_, some(code)) = (tab.copied() else "").cut('#') else panic("no link was copied")
+  skip_to_end(tab)
+
+  friend = open_tab("/#{code}", browser: "friend")
+  skip_to_end(friend)
+  expect chalk(friend) == chalk(tab) and chalk(tab).size > 30
+  expect not friend.is_visible(unreadable)
+}
+
+test "a reload keeps the figure that's on the table, even after Undo" {
+  tab = open_tab("/")
+  trace_out(tab, star)
+  tab.click("Cat")
+  tab.click("Undo")
+  tab.reload()
+  skip_to_end(tab)
+  expect follows(chalk(tab), star)
+}
+
+test "a link that's opened in the same tab replaces the figure" {
+  tab = open_tab("/")
+  tab.visit("/#AGQAZAH0AMgAZAEs")
+  skip_to_end(tab)
+  expect follows(chalk(tab), [(100, 100), (500, 200), (100, 300)])
+}
+
+test "a damaged link says so, and the page still works" {
+  tab = open_tab("/#AGQAZAH")
+  expect tab.is_visible(unreadable)
+  skip_to_end(tab)
+  expect call(tab)[0] == "Shot complete"
+}
+
+test "there's no link to an empty table" {
+  tab = open_tab("/")
+  tab.click("Clear")
+  expect tab.is_disabled("Copy link") and tab.count(css(".cushion")) == 0
+}
