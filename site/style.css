@@ -30,6 +30,7 @@ body {
 }
 
 .room > header { display: flex; flex-wrap: wrap; align-items: baseline; gap: 0.2rem 1.2rem }
+.switches { display: flex; gap: 1.2rem; align-self: center; margin-inline-start: auto }
 .room > header p { color: var(--muted-foreground) }
 
 h1, h2, p { margin: 0 }

@@ -2,6 +2,7 @@
 import widgets/toasts
 import ./game
 import ./hand
+import ./sound
 import ./views/beads { Beads }
 import ./views/bumper { Bumper }
 import ./views/changes { Changes }
@@ -15,6 +16,12 @@ view Page() {
     <header>
       <h1>"Signed With One Shot"</h1>
       <p>"Scribble on the cloth, and one ball will trace it in chalk."</p>
+      <div class="switches">
+        <label>
+          <input type="checkbox" role="switch" checked={sound.is_on} on.change={sound.toggle()}/>
+          "Sound"
+        </label>
+      </div>
     </header>
     <main>
       <div class="stage">

@@ -1,0 +1,56 @@
+// The ball's contacts, as notes. Each planned one rings higher the higher up the table it is, so a
+// figure plays its own tune, and a stray one is a dull knock.
+import browser
+import ./game
+import ./playback
+import ./rules/cloth
+import ./rules/verdict { judge }
+
+// Two octaves of a pentatonic scale, in semitones, so that any run of notes sounds well.
+const scale = [0, 2, 4, 7, 9, 12, 14, 16, 19, 21, 24]
+const middle_c = 261.63
+const knock = 98.0
+
+pub var is_on = false
+
+// A browser allows sound only after a click, so this is made when the sound is turned on.
+var audio: AudioContext? = none
+
+pub fn toggle() {
+  @is_on = not @is_on
+  if @audio is none and window.supports("AudioContext") { @audio = AudioContext() }
+  if @is_on { ring(middle_c * 2.0, 0.5) }
+}
+
+task ring_contacts {
+  run while @is_on and playback.phase == :rolling
+  restart on game.contacts_made
+
+  plan = game.plan else return
+  shot = game.shot else return
+  made = shot.contacts[..game.contacts_made]
+  latest = made.last() else return
+  if judge(made, plan.cushions.size) is :strayed(_, _) {
+    ring(knock, 0.12)
+  } else {
+    ring(pitch_at(latest.ball.at.y), 0.5)
+  }
+}
+
+fn pitch_at(y: F64) -> F64 {
+  step = ((1.0 - y / cloth.height) * F64(scale.size)).to_int_clamped(0, scale.size - 1)
+  middle_c * (F64(scale[step]) / 12.0).exp2()
+}
+
+fn ring(frequency: F64, seconds: F64) {
+  context = @audio else return
+  now = context.current_time
+  tone = OscillatorNode(context, frequency: frequency, type: :triangle)
+  volume = GainNode(context)
+  volume.gain.set_value_at_time(0.18, now)
+  volume.gain.exponential_ramp_to_value_at_time(0.001, now + seconds)
+  tone.connect(volume)
+  volume.connect(context.destination)
+  tone.start(now)
+  tone.stop(now + seconds)
+}
