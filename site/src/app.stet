@@ -18,6 +18,15 @@ view Page() {
       <p>"Scribble on the cloth, and one ball will trace it in chalk."</p>
       <div class="switches">
         <label>
+          <input
+            type="checkbox"
+            role="switch"
+            checked={game.is_chalk_only}
+            on.change={game.set_chalk_only(checked)}
+          />
+          "Chalk only"
+        </label>
+        <label>
           <input type="checkbox" role="switch" checked={sound.is_on} on.change={sound.toggle()}/>
           "Sound"
         </label>

@@ -74,3 +74,18 @@ test "a sample replaces the figure, and choosing it twice is one step to undo" {
   tab.click("Undo")
   expect tab.is_disabled("Undo") and tab.count(css(".cushion")) > 30
 }
+
+test "the page fits a phone, and a stroke lands where the finger is" {
+  tab = open_tab("/")
+  tab.resize(360, 740)
+  expect not tab.overflows_horizontally(css("html"))
+  trace_out(tab, [(100, 100), (500, 400), (900, 100)])
+  expect chalk(tab).size == 3 and chalk(tab)[1].distance_to(Vector(500, 400)) < 4.0
+}
+
+test "no run of clicks, keys and reloads breaks the page" {
+  set_time_limit(120s)
+  tab = open_tab("/")
+  tab.set_frame_rate(4)
+  tab.run_random_steps(120)
+}

@@ -23,6 +23,11 @@ pub fn Drawing.of(scribble: Scribble) -> Drawing {
 
 pub var drawing = Drawing.of(Scribble())
 pub var bump: Bump? = none
+
+// Hides all but the chalk and the ball, for admiring the line. A new figure or a bump brings
+// the rest back, so that nobody misses a corner that moved.
+pub var is_chalk_only = false
+
 var history = undo.History<Drawing>.new(max_steps: 50)
 
 // Whether the shot that's playing is the first of a figure that's just been drawn by hand.
@@ -42,6 +47,8 @@ pub live spines: List<Segment> = @plan.map(it => set_up(it, @bump).cushions) els
 // How far the ball has come on the screen, and how many contacts it has made on the way.
 pub live rolled = (@shot?.rest.rolled else 0.0) * playback.share_rolled
 pub live contacts_made = @shot?.contacts_by(@rolled).size else 0
+
+pub fn set_chalk_only(is_on: Bool) { @is_chalk_only = is_on }
 
 pub fn replay() {
   @is_first_take = false
@@ -87,20 +94,25 @@ pub fn bump_of(cushion: Int) -> Bump {
 
 // Changes the bump, and shows at once what comes of it.
 pub fn adjust(changed: Bump?) {
-  @bump = changed
+  set_bump(changed)
   playback.finish()
 }
 
 pub fn knock(cushion: Int) {
-  @bump = Bump { cushion, twist: knock_twist }
+  set_bump(Bump { cushion, twist: knock_twist })
   replay()
 }
 
 pub fn restore() {
-  @bump = none
+  set_bump(none)
   replay()
 }
 
 pub fn knock_or_restore(cushion: Int) {
   if @bump?.cushion == cushion { restore() } else { knock(cushion) }
+}
+
+fn set_bump(changed: Bump?) {
+  @bump = changed
+  @is_chalk_only = false
 }

@@ -49,3 +49,15 @@ test "Clear empties the table in the middle of a shot, and Undo brings the figur
   skip_to_end(tab)
   expect call(tab)[0] == "Shot complete" and follows(chalk(tab), star)
 }
+
+test "cushions that are put away can't be tapped, and a new figure brings them back" {
+  tab = open_tab("/")
+  trace_out(tab, star)
+  tab.click("Chalk only")
+  expect tab.count(css(".put-away .cushion")) == 4 and tab.count(css(".put-away .chalk")) == 0
+  stroke(tab, [(610, 460)])
+  expect call(tab)[0] == "Shot complete"
+
+  tab.click("House")
+  expect not tab.is_checked("Chalk only") and tab.count(css(".put-away")) == 0
+}

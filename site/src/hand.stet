@@ -88,5 +88,6 @@ fn end_gesture(id: Int) -> Gesture? {
 }
 
 fn cushion_under(touch: Touch, pixels: F64) -> Int? {
+  if game.is_chalk_only { return none }
   cushion_near(game.spines, touch.at, pixels * touch.pixel)
 }

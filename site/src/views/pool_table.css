@@ -15,6 +15,9 @@
 
 .play.can-grab { cursor: grab }
 
+.workings { transition: opacity 0.4s }
+.workings.put-away { opacity: 0 }
+
 polyline { fill: none; stroke-linecap: round; stroke-linejoin: round }
 .sketch { stroke: var(--sketch); stroke-width: 4 }
 .scribble { stroke: var(--sketch); stroke-width: 2; opacity: 0.3 }

@@ -45,14 +45,31 @@ pub view PoolTable() {
 }
 
 view Arrangement(plan: Plan, shot: Shot) {
+  <g class="workings" class.put-away={game.is_chalk_only}>
+    if game.bump is some(bump) {
+      <Intended plan={plan} bumped={bump.cushion}/>
+    } else {
+      <polyline class="scribble" points={listed(game.drawing.scribble.points)}/>
+    }
+  </g>
+  <Chalk points={shot.chalk(game.rolled)}/>
+  <g class="workings" class.put-away={game.is_chalk_only}>
+    <Cushions plan={plan} shot={shot}/>
+    <CornerMarks corners={plan.corners}/>
+    if game.bump is some(bump) {
+      <Mishap plan={plan} shot={shot} bumped={bump.cushion}/>
+    }
+  </g>
+  <BallPiece
+    at={shot.ball_at(game.rolled).at}
+    is_pocketed={playback.is_over and shot.is_pocketed()}
+  />
+  if playback.phase != :still { <Cue key={playback.takes} ball={shot.start}/> }
+}
+
+view Cushions(plan: Plan, shot: Shot) {
   live touched = shot.contacts[..game.contacts_made].map(contact => contact.obstacle)
 
-  if game.bump is some(bump) {
-    <Intended plan={plan} bumped={bump.cushion}/>
-  } else {
-    <polyline class="scribble" points={listed(game.drawing.scribble.points)}/>
-  }
-  <Chalk points={shot.chalk(game.rolled)}/>
   for i, cushion in plan.cushions key i {
     <CushionPiece
       spine={game.spines[i]}
@@ -62,13 +79,4 @@ view Arrangement(plan: Plan, shot: Shot) {
       is_hit={@touched.has(:cushion(i))}
     />
   }
-  <CornerMarks corners={plan.corners}/>
-  if game.bump is some(bump) {
-    <Mishap plan={plan} shot={shot} bumped={bump.cushion}/>
-  }
-  <BallPiece
-    at={shot.ball_at(game.rolled).at}
-    is_pocketed={playback.is_over and shot.is_pocketed()}
-  />
-  if playback.phase != :still { <Cue key={playback.takes} ball={shot.start}/> }
 }
