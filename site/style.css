@@ -48,6 +48,9 @@ aside > section { display: grid; gap: 0.6rem }
 aside > section + section { padding-top: 1.1rem; border-top: 1px solid #ffffff1c }
 aside p { color: var(--muted-foreground) }
 
+/* These keep their room during a stroke, or the page could scroll under the hand that's drawing. */
+.sketching .of-figure { visibility: hidden }
+
 /* Beside the panel, the table is as large as it can be while all of it stays in the window. */
 @media (min-width: 62rem) {
   .room { max-width: max(62rem, (100dvh - 12rem) * 1.737 + 25rem) }

@@ -32,18 +32,18 @@ view Page() {
         </label>
       </div>
     </header>
-    <main>
+    <main class.sketching={hand.sketch is not none}>
       <div class="stage">
         <PoolTable/>
         <Transport/>
-        if hand.sketch is none and game.plan is some(plan) and game.shot is some(shot) {
+        if game.plan is some(plan) and game.shot is some(shot) {
           <Beads shot={shot} cushion_count={plan.cushions.size}/>
         }
       </div>
       <aside>
         <Scoreboard/>
         <Gallery/>
-        if hand.sketch is none and game.plan is some(plan) {
+        if game.plan is some(plan) {
           if not plan.cushions.is_empty() { <Bumper cushion_count={plan.cushions.size}/> }
           <Changes plan={plan}/>
         }

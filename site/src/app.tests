@@ -25,6 +25,16 @@ test "the table is empty but for the stroke while it's being drawn" {
   begin_stroke(tab, [(100, 100), (200, 100), (200, 300)])
   expect follows(points_in(tab, ".sketch", "points"), [(100, 100), (200, 100), (200, 300)])
   expect tab.count(css(".cushion")) == 0 and tab.count(css(".chalk")) == 0
+  expect call(tab)[0] == "Drawing" and not tab.is_visible("Making it fit")
+  tab.pointer_up()
+  expect tab.is_visible("Making it fit")
+}
+
+test "a stroke that never reaches the cloth gets a word of help" {
+  tab = open_tab("/")
+  stroke(tab, [(300, -38), (300, -3)])
+  expect call(tab) == ["No shot in that", "Try a larger figure, in the middle of the cloth."]
+  expect tab.is_disabled("Replay") and not tab.is_disabled("Undo")
 }
 
 test "a stray tap leaves the figure alone" {

@@ -13,7 +13,11 @@ pub view Beads(shot: Shot, cushion_count: Size) {
   live in_order = if judge(@made, cushion_count) is :strayed(after, _) { after } else { @made.size }
   live listed = min(@made.size, @in_order + most_strays_listed)
 
-  <ol class="beads" class.many={cushion_count > 30} aria-label="What the ball has touched">
+  <ol
+    class="beads of-figure"
+    class.many={cushion_count > 30}
+    aria-label="What the ball has touched"
+  >
     for i in 0..@listed {
       <li class={if i < @in_order { "planned" } else { "stray" }}>
         {wording.label(@made[i].obstacle)}

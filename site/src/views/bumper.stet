@@ -4,7 +4,7 @@ import ../game
 import ../rules/bump { Bump, most_twist }
 
 pub view Bumper(cushion_count: Int) {
-  <section>
+  <section class="of-figure">
     <h2>"Spoil it"</h2>
     <p>"Tap a cushion to knock it askew, or drag it and watch the line go wrong."</p>
     <div class="controls">

@@ -33,7 +33,7 @@ pub view Changes(plan: Plan) {
   live shifted = plan.cushions.count(cushion => cushion.fit() == :shifted)
   live shortened = plan.cushions.count(cushion => cushion.fit() == :shortened)
 
-  <section>
+  <section class="of-figure">
     <h2>"Making it fit"</h2>
     if @moved + @dropped + @shifted + @shortened == 0 {
       <p>"Every corner is where it was drawn, and every cushion had room."</p>

@@ -23,7 +23,7 @@
 .tip { fill: #4f9be0 }
 
 /* The tip meets the ball after 1.5 seconds, which is when playback.stet lets it roll. */
-.cue { opacity: 0; pointer-events: none; animation: strike 2s }
+.cue { opacity: 0; animation: strike 2s }
 
 @keyframes strike {
   0% { opacity: 0; translate: -24px }

@@ -8,10 +8,14 @@
   position: absolute;
   inset: 0;
   width: 100%;
+  overflow: visible;  /* The cue reaches past the rails. */
   cursor: crosshair;
   touch-action: none;
   user-select: none;
 }
+
+/* hand.stet works out what's under the pointer, so a piece that goes can't take a gesture with it. */
+.play :global(*) { pointer-events: none }
 
 .play.can-grab { cursor: grab }
 

@@ -18,6 +18,9 @@ fn touch_of(event: PointerEvent) -> hand.Touch {
   hand.Touch { id: event.id, at, pixel }
 }
 
+// On a Mac, a click with Ctrl held opens a menu, and its release is never reported.
+fn is_main_button(event: PointerEvent) -> Bool { event.button == 0 and not event.ctrl }
+
 pub view PoolTable() {
   <div class="pool-table">
     <Furniture/>
@@ -27,7 +30,7 @@ pub view PoolTable() {
       viewBox={furniture.view_box}
       role="img"
       aria-label="The pool table"
-      on.pointerdown={if event.button == 0 { hand.press(touch_of(event)) }}
+      on.pointerdown={if is_main_button(event) { hand.press(touch_of(event)) }}
       on.pointermove={hand.move(touch_of(event))}
       on.pointerup={hand.release(event.id)}
       on.pointercancel={hand.cancel(event.id)}

@@ -16,6 +16,8 @@ pub view Scoreboard() {
       }
     } else if game.plan is some(plan) and game.shot is some(shot) {
       <Commentary shot={shot} cushion_count={plan.cushions.size}/>
+    } else if not game.drawing.figure.is_empty() {
+      <Call title="No shot in that">"Try a larger figure, in the middle of the cloth."</Call>
     } else {
       <Call title="The table is yours">"Draw a star, or sign your name."</Call>
     }
