@@ -79,5 +79,13 @@ pub fn Shot.chalk(self, rolled: F64) -> List<Vector> {
     any contact in @contacts { identical(result[i], contact.ball.at) }
   }
 
+  // It starts where the ball did, and goes through every contact that's been made.
+  claim identical(result[0], @start.at)
+  claim every contact in @contacts {
+    if contact.ball.rolled <= rolled {
+      any point in result { identical(point, contact.ball.at) }
+    }
+  }
+
   [@start.at] + @contacts_by(rolled).map(contact => contact.ball.at) + [@ball_at(rolled).at]
 }
