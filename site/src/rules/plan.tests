@@ -68,3 +68,9 @@ test "the largest scribble is traced, with as many cushions as there are" {
 test "a figure that's drawn three times over is traced" {
   expect_traced(planned(star() + star() + star()))
 }
+
+// On a coarse grid, corners coincide and runs lie exactly along each other.
+test "a figure on a grid is traced" (first: (u8, u8), rest: List<(u8, u8)>) {
+  cells = [first] + rest[..min(rest.size, 20)] + [(u8(1), u8(1))]
+  expect_traced(planned(cells.map(((x, y)) => Vector(F64(x % 5), F64(y % 4)) * 50.0)))
+}
