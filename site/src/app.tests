@@ -44,6 +44,14 @@ test "a stray tap leaves the figure alone" {
   expect follows(chalk(tab), star)
 }
 
+test "starting a stroke stops the shot that was playing" {
+  tab = open_tab("/")
+  tab.finger_down(table_top, 900, 60)
+  tab.finger_move(table_top, 800, 60)
+  tab.cancel_touch()
+  expect call(tab)[0] == "Shot complete"
+}
+
 test "a second finger doesn't join in, and a stroke that's interrupted is forgotten" {
   tab = open_tab("/")
   trace_out(tab, star)

@@ -88,3 +88,37 @@ test "a new figure starts with nothing bumped" {
   trace_out(tab, [(100, 100), (200, 400), (300, 100), (400, 400)])
   expect call(tab)[0] == "Shot complete" and tab.is_disabled("Restore")
 }
+
+test "a cushion that was dragged as far as it goes comes back as soon as it's dragged again" {
+  tab = tab_with(there_and_back)
+  stroke(tab, [(510, 200), (800, 200)])
+  stroke(tab, [(570, 200), (550, 200)])
+  expect follows(points_in(tab, ".cushion .body", "d"), [(550, 220), (550, 180)])
+}
+
+test "a cushion that's hit out of turn is named, and tagged on the cloth" {
+  tab = tab_with([(100, 200), (300, 200), (300, 400), (600, 400), (600, 200), (700, 100)])
+  stroke(tab, [(307, 193), (307, 143)])
+  expect call(tab) == ["Not complete", "Cushion 1 was next, but the ball hit cushion 4."]
+  expect tab.texts(css(".tag")) == ["1", "4"] and tab.texts(css(".beads li"))[0] == "4"
+}
+
+test "a ball that misses its cushion can drop into a pocket" {
+  tab = tab_with([(500, 400), (500, 100), (500, 300)])
+  expect tab.count(css(".ball.pocketed")) == 0
+  stroke(tab, [(500, 90), (545, 90)])
+  expect call(tab) == ["Not complete", "Cushion 1 was next, but the ball dropped into a pocket."]
+  expect follows(chalk(tab), [(500, 400), (500, 14), (500, 14)])
+  expect tab.count(css(".ball.pocketed")) == 1
+}
+
+test "a long run of stray contacts is cut short, and the rest are counted" {
+  tab = tab_with([
+    (100, 100), (100, 400), (900, 400), (900, 340), (200, 340), (200, 280), (900, 280), (900, 220),
+    (200, 220), (200, 160), (900, 160), (900, 100), (200, 100),
+  ])
+
+  // The ball has 4900 to roll. It meets a rail after 433, and then after every 526: nine in all.
+  stroke(tab, [(93, 407), (43, 407)])
+  expect tab.texts(css(".beads li")) == List.filled(8, Text("rail")) + ["and 1 more"]
+}

@@ -14,6 +14,7 @@ test "a corner that moved is marked where it was drawn, and the chalk goes where
   tab = open_tab("/")
   trace_out(tab, [(100, 100), (300, 535), (500, 100)])
   expect follows(points_in(tab, ".play .moved path", "d"), [(300, 535), (300, 510)])
+  expect tab.attribute(css(".play .moved circle"), "cy") == "535"
   expect follows(chalk(tab), [(100, 100), (300, 510), (500, 100)])
   expect tab.texts(css(".key li"))
     == ["1 corner moved", "0 corners dropped", "0 cushions shifted", "0 cushions shortened"]
