@@ -22,6 +22,14 @@ test "a stroke that begins while the cue is lining up joins the figure, and Undo
   expect follows(chalk(tab), first_stroke)
 }
 
+test "a dot that's added beside a cushion joins the figure, and bumps nothing" {
+  tab = open_tab("/")
+  stroke(tab, first_stroke)
+  trace_out(tab, [(205, 72)])
+  expect tab.is_disabled("Restore") and call(tab)[0] == "Shot complete"
+  expect chalk(tab).size == 4
+}
+
 test "once the ball has been struck, a stroke starts a new figure" {
   tab = open_tab("/")
   stroke(tab, first_stroke)

@@ -22,7 +22,7 @@ pub data Touch { id: Int, at: Vector, pixel: F64 }
 type Intent = draw(Scribble) | push(grabbed: Bump)
 
 // `bump_before` is what a push goes back to if it's interrupted.
-data Gesture { start: Touch, intent: Intent, bump_before: Bump?, has_begun: Bool = false }
+data Gesture { start: Touch, intent: Intent, bump_before: Bump?, has_begun: Bool }
 
 var gesture: Gesture? = none
 
@@ -37,7 +37,11 @@ pub live sketch: Scribble? = match @gesture {
 
 pub fn press(touch: Touch) {
   if @gesture is some(held) and held.start.id != touch.id { return }
-  @gesture = Gesture { start: touch, intent: intent_at(touch), bump_before: game.bump }
+
+  // While a figure takes more strokes, even a tap is one, so that dotting an i bumps nothing.
+  has_begun = copy game.takes_more_strokes
+  @gesture = Gesture { start: touch, intent: intent_at(touch), bump_before: game.bump, has_begun }
+  if has_begun { playback.finish() }
 }
 
 fn intent_at(touch: Touch) -> Intent {
