@@ -24,6 +24,11 @@ pub const pockets: List<Vector> = [
   Vector(width, height),
 ]
 
+// A ball that stays inside the rails can still drop into every pocket.
+claim every pocket in pockets {
+  keep_inside(pocket, ball_radius).distance_to(pocket) < pocket_radius
+}
+
 // The nearest point that's at least `margin` from every rail.
 pub fn keep_inside(point: Vector, margin: F64) -> Vector {
   Vector(point.x.clamp(margin, width - margin), point.y.clamp(margin, height - margin))

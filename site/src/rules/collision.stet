@@ -23,6 +23,15 @@ pub fn Ball.advanced(self, distance: F64) -> Ball {
 }
 
 pub fn next_contact(ball: Ball, cushions: [Segment]) -> Contact {
+  // The ball rolls straight on to the nearest thing in its way, and is reflected there.
+  spec first = nearest_hit(ball, cushions)
+  claim result.obstacle == first.0
+  claim identical(result.ball, Ball {
+    at: ball.at + ball.heading * first.1.distance,
+    heading: ball.heading.reflected(first.1.normal),
+    rolled: ball.rolled + first.1.distance,
+  })
+
   (obstacle, hit) = nearest_hit(ball, cushions)
   arrived = ball.advanced(hit.distance)
   Contact { obstacle, ball: Ball { ..arrived, heading: ball.heading.reflected(hit.normal) } }
@@ -34,10 +43,27 @@ fn nearest_hit(ball: Ball, cushions: [Segment]) -> (Obstacle, Hit) {
     if cushion_hit(ball, cushion) is some(hit) { not (hit.distance < result.1.distance) }
   }
 
-  // The cushion that's named is the one that the ball bounces off.
+  // Nor is a pocket, or a rail.
+  claim every pocket in cloth.pockets {
+    if circle_hit(ball, pocket, cloth.pocket_radius) is some(hit) {
+      not (hit.distance < result.1.distance)
+    }
+  }
+
+  claim not (rail_hit(ball).distance < result.1.distance)
+
+  // The thing that's named is the one that the ball meets.
   claim if result.0 is :cushion(index) {
     0 <= index < cushions.size and identical(cushion_hit(ball, cushions[index]), some(result.1))
   }
+
+  claim if result.0 is :pocket {
+    any pocket in cloth.pockets {
+      identical(circle_hit(ball, pocket, cloth.pocket_radius), some(result.1))
+    }
+  }
+
+  claim if result.0 is :rail { identical(result.1, rail_hit(ball)) }
 
   var obstacle = Obstacle.rail, nearest = rail_hit(ball)
   for pocket in cloth.pockets {

@@ -1,3 +1,5 @@
+import random
+
 fn eastward(x: F64, y: F64) -> Ball { Ball { at: Vector(x, y), heading: Vector(1, 0) } }
 
 fn upright(x: F64) -> Segment { Segment(Vector(x, 180), Vector(x, 220)) }
@@ -43,4 +45,82 @@ test "a ball that starts against a cushion bounces off it or leaves it, and neve
 test "a ball that's aimed at a pocket drops" {
   contact = next_contact(Ball { at: Vector(500, 200), heading: Vector(0, -1) }, [])
   expect contact.obstacle == :pocket and contact.ball.at == Vector(500, 14)
+}
+
+// Where the pockets should be. The tests below don't take that from `cloth`.
+const pocket_centers = [
+  Vector(0, 0), Vector(500, -8), Vector(1000, 0), Vector(0, 540), Vector(500, 548),
+  Vector(1000, 540),
+]
+
+test "each of the six pockets takes a ball from the middle of the table" {
+  pocket = each(pocket_centers)
+  middle = Vector(500, 270)
+  contact = next_contact(Ball { at: middle, heading: (pocket - middle).unit() }, [])
+  expect contact.obstacle == :pocket
+  expect contact.ball.at.distance_to(pocket).is_near(22.0, 1e-9)
+}
+
+test "a ball that only just reaches a pocket drops, and one that only just misses meets the rail" {
+  // The pocket's edge crosses y = 7, where the ball touches the rail, 16.09 from its middle.
+  north = Vector(0, -1)
+  expect next_contact(Ball { at: Vector(516.05, 200), heading: north }, []).obstacle == :pocket
+  expect next_contact(Ball { at: Vector(516.15, 200), heading: north }, []).obstacle == :rail
+}
+
+test "a cushion that's only just nearer than a rail or a pocket is met, and no further one is" {
+  expect next_contact(eastward(100, 200), [upright(1003.49)]).obstacle == :cushion(0)
+  expect next_contact(eastward(100, 200), [upright(1003.51)]).obstacle == :rail
+
+  ball = Ball { at: Vector(500, 200), heading: Vector(0, -1) }
+  expect next_contact(ball, [Segment(Vector(480, 3.51), Vector(520, 3.51))]).obstacle == :cushion(0)
+  expect next_contact(ball, [Segment(Vector(480, 3.49), Vector(520, 3.49))]).obstacle == :pocket
+}
+
+// How far the ball could go in any direction without touching something, and what that thing is.
+fn room_at(at: Vector, cushions: [Segment]) -> (F64, Obstacle) {
+  var rooms: List<(F64, Obstacle)> = []
+  for gap in [at.x, 1000.0 - at.x, at.y, 540.0 - at.y] { rooms.push((gap - 7.0, :rail)) }
+  for pocket in pocket_centers { rooms.push((pocket.distance_to(at) - 22.0, :pocket)) }
+  for i, cushion in cushions { rooms.push((cushion.distance_to(at) - 10.5, :cushion(i))) }
+  rooms.min_by(room => room.0) else panic("there's always a rail")
+}
+
+// A slow model, which solves no equation. It rolls by as much room as it has, until it has none.
+fn creep(ball: Ball, cushions: [Segment]) -> (Vector, Obstacle) {
+  var at = ball.at
+  loop {
+    (room, obstacle) = room_at(at, cushions)
+    if room < 1e-9 { return (at, obstacle) }
+    at = at + ball.heading * room
+  }
+}
+
+test "the next contact is the one that a creeping ball finds" (seed: u32) {
+  var rng = random.new(seed)
+  cushions = List.filled_by(rng.below(12), _ => {
+    from = Vector(rng.float() * 1000.0, rng.float() * 540.0)
+    Segment(from, from + Vector(rng.normal(), rng.normal()) * 25.0)
+  })
+
+  // Each ball is aimed near a pocket or a cushion's end, where two answers are close.
+  for target in pocket_centers[..] + cushions.map(cushion => cushion.to) {
+    at = Vector(rng.float() * 1000.0, rng.float() * 540.0)
+    if room_at(at, cushions).0 < 0.001 { continue }
+    ball = Ball { at, heading: (target + Vector(rng.normal(), rng.normal()) * 15.0 - at).unit() }
+    contact = next_contact(ball, cushions)
+    (end, obstacle) = creep(ball, cushions)
+    expect contact.obstacle == obstacle and contact.ball.at.distance_to(end) < 1e-4
+  }
+}
+
+test "each rail sends the ball back at the angle that it came in" {
+  (heading, after) = each(
+    (Vector(0.96, 0.28), Vector(-0.96, 0.28)),
+    (Vector(-0.96, 0.28), Vector(0.96, 0.28)),
+    (Vector(0.6, 0.8), Vector(0.6, -0.8)),
+    (Vector(0.6, -0.8), Vector(0.6, 0.8)),
+  )
+  contact = next_contact(Ball { at: Vector(500, 270), heading }, [])
+  expect contact.obstacle == :rail and is_near(contact.ball.heading, after)
 }
