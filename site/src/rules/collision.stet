@@ -32,6 +32,9 @@ pub fn next_contact(ball: Ball, cushions: [Segment]) -> Contact {
     rolled: ball.rolled + first.1.distance,
   })
 
+  // It never rolls backward.
+  claim result.ball.rolled.is_nan() or ball.rolled <= result.ball.rolled
+
   (obstacle, hit) = nearest_hit(ball, cushions)
   arrived = ball.advanced(hit.distance)
   Contact { obstacle, ball: Ball { ..arrived, heading: ball.heading.reflected(hit.normal) } }
@@ -64,6 +67,9 @@ fn nearest_hit(ball: Ball, cushions: [Segment]) -> (Obstacle, Hit) {
   }
 
   claim if result.0 is :rail { identical(result.1, rail_hit(ball)) }
+
+  // It isn't behind the ball.
+  claim not (result.1.distance < 0.0)
 
   var obstacle = Obstacle.rail, nearest = rail_hit(ball)
   for pocket in cloth.pockets {

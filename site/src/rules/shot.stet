@@ -17,6 +17,17 @@ pub type Shot {
   pub readonly contacts: List<Contact>,
   pub readonly rest: Ball,
 }
+  claim are_in_order(@contacts)
+  // By the time that the ball stops, it has made them all.
+  claim every contact in @contacts { not (contact.ball.rolled > @rest.rolled) }
+
+// The contacts are listed as they happen. Only a setup that isn't made of numbers can give a NaN.
+spec fn are_in_order(contacts: [Contact]) -> Bool {
+  every later in 0..contacts.size {
+    contacts[later].ball.rolled.is_nan()
+      or every earlier in 0..later { contacts[earlier].ball.rolled <= contacts[later].ball.rolled }
+  }
+}
 
 // The ball as it sets off, after this many of the contacts.
 spec fn ball_after(start: Ball, contacts: [Contact], count: Int) -> Ball {
@@ -39,9 +50,20 @@ pub fn roll(setup: Setup) -> Shot {
   // No contact is left off the end, unless the ball has dropped or is wedged.
   spec last = ball_after(setup.ball, result.contacts, result.contacts.size)
   claim result.is_pocketed()
-    or result.contacts.size == setup.cushions.size + spare_contacts
+    or result.contacts.size == setup.cushions.size + 200
     or (next_contact(last, setup.cushions).ball.rolled > setup.range
       and identical(result.rest, last.advanced(setup.range - last.rolled)))
+
+  // The ball touches nothing that's out of its range, and never comes back out of a pocket.
+  claim every i, contact in result.contacts {
+    not (contact.ball.rolled > setup.range)
+      and (contact.obstacle != :pocket or i == result.contacts.size - 1)
+  }
+
+  // One that has dropped or is wedged stays where it last touched.
+  claim if result.is_pocketed() or result.contacts.size == setup.cushions.size + 200 {
+    identical(result.rest, last)
+  }
 
   var contacts = List<Contact>(), ball = setup.ball
   while contacts.size < setup.cushions.size + spare_contacts {
@@ -59,14 +81,29 @@ pub fn roll(setup: Setup) -> Shot {
   Shot { start: setup.ball, contacts, rest: ball }
 }
 
-pub fn Shot.is_pocketed(self) -> Bool { @contacts.last()?.obstacle == :pocket }
+pub fn Shot.is_pocketed(self) -> Bool {
+  claim result == (@contacts.size > 0 and @contacts[@contacts.size - 1].obstacle == :pocket)
+
+  @contacts.last()?.obstacle == :pocket
+}
 
 // The contacts that the ball has made by the time it has rolled this far.
 pub fn Shot.contacts_by(self, rolled: F64) -> List<Contact> {
+  // They're the first so many, which lets the page go by their count.
+  claim result.size <= @contacts.size and identical(result, @contacts[..result.size])
+  claim every i, contact in @contacts { (i < result.size) == (contact.ball.rolled <= rolled) }
+
   @contacts.filter(contact => contact.ball.rolled <= rolled)
 }
 
 pub fn Shot.ball_at(self, rolled: F64) -> Ball {
+  // Until it stops, the ball is on the straight line from its latest contact.
+  spec from = ball_after(@start, @contacts, @contacts_by(rolled).size)
+  claim identical(
+    result.at,
+    if rolled >= @rest.rolled { @rest.at } else { from.at + from.heading * (rolled - from.rolled) },
+  )
+
   if rolled >= @rest.rolled { return @rest }
   latest = @contacts_by(rolled).last()?.ball else @start
   latest.advanced(rolled - latest.rolled)
@@ -74,18 +111,14 @@ pub fn Shot.ball_at(self, rolled: F64) -> Ball {
 
 // The chalk that the ball has left by the time it has rolled this far.
 pub fn Shot.chalk(self, rolled: F64) -> List<Vector> {
-  // Between its two ends, the line only bends where the ball touched something.
-  claim every i in 1..result.size - 1 {
-    any contact in @contacts { identical(result[i], contact.ball.at) }
-  }
-
-  // It starts where the ball did, and goes through every contact that's been made.
+  // It starts where the ball did, and ends where the ball is.
+  claim 2 <= result.size <= @contacts.size + 2
   claim identical(result[0], @start.at)
-  claim every contact in @contacts {
-    if contact.ball.rolled <= rolled {
-      any point in result { identical(point, contact.ball.at) }
-    }
-  }
+  claim identical(result[result.size - 1], @ball_at(rolled).at)
+
+  // Between those it has the contacts, in order: each one that's been made, and none that hasn't.
+  claim every i in 1..result.size - 1 { identical(result[i], @contacts[i - 1].ball.at) }
+  claim every i, contact in @contacts { (i < result.size - 2) == (contact.ball.rolled <= rolled) }
 
   [@start.at] + @contacts_by(rolled).map(contact => contact.ball.at) + [@ball_at(rolled).at]
 }

@@ -82,3 +82,15 @@ test "the ball turns only where it touches something, and then as light does" (s
     before = after
   }
 }
+
+type Distance = Int where 0 <= it <= 2100
+
+test "at any moment, the chalk is as long as the way that the ball has come" (
+  seed: u32,
+  rolled: Distance,
+) {
+  shot = roll(cluttered_table(seed))
+  length = runs_through(shot.chalk(F64(rolled))).sum(run => run.length())
+  expect length.is_near(min(F64(rolled), shot.rest.rolled), 1e-6)
+  expect shot.is_pocketed() or shot.rest.rolled.is_near(2000.0, 1e-6)
+}
