@@ -4,9 +4,12 @@ import ./cushion { Cushion }
 import ./fitting { fit_cushions }
 import ./routing { place_corners }
 import ./segment { runs_through }
-import ./shot { Setup, roll }
+import ./shot { Setup, Shot, roll }
 import ./vector { Vector }
 import ./verdict { is_as_planned, judge }
+
+// The chalk may miss a corner by this much, which is for rounding and is too little to see.
+const most_drift = 0.01
 
 // A corner of the figure, and where the route has it. `placed` is none if it was dropped.
 pub data Corner { drawn: Vector, placed: Vector? }
@@ -35,6 +38,47 @@ pub type Plan {
   claim identical(@setup.cushions, @cushions.map(cushion => cushion.spine()))
   // Until something is bumped, the ball hits every cushion in order, and nothing else.
   claim is_as_planned(roll(@setup).contacts, @cushions.size)
+  // The ball is aimed along the first run, and is hit just hard enough to finish the last.
+  claim identical(@setup.ball, Ball { at: @route[0], heading: (@route[1] - @route[0]).unit() })
+  claim identical(@setup.range, runs_through(@route).sum(run => run.length()))
+  // The chalk that it leaves is the route, point for point.
+  claim is_traced(@route, finished_chalk(@setup))
+  // So no corner is missing from the chalk without a mark to say so.
+  claim has_kept_corners(@corners, finished_chalk(@setup))
+
+spec fn finished_chalk(setup: Setup) -> [Vector] {
+  shot = roll(setup)
+  shot.chalk(shot.rest.rolled)
+}
+
+spec fn is_traced(route: [Vector], chalk: [Vector]) -> Bool {
+  chalk.size == route.size and every i in 0..route.size { chalk[i].distance_to(route[i]) <= 0.01 }
+}
+
+spec fn has_kept_corners(corners: [Corner], chalk: [Vector]) -> Bool {
+  every corner in corners {
+    if corner.fate() is :kept {
+      any point in chalk { point.distance_to(corner.drawn) <= 0.01 }
+    }
+  }
+}
+
+proof fn tracing_keeps_corners(corners: [Corner], route: [Vector], chalk: [Vector]) {
+  require identical(route, corners.filter_map(corner => corner.placed)), is_traced(route, chalk)
+  claim has_kept_corners(corners, chalk)
+
+  prove every corner in corners {
+    if corner.fate() is :kept {
+      any point in chalk { point.distance_to(corner.drawn) <= 0.01 }
+    }
+  } by {
+    prove route.has(corner.drawn)
+    if route.find(corner.drawn) is some(i) {
+      prove chalk[i].distance_to(route[i]) <= 0.01
+      prove chalk[i].distance_to(corner.drawn) <= 0.01
+    }
+  }
+}
 
 // This is none if the figure is too small to have a run.
 pub fn Plan.of(figure: [Vector]) -> Plan? {
@@ -53,8 +97,18 @@ pub fn Plan.of(figure: [Vector]) -> Plan? {
   setup = line_up(route, cushions)
 
   // The planner works by geometry, and the ball has the last word.
-  if judge(roll(setup).contacts, cushions.size) is not :complete { return none }
+  shot = roll(setup)
+  if judge(shot.contacts, cushions.size) is not :complete { return none }
+  if not follows(shot, route) { return none }
+  proof tracing_keeps_corners(corners, route, shot.chalk(shot.rest.rolled))
   Plan { corners, route, cushions, setup }
+}
+
+// The right contacts aren't enough, since a ball could make them all and still miss a corner.
+fn follows(shot: Shot, route: [Vector]) -> Bool {
+  chalk = shot.chalk(shot.rest.rolled)
+  chalk.size == route.size
+    and every i in 0..route.size { chalk[i].distance_to(route[i]) <= most_drift }
 }
 
 fn line_up(route: [Vector], cushions: [Cushion]) -> Setup {

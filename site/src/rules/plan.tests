@@ -74,3 +74,12 @@ test "a figure on a grid is traced" (first: (u8, u8), rest: List<(u8, u8)>) {
   cells = [first] + rest[..min(rest.size, 20)] + [(u8(1), u8(1))]
   expect_traced(planned(cells.map(((x, y)) => Vector(F64(x % 5), F64(y % 4)) * 50.0)))
 }
+
+test "a shot that makes every contact but misses a corner doesn't follow its route" {
+  plan = planned(star())
+  expect follows(roll(plan.setup), star())
+
+  soft = roll(Setup { ..plan.setup, range: plan.setup.range - 0.02 })
+  expect judge(soft.contacts, 4) == :complete and not follows(soft, star())
+  expect not follows(roll(plan.setup), star()[..5])
+}

@@ -40,6 +40,11 @@ fn Segment.divides(self, other: Segment) -> Bool {
 
 // The runs that join each point to the next.
 pub fn runs_through(points: [Vector]) -> List<Segment> {
+  claim result.size == max(points.size - 1, 0)
+  claim every i, run in result {
+    identical(run, Segment { from: points[i], to: points[i + 1] })
+  }
+
   List.filled_by(max(points.size - 1, 0), i => Segment(points[i], points[i + 1]))
 }
 
