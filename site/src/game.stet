@@ -2,7 +2,7 @@
 import router
 import extra/undo
 import ./playback
-import ./rules/bump { Bump, set_up, shoot }
+import ./rules/bump { Bump, shoot }
 import ./rules/link
 import ./rules/plan { Plan }
 import ./rules/reduction { reduce }
@@ -42,7 +42,7 @@ pub live plan: Plan? = Plan.of(@drawing.figure)
 pub live shot: Shot? = @plan.map(it => shoot(it, @bump))
 
 // The cushions as they stand, with the bump.
-pub live spines: List<Segment> = @plan.map(it => set_up(it, @bump).cushions) else []
+pub live spines: List<Segment> = @shot?.cushions else []
 
 // How far the ball has come on the screen, and how many contacts it has made on the way.
 pub live rolled = (@shot?.rest.rolled else 0.0) * playback.share_rolled

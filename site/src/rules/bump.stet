@@ -16,8 +16,10 @@ pub type Twist = Int where -most_twist <= it <= most_twist
 
 pub data Bump { cushion: Int, twist: Twist = 0, slide: Vector = Vector {} }
 
-// The cushion stays near its place, and on the cloth.
+// The cushion stays near its place, with its anchor on the cloth. An end may overhang a rail.
 pub fn Bump.applied_to(self, cushion: Cushion) -> Cushion {
+  claim result.back == cushion.back and result.forward == cushion.forward
+
   angle = F64(@twist).to_radians()
   Cushion {
     ..cushion,
@@ -29,12 +31,20 @@ pub fn Bump.applied_to(self, cushion: Cushion) -> Cushion {
 pub fn Bump.limited_slide(self) -> Vector { @slide.unit() * min(@slide.length(), furthest_slide) }
 
 // The table as it stands.
-pub fn set_up(plan: Plan, bump: Bump?) -> Setup {
+fn set_up(plan: Plan, bump: Bump?) -> Setup {
   // The ball is struck just as it was, and every other cushion stays where it was.
   claim identical(result, Setup { ..plan.setup, cushions: result.cushions })
   claim result.cushions.size == plan.setup.cushions.size
   claim every i in 0..result.cushions.size {
     bump?.cushion == i or identical(result.cushions[i], plan.setup.cushions[i])
+  }
+
+  // The bumped one is where the bump puts it.
+  claim if bump is some(knock) and 0 <= knock.cushion < plan.cushions.size {
+    identical(
+      result.cushions[knock.cushion],
+      knock.applied_to(plan.cushions[knock.cushion]).spine(),
+    )
   }
 
   var setup = plan.setup
@@ -46,6 +56,9 @@ pub fn set_up(plan: Plan, bump: Bump?) -> Setup {
 }
 
 pub fn shoot(plan: Plan, bump: Bump?) -> Shot {
+  // The ball is rolled on the table as it stands, bump and all.
+  claim identical(result, roll(set_up(plan, bump)))
+
   // Once the cushion is restored, the replay is the very same shot, and so it's complete.
   claim if bump is none {
     identical(result, roll(plan.setup)) and is_as_planned(result.contacts, plan.cushions.size)

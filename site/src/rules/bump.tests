@@ -58,3 +58,23 @@ test "the nearest cushion is picked, and only if it's close" {
   expect cushion_near(spines, Vector(20, 40), 15) is none
   expect cushion_near([], Vector(20, 12), 15) is none
 }
+
+test "a bumped cushion turns by its twist and slides by its slide, for up to 60 units" (
+  which: u8,
+  twist: Twist,
+  x: Offset,
+  y: Offset,
+) {
+  plan = planned(points([(300, 400), (450, 120), (600, 400), (230, 200), (670, 200), (300, 400)]))
+  index = Int(which % 4)
+  slide = Vector(F64(x), F64(y))
+  before = plan.setup.cushions[index]
+  after = shoot(plan, Bump { cushion: index, twist, slide }).cushions[index]
+
+  (was, now) = (before.direction(), after.direction())
+  expect was.cross(now).atan2(was.dot(now)).to_degrees().is_near(F64(twist), 1e-6)
+  expect after.length().is_near(40.0, 1e-6)
+
+  moved = (after.from + after.to - before.from - before.to) / 2.0
+  expect moved.distance_to(slide * (60.0 / max(slide.length(), 60.0))) < 1e-6
+}

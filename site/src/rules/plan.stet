@@ -106,6 +106,8 @@ pub fn Plan.of(figure: [Vector]) -> Plan? {
 
 // The right contacts aren't enough, since a ball could make them all and still miss a corner.
 fn follows(shot: Shot, route: [Vector]) -> Bool {
+  claim result == is_traced(route, shot.chalk(shot.rest.rolled))
+
   chalk = shot.chalk(shot.rest.rolled)
   chalk.size == route.size
     and every i in 0..route.size { chalk[i].distance_to(route[i]) <= most_drift }

@@ -11,12 +11,18 @@ const spare_contacts = 200
 // The table before the strike. The ball is hit just hard enough to roll for `range`.
 pub data Setup { cushions: List<Segment>, ball: Ball, range: F64 }
 
-// Only `roll` can make one. `rest` is the ball where it stopped.
+// Only `roll` can make one. `rest` is the ball where it stopped. It keeps the cushions that it was
+// played among, so that the page can draw those and no others.
 pub type Shot {
+  pub readonly cushions: List<Segment>,
   pub readonly start: Ball,
   pub readonly contacts: List<Contact>,
   pub readonly rest: Ball,
 }
+  // Each contact is the first thing in the ball's way after the one before.
+  claim every i, contact in @contacts {
+    identical(contact, next_contact(ball_after(@start, @contacts, i), @cushions))
+  }
   claim are_in_order(@contacts)
   // By the time that the ball stops, it has made them all.
   claim every contact in @contacts { not (contact.ball.rolled > @rest.rolled) }
@@ -37,15 +43,7 @@ spec fn ball_after(start: Ball, contacts: [Contact], count: Int) -> Ball {
 }
 
 pub fn roll(setup: Setup) -> Shot {
-  claim identical(result.start, setup.ball)
-
-  // Each contact is the first thing in the ball's way after the one before.
-  claim every i in 0..result.contacts.size {
-    identical(
-      result.contacts[i],
-      next_contact(ball_after(setup.ball, result.contacts, i), setup.cushions),
-    )
-  }
+  claim identical(result.start, setup.ball) and identical(result.cushions, setup.cushions)
 
   // No contact is left off the end, unless the ball has dropped or is wedged.
   spec last = ball_after(setup.ball, result.contacts, result.contacts.size)
@@ -78,7 +76,7 @@ pub fn roll(setup: Setup) -> Shot {
     if contact.obstacle is :pocket { break }
   }
 
-  Shot { start: setup.ball, contacts, rest: ball }
+  Shot { cushions: setup.cushions, start: setup.ball, contacts, rest: ball }
 }
 
 pub fn Shot.is_pocketed(self) -> Bool {

@@ -75,7 +75,7 @@ view Cushions(plan: Plan, shot: Shot) {
 
   for i, cushion in plan.cushions key i {
     <CushionPiece
-      spine={game.spines[i]}
+      spine={shot.cushions[i]}
       fit={cushion.fit()}
       turn={F64(i) / F64(plan.cushions.size)}
       is_bumped={game.bump?.cushion == i}
