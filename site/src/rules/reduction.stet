@@ -6,11 +6,53 @@ import ./vector { Vector }
 pub const tolerance = 8.0
 
 // The scribble's two ends, and the corners between them.
-pub fn reduce(scribble: [Vector]) -> List<Vector> { corner_indexes(scribble).map(i => scribble[i]) }
+pub fn reduce(scribble: [Vector]) -> List<Vector> {
+  // The corners are points of the scribble, in the order drawn, and they include both ends.
+  spec kept = corner_indexes(scribble)
+  claim result.size == kept.size
+  claim every i, index in kept {
+    0 <= index < scribble.size and identical(result[i], scribble[index])
+  }
+
+  claim identical(result.first(), scribble.first()) and identical(result.last(), scribble.last())
+
+  // Each point between two corners is close to the run that joins them.
+  claim every i in 1..result.size {
+    every between in kept[i - 1] + 1..kept[i] {
+      Segment(result[i - 1], result[i]).distance_to(scribble[between]) <= 8.0
+    }
+  }
+
+  // So no part of what was drawn is lost.
+  claim every point in scribble { is_covered(result, point) }
+
+  indexes = corner_indexes(scribble)
+  corners = indexes.map(i => scribble[i])
+
+  // A point is either the next corner, or on the way to it.
+  prove every at in 0..scribble.size { is_covered(corners, scribble[at]) } by {
+    if indexes.find_where(index => index >= at) is some(next) {
+      prove if indexes[next] == at {
+        identical(corners[next], scribble[at])
+      } else {
+        next > 0 and Segment(corners[next - 1], corners[next]).distance_to(scribble[at]) <= 8.0
+      }
+    }
+  }
+
+  corners
+}
+
+spec fn is_covered(corners: [Vector], point: Vector) -> Bool {
+  (any corner in corners { identical(corner, point) }) or any i in 1..corners.size {
+    Segment(corners[i - 1], corners[i]).distance_to(point) <= 8.0
+  }
+}
 
 // Takes out the point that matters least, again and again, until every one that's left matters.
 fn corner_indexes(scribble: [Vector]) -> List<Int> {
   claim if scribble.size > 0 { result.first() == 0 and result.last() == scribble.size - 1 }
+  claim every i in 1..result.size { result[i - 1] < result[i] }
   claim every i in 1..result.size { can_join(scribble, result[i - 1], result[i]) }
 
   var kept = List.filled_by(scribble.size, i => i)

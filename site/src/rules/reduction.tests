@@ -41,3 +41,15 @@ test "every point of a scribble is close to a run" (corners: List<(u8, u8)>, see
   runs = runs_through(reduce(scribble))
   for point in scribble { expect runs.any(run => run.distance_to(point) <= 8.000001) }
 }
+
+test "no corner is left that one straight run could do without" (
+  corners: List<(u8, u8)>,
+  seed: u32,
+) {
+  scribble = by_hand(corners.map(((x, y)) => Vector(F64(x), F64(y))), seed)
+  kept = corner_indexes(scribble)
+  for i in 2..kept.size {
+    shortcut = Segment(scribble[kept[i - 2]], scribble[kept[i]])
+    expect scribble[kept[i - 2]..kept[i]].any(point => shortcut.distance_to(point) > 8.0)
+  }
+}
