@@ -1,4 +1,5 @@
 import random
+import ./figures { pocket_centers }
 
 fn eastward(x: F64, y: F64) -> Ball { Ball { at: Vector(x, y), heading: Vector(1, 0) } }
 
@@ -46,12 +47,6 @@ test "a ball that's aimed at a pocket drops" {
   contact = next_contact(Ball { at: Vector(500, 200), heading: Vector(0, -1) }, [])
   expect contact.obstacle == :pocket and contact.ball.at == Vector(500, 14)
 }
-
-// Where the pockets should be. The tests below don't take that from `cloth`.
-const pocket_centers = [
-  Vector(0, 0), Vector(500, -8), Vector(1000, 0), Vector(0, 540), Vector(500, 548),
-  Vector(1000, 540),
-]
 
 test "each of the six pockets takes a ball from the middle of the table" {
   pocket = each(pocket_centers)

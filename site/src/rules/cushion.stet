@@ -37,15 +37,22 @@ pub fn Cushion.spine(self) -> Segment {
 }
 
 pub fn Cushion.fit(self) -> Fit {
+  claim (result is :shortened) == (@back + @forward < 40)
+  claim (result is :shifted) == (@back + @forward >= 40 and @back != @forward)
+
   if @length() < full_length { return :shortened }
   if @back == @forward { :full } else { :shifted }
 }
 
 pub fn blocks(spine: Segment, run: Segment) -> Bool {
+  claim result == spine.is_within(12.0, run)
+
   spine.is_within(cloth.reach + clearance, run)
 }
 
 pub fn overlap(spine: Segment, other: Segment) -> Bool {
+  claim result == spine.is_within(8.5, other)
+
   spine.is_within(2.0 * cloth.cushion_radius + clearance, other)
 }
 

@@ -3,6 +3,12 @@ import random
 import ./cloth
 import ./vector { Vector }
 
+// Where the pockets should be, written out so that a test doesn't take it from `cloth`.
+pub const pocket_centers = [
+  Vector(0, 0), Vector(500, -8), Vector(1000, 0), Vector(0, 540), Vector(500, 548),
+  Vector(1000, 540),
+]
+
 pub fn points(pairs: [(Int, Int)]) -> List<Vector> { pairs.map(((x, y)) => Vector(F64(x), F64(y))) }
 
 pub fn star() -> List<Vector> {

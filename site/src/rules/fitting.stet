@@ -13,11 +13,24 @@ pub fn fit_cushions(route: [Vector]) -> List<Cushion> {
   require route.size >= 2
   claim result.size == route.size - 2
 
+  // Each cushion is its corner's stub with longer arms, and is no more than 40 long.
+  claim every i, cushion in result {
+    is_grown_from(Cushion.stub(route[i], route[i + 1], route[i + 2]), cushion)
+  }
+
+  // A stub's room is for routing to find. One that has grown is in nothing's way.
+  claim are_clear(result, runs_through(route))
+  claim are_apart(result)
+
   runs = runs_through(route)
   var cushions =
     List.filled_by(route.size - 2, i => Cushion.stub(route[i], route[i + 1], route[i + 2]))
   for _ in 0..full_length / growth {
+    invariant are_clear(cushions, runs) and are_apart(cushions)
+
     for i in 0..cushions.size {
+      invariant are_clear(cushions, runs) and are_apart(cushions)
+
       try_size(edit cushions, i, Cushion { ..cushions[i], back: cushions[i].back + growth }, runs)
       try_size(
         edit cushions,
@@ -31,24 +44,80 @@ pub fn fit_cushions(route: [Vector]) -> List<Cushion> {
   cushions
 }
 
+spec fn is_stub(cushion: Cushion) -> Bool { cushion.back == 4 and cushion.forward == 4 }
+
+spec fn is_grown_from(stub: Cushion, cushion: Cushion) -> Bool {
+  identical(cushion, Cushion { ..stub, back: cushion.back, forward: cushion.forward })
+    and cushion.back >= 4
+    and cushion.forward >= 4
+    and cushion.back + cushion.forward <= 40
+}
+
+spec fn are_clear(cushions: [Cushion], runs: [Segment]) -> Bool {
+  every index, cushion in cushions { is_stub(cushion) or is_clear(cushion.spine(), index, runs) }
+}
+
+// Its ends are on the cloth, and it's out of the ball's reach from every run but its own two.
+spec fn is_clear(spine: Segment, index: Int, runs: [Segment]) -> Bool {
+  opaque
+
+  is_on_cloth(spine.from) and is_on_cloth(spine.to) and every i, run in runs {
+    i == index or i == index + 1 or not spine.is_within(12.0, run)
+  }
+}
+
+// All of a cushion's round end is inside the rails, and none of it is over a pocket.
+spec fn is_on_cloth(end: Vector) -> Bool {
+  3.5 <= end.x <= 996.5
+    and 3.5 <= end.y <= 536.5
+    and every pocket in cloth.pockets { pocket.distance_to(end) >= 25.5 }
+}
+
+// The gap between two cushions is measured from whichever of them grew last.
+spec fn are_apart(cushions: [Cushion]) -> Bool {
+  every i, one in cushions {
+    every j, other in cushions {
+      i == j or (is_stub(one) and is_stub(other)) or keeps_off(one, other) or keeps_off(other, one)
+    }
+  }
+}
+
+spec fn keeps_off(one: Cushion, other: Cushion) -> Bool {
+  opaque
+
+  not one.spine().is_within(8.5, other.spine())
+}
+
 fn try_size(edit cushions: List<Cushion>, index: Int, take longer: Cushion, runs: [Segment]) {
+  claim if are_clear(old cushions, runs) { are_clear(cushions, runs) }
+  claim if are_apart(old cushions) { are_apart(cushions) }
+
   spine = longer.spine()
   if longer.length() > full_length or not has_room(spine.from) or not has_room(spine.to) { return }
 
   // A cushion's own two runs end at its face, so it's never in their way.
   for i, run in runs {
+    invariant every done in 0..i {
+      done == index or done == index + 1 or not spine.is_within(12.0, runs[done])
+    }
+
     if i != index and i != index + 1 and blocks(spine, run) { return }
   }
 
   for i, other in cushions {
+    invariant every done in 0..i { done == index or keeps_off(longer, cushions[done]) }
+
     if i != index and overlap(spine, other.spine()) { return }
   }
 
+  prove is_clear(spine, index, runs)
   cushions[index] = longer
 }
 
 // Whether a cushion's end can stand here, inside the rails and clear of the pockets.
 fn has_room(end: Vector) -> Bool {
+  claim result == is_on_cloth(end)
+
   radius = cloth.cushion_radius
   radius <= end.x <= cloth.width - radius
     and radius <= end.y <= cloth.height - radius
