@@ -1,3 +1,6 @@
+import random
+import ./segment { runs_through }
+
 fn route(points: [(Int, Int)]) -> Route {
   Route.through(points.map(((x, y)) => Vector(F64(x), F64(y))))
 }
@@ -33,4 +36,49 @@ test "moving or removing a stop aims its neighbors' cushions again" {
   changed.remove(0)
   fresh = route([(400, 100), (500, 300), (100, 400)])
   expect changed.stops.map(stop => stop.stub) == fresh.stops.map(stop => stop.stub)
+}
+
+// A slow model, which aims every cushion afresh and tries every pair.
+fn has_clash(line: [Vector]) -> Bool {
+  runs = runs_through(line)
+  stubs = List.filled_by(max(line.size - 2, 0), i => {
+    Cushion.stub(line[i], line[i + 1], line[i + 2]).spine()
+  })
+
+  if runs.any(run => run.length() < 10.0) { return true }
+  for i, stub in stubs {
+    if runs[i].direction().dot(runs[i + 1].direction()) > 0.9962 { return true }
+    if stubs[..i].any(other => other.is_within(8.5, stub)) { return true }
+    if (runs[..i] + runs[i + 2..]).any(run => stub.is_within(12, run)) { return true }
+  }
+
+  false
+}
+
+test "after any change, a route has a clash just when a slow search finds one" (seed: u32) {
+  var rng = random.new(seed), line = List<Vector>(), changed = Route.through([])
+  for _ in 0..30 {
+    at = Vector(rng.float(), rng.float()) * 200.0
+    was_clear = not has_clash(line)
+    index = rng.below(line.size + 1)
+    if index < line.size and not was_clear and rng.below(3) > 0 {
+      changed.remove(index)
+      _ = line.remove(index)
+    } else {
+      if index < line.size and rng.below(3) == 0 {
+        changed.move(index, at)
+        line[index] = at
+      } else {
+        changed.insert(index, 0, at)
+        line.insert(index, at)
+      }
+
+      // The planner only looks around the stop that it changed, so any new clash has to be there.
+      if was_clear {
+        expect (changed.clashes_around(index, enough: 1) > 0) == has_clash(line)
+      }
+    }
+
+    expect (changed.first_clash() is not none) == has_clash(line)
+  }
 }

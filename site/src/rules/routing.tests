@@ -59,3 +59,31 @@ test "no corner that moved or was dropped could simply be put back" (
     expect Route.through(restored.filter_map(place => place)).first_clash() is not none
   }
 }
+
+test "every corner ends up 30 from the rails, and one that was drawn nearer only comes in so far" (
+  seed: u32,
+  size: FewCorners,
+  stride: Stride,
+) {
+  figure = tangle(seed, size, F64(stride))
+  for i, place in place_corners(figure) {
+    at = place else continue
+    home = Vector(figure[i].x.clamp(30.0, 970.0), figure[i].y.clamp(30.0, 510.0))
+    expect 30.0 <= at.x <= 970.0 and 30.0 <= at.y <= 510.0 and at.distance_to(home) < 36.001
+  }
+}
+
+test "a corner is only dropped if moving it by up to 36 is no help" (seed: u32) {
+  figure = tangle(seed, 24, 6)
+  places = place_corners(figure)
+  for i, drawn in figure {
+    if places[i] is not none { continue }
+    for distance in [3.0, 6.0, 10.0, 15.0, 21.0, 28.0, 36.0] {
+      for way in [Vector(1, 0), Vector(0, 1), Vector(-1, 0), Vector(0, -1)] {
+        var restored = copy places
+        restored[i] = within_margin(within_margin(drawn) + way * distance)
+        expect Route.through(restored.filter_map(place => place)).first_clash() is not none
+      }
+    }
+  }
+}
