@@ -1,10 +1,19 @@
 // What the page's tests do at the table, and what they read from it. Places are on the cloth.
-import test_tabs { BrowserTab, css }
+import test_tabs { BrowserTab, css, open_blank_tab }
+import ./rules/link
 import ./rules/vector { Vector }
 
 pub const table_top = css("svg.play")
 
 pub const star = [(300, 450), (450, 50), (600, 450), (230, 200), (670, 200), (300, 450)]
+
+// Opens a figure by its link, with its shot already played and nothing still fading in.
+pub fn open_finished(figure: [Vector]) -> BrowserTab {
+  tab = open_blank_tab()
+  tab.set_reduced_motion(true)
+  tab.visit("/#{link.encode(figure)}")
+  tab
+}
 
 pub fn point_at(tab: BrowserTab, place: (Int, Int)) {
   tab.point_at(table_top, F64(place.0), F64(place.1))
@@ -41,6 +50,17 @@ pub fn numbers_in(tab: BrowserTab, selector: Str, attribute: Str) -> List<F64> {
 pub fn points_in(tab: BrowserTab, selector: Str, attribute: Str) -> List<Vector> {
   numbers = numbers_in(tab, selector, attribute)
   List.filled_by(numbers.size / 2, i => Vector(numbers[2 * i], numbers[2 * i + 1]))
+}
+
+// The middle of everything that matches, where the browser has really laid it out.
+pub fn centers_of(tab: BrowserTab, selector: Str) -> List<Vector> {
+  frame = tab.bounding_box(table_top)
+  tab.bounding_boxes(css(selector)).map(box => {
+    pixels = Vector(box.x + box.width / 2.0 - frame.x, box.y + box.height / 2.0 - frame.y)
+
+    // The picture is the cloth, with a rail of 42 all around it.
+    pixels * (1084.0 / frame.width) - Vector(42, 42)
+  })
 }
 
 pub fn chalk(tab: BrowserTab) -> List<Vector> { points_in(tab, ".chalk .core", "points") }

@@ -1,5 +1,6 @@
 import test_tabs { css, open_tab }
-import ../player { chalk, follows, points_in, star, trace_out }
+import ../player { centers_of, chalk, follows, open_finished, points_in, star, trace_out }
+import ../rules/figures { tangle }
 
 with test_tabs
 
@@ -43,4 +44,47 @@ test "cushions that were shifted or shortened are counted apart" {
   trace_out(tab, [(40, 300), (300, 400), (40, 425), (500, 425)])
   expect tab.count(css(".cushion.shifted")) == 1
   expect tab.texts(css(".key li"))[2..] == ["1 cushion shifted", "0 cushions shortened"]
+}
+
+// With no two corners in one place, it's plain which corner a mark is for.
+fn without_repeats(figure: [Vector]) -> List<Vector> {
+  List
+    .filled_by(figure.size, i => i)
+    .filter(i => not figure[..i].has(figure[i]))
+    .map(i => figure[i])
+}
+
+// This reads only the page, and knows nothing of the plan.
+test "every corner has a cross, a ring that leads to the chalk, or the chalk itself" {
+  set_time_limit(120s)
+  (size, stride) = each((40, 8.0), (200, 60.0), (2000, 150.0))
+  figure = without_repeats(tangle(1, size, stride))
+  tab = open_finished(figure)
+  line = chalk(tab)
+  crosses = centers_of(tab, ".play .dropped")
+  rings = centers_of(tab, ".play .moved circle")
+
+  var dropped = 0, moved = 0, chalked = 0
+  for corner in figure {
+    if crosses.get(dropped) is some(cross) and cross.distance_to(corner) < 0.2 {
+      dropped += 1
+      continue
+    }
+
+    if rings.get(moved) is some(ring) and ring.distance_to(corner) < 0.2 {
+      moved += 1
+      lead = points_in(tab, ".marks .moved:nth-of-type({moved}) path", "d")
+      expect lead[0] == corner and lead[1] != corner
+      expect lead[1].distance_to(line[chalked]) < 0.15
+    } else {
+      expect line[chalked] == corner
+    }
+
+    chalked += 1
+  }
+
+  expect (dropped, moved, chalked) == (crosses.size, rings.size, line.size)
+  expect dropped > 1 and moved > 1
+  expect tab.texts(css(".key li"))[..2]
+    == ["{moved} corners moved", "{dropped.with_commas()} corners dropped"]
 }
