@@ -1,0 +1,108 @@
+// These read the cushions, the pockets, the chalk and the call off the page, and check that they
+// tell one story. They use none of the code that plans or rolls a shot.
+import test_tabs { BrowserTab, css, open_tab }
+import ../player { call, centers_of, chalk, numbers_in, points_in, skip_to_end }
+import ../rules/figures { pocket_centers, tangle }
+import ../rules/link
+import ../rules/segment { Segment, runs_through }
+
+with test_tabs
+
+// The page rounds every place to a tenth.
+const rounding = 0.2
+
+fn drawn_cushions(tab: BrowserTab) -> List<Segment> {
+  List.filled_by(tab.count(css(".cushion")), i => {
+    ends = points_in(tab, ".cushion:nth-child({i + 1}) .body", "d")
+    Segment(ends[0], ends[1])
+  })
+}
+
+// What a ball is touching, by the names on the beads.
+fn touching(at: Vector, cushions: [Segment]) -> List<Text> {
+  var names = List<Text>()
+  for i, cushion in cushions {
+    if cushion.distance_to(at) < 10.5 + rounding { names.push("{i + 1}") }
+  }
+
+  if min(min(at.x, 1000.0 - at.x), min(at.y, 540.0 - at.y)) < 7.0 + rounding { names.push("rail") }
+  if pocket_centers.any(pocket => pocket.distance_to(at) < 22.0 + rounding) { names.push("pocket") }
+  names
+}
+
+// Returns whether the shot was called complete.
+fn expect_one_story(tab: BrowserTab) -> Bool {
+  (cushions, line, beads) = (drawn_cushions(tab), chalk(tab), tab.texts(css(".planned, .stray")))
+  bends = line[1..line.size - 1]
+  for bend in bends { expect not touching(bend, cushions).is_empty() }
+  for i, bead in beads { expect touching(bends[i], cushions).has(bead) }
+  expect beads.size == bends.size or tab.is_visible("and {bends.size - beads.size} more")
+
+  // A cushion that's been bumped against the ball may be as near as it began.
+  for cushion in cushions {
+    gap = min(10.5, cushion.distance_to(line[0])) - rounding
+    expect runs_through(line).all(run => not cushion.is_within(gap, run))
+  }
+
+  expect points_in(tab, ".ball", "transform") == line[line.size - 1..]
+
+  is_complete = beads == List.filled_by(cushions.size, i => Text("{i + 1}"))
+  expect call(tab)[0] == if is_complete { "Shot complete" } else { "Not complete" }
+  is_complete
+}
+
+test "the chalk bounces off the cushions that are drawn, however one is twisted" {
+  set_time_limit(120s)
+  (seed, size, stride) = each((u32(1), 5, 250.0), (u32(2), 9, 150.0), (u32(3), 12, 40.0))
+  tab = open_tab("/#{link.encode(tangle(seed, size, stride))}")
+  skip_to_end(tab)
+  expect expect_one_story(tab)
+  (planned, traced) = (drawn_cushions(tab), chalk(tab))
+
+  var spoiled = 0
+  for bumped in 0..planned.size {
+    tab.type("Bumped cushion", "Cushion {bumped + 1}")
+    for twist in [-20, 1, 9] {
+      tab.type("Twist", "{twist}")
+      if not expect_one_story(tab) { spoiled += 1 }
+      for i, cushion in drawn_cushions(tab) { expect (cushion == planned[i]) == (i != bumped) }
+    }
+  }
+
+  expect spoiled > 0
+  tab.click("Restore")
+  skip_to_end(tab)
+  expect expect_one_story(tab) and drawn_cushions(tab) == planned and chalk(tab) == traced
+}
+
+test "the pockets, the ball and the cushions are drawn at the sizes that the ball feels" {
+  tab = open_tab("/")
+  pockets = centers_of(tab, ".pocket")
+  expect pockets.size == 6
+  for i, pocket in pockets { expect pocket.distance_to(pocket_centers[i]) < rounding }
+  expect tab.count(css(".pocket[r='22']")) == 6
+  expect numbers_in(tab, ".ball .ivory", "r") == [7.0]
+  expect tab.count(css(".cushion .body[stroke-width='7']")) == tab.count(css(".cushion"))
+}
+
+test "each cushion is colored by its own length and place" {
+  tab = open_tab("/")
+  skip_to_end(tab)
+  line = chalk(tab)
+  var kinds = Set<Text>()
+  for i, cushion in drawn_cushions(tab) {
+    lopsided = line[i + 1].distance_to(cushion.from) - line[i + 1].distance_to(cushion.to)
+    kind = if cushion.length() < 39.0 {
+      "shortened"
+    } else if lopsided.abs() > 1.0 {
+      "shifted"
+    } else {
+      "full"
+    }
+
+    expect tab.count(css(".cushion.{kind}:nth-child({i + 1})")) == 1
+    kinds.add(kind)
+  }
+
+  expect kinds.size == 3
+}
