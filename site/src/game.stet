@@ -44,6 +44,9 @@ pub live shot: Shot? = @plan.map(it => shoot(it, @bump))
 // The cushions as they stand, with the bump.
 pub live spines: List<Segment> = @shot?.cushions else []
 
+// A bump is always of a cushion that's on the table.
+tested claim if @bump is some(current) { 0 <= current.cushion < @spines.size }
+
 // How far the ball has come on the screen, and how many contacts it has made on the way.
 pub live rolled = (@shot?.rest.rolled else 0.0) * playback.share_rolled
 pub live contacts_made = @shot?.contacts_by(@rolled).size else 0

@@ -21,8 +21,15 @@ pub data Touch { id: Int, at: Vector, pixel: F64 }
 // What a press turns into once it moves. `grabbed` is the cushion's bump as it was at the press.
 type Intent = draw(Scribble) | push(grabbed: Bump)
 
-// `bump_before` is what a push goes back to if it's interrupted.
-data Gesture { start: Touch, intent: Intent, bump_before: Bump?, has_begun: Bool }
+// `bump_before` is what a push goes back to if it's interrupted, and `figure` is what was on the
+// table at the press.
+data Gesture {
+  start: Touch,
+  intent: Intent,
+  bump_before: Bump?,
+  figure: List<Vector>,
+  has_begun: Bool,
+}
 
 var gesture: Gesture? = none
 
@@ -40,7 +47,14 @@ pub fn press(touch: Touch) {
 
   // While a figure takes more strokes, even a tap is one, so that dotting an i bumps nothing.
   has_begun = copy game.takes_more_strokes
-  @gesture = Gesture { start: touch, intent: intent_at(touch), bump_before: game.bump, has_begun }
+  @gesture = Gesture {
+    start: touch,
+    intent: intent_at(touch),
+    bump_before: game.bump,
+    figure: game.drawing.figure,
+    has_begun,
+  }
+
   if has_begun { playback.finish() }
 }
 
@@ -60,7 +74,7 @@ pub fn move(touch: Touch) {
   if @gesture is some(held) and held.has_begun {
     match held.intent {
       :draw(_) => playback.finish()
-      :push(grabbed) => {
+      :push(grabbed) => if held.is_on_same_figure() {
         game.adjust(Bump { ..grabbed, slide: grabbed.limited_slide() + touch.at - held.start.at })
       }
     }
@@ -73,6 +87,9 @@ fn Gesture.follow(edit self, at: Vector) {
   if edit @intent is :draw(scribble) { scribble.add(at) }
 }
 
+// A key or another finger can replace the figure, and take away the cushion that's being pushed.
+fn Gesture.is_on_same_figure(self) -> Bool { @figure == game.drawing.figure }
+
 pub fn release(id: Int) {
   held = end_gesture(id) else return
   if not held.has_begun {
@@ -84,7 +101,9 @@ pub fn release(id: Int) {
 
 pub fn cancel(id: Int) {
   held = end_gesture(id) else return
-  if held.has_begun and held.intent is :push(_) { game.adjust(held.bump_before) }
+  if held.has_begun and held.intent is :push(_) and held.is_on_same_figure() {
+    game.adjust(held.bump_before)
+  }
 }
 
 fn end_gesture(id: Int) -> Gesture? {

@@ -122,3 +122,17 @@ test "a long run of stray contacts is cut short, and the rest are counted" {
   stroke(tab, [(93, 407), (43, 407)])
   expect tab.texts(css(".beads li")) == List.filled(8, Text("rail")) + ["and 1 more"]
 }
+
+test "a drag that's still held when the figure is replaced doesn't bump the new one" {
+  tab = tab_with(star)
+  stroke(tab, [(610, 460)])
+  tab.finger_down(table_top, 610, 460)
+  tab.finger_move(table_top, 630, 460)
+  tab.press_in("House", "enter")
+  tab.finger_move(table_top, 650, 460)
+  expect tab.is_disabled("Restore")
+
+  if each(true, false) { tab.finger_up() } else { tab.cancel_touch() }
+  skip_to_end(tab)
+  expect tab.is_disabled("Restore") and call(tab)[0] == "Shot complete"
+}
