@@ -58,3 +58,15 @@ test "a straight line is a complete shot, with no cushions" {
   trace_out(tab, [(100, 100), (700, 300)])
   expect call(tab) == ["Shot complete", "A straight line needs no cushions. Try some corners."]
 }
+
+test "a shot that has gone astray isn't called either, or ringed, before its time" {
+  tab = open_tab("/")
+  trace_out(tab, star)
+  stroke(tab, [(610, 460)])
+  tab.type("Progress of the shot", "100")
+  expect tab.count(css(".wrong-contact, .stray")) == 0
+  tab.type("Progress of the shot", "999")
+  expect call(tab)[0] == "Paused" and tab.count(css(".wrong-contact")) == 1
+  tab.type("Progress of the shot", "1000")
+  expect call(tab)[0] == "Not complete"
+}

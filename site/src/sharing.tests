@@ -46,3 +46,15 @@ test "there's no link to an empty table" {
   tab.click("Clear")
   expect tab.is_disabled("Copy link") and tab.count(css(".cushion")) == 0
 }
+
+test "a link that's copied while a cushion is bumped has the figure without the bump" {
+  tab = open_tab("/")
+  trace_out(tab, star)
+  tab.type("Bumped cushion", "Cushion 2")
+  tab.click("Copy link")
+  (_, some(code)) = (tab.copied() else "").cut('#') else panic("no link was copied")
+
+  friend = open_tab("/#{code}", browser: "friend")
+  skip_to_end(friend)
+  expect call(friend)[0] == "Shot complete" and follows(chalk(friend), star)
+}

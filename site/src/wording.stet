@@ -1,6 +1,17 @@
-// Puts the judge's verdict into words. People count cushions from one.
+// Puts a stroke's progress and the judge's verdict into words. People count cushions from one.
 import ./rules/collision { Obstacle }
+import ./rules/scribble { Scribble }
+import ./rules/vector { Vector }
 import ./rules/verdict { Verdict }
+
+// A title, and what to do next.
+pub fn while_drawing(sketch: Scribble) -> (Str, Str) {
+  if sketch.is_out_of_chalk() {
+    ("Out of chalk", "That's as much as one shot can hold. Let go to play it.")
+  } else {
+    ("Drawing", "Let go, and the cushions will be set out.")
+  }
+}
 
 pub fn headline(verdict: Verdict) -> Str {
   if verdict is :complete { "Shot complete" } else { "Not complete" }
@@ -39,3 +50,9 @@ expect explanation(:strayed(2, :cushion(0)), 4) == "Cushion 3 was next, but the 
 
 expect explanation(:strayed(4, :pocket), 4)
   == "After its last cushion, the ball dropped into a pocket."
+
+test "the hand is told when the chalk has run out, and not before" {
+  to_and_fro = List.filled_by(2000, i => Vector(F64(i % 2) * 100.0, 0))
+  expect while_drawing(Scribble.through(to_and_fro[..1999])).0 == "Drawing"
+  expect while_drawing(Scribble.through(to_and_fro)).0 == "Out of chalk"
+}

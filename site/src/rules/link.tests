@@ -1,4 +1,6 @@
 import ./figures { points, tangle }
+import ./reduction { reduce }
+import ./scribble { Scribble }
 
 type CornerCount = Int where 2 <= it <= 2000
 
@@ -17,4 +19,13 @@ test "a link that's cut short, off the cloth or too long is refused" {
   expect decode(encode(points([(1, 2)]))) is none
   expect decode(encode(points([(1, 2), (1001, 540)]))) is none
   expect decode(encode(tangle(1, 2001, 200))) is none
+}
+
+test "whatever a hand draws, on the cloth or off it, its link holds exactly" (
+  moves: List<(i16, i16)>,
+) {
+  hand =
+    [Vector(100.4, 100.6), Vector(200, 200)] + moves.map(((x, y)) => Vector(F64(x), F64(y)) / 7.0)
+  figure = reduce(Scribble.through(hand).points)
+  expect decode(encode(figure)) == figure
 }

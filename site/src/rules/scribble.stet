@@ -21,6 +21,15 @@ pub fn Scribble.through(points: [Vector]) -> Scribble {
 pub fn Scribble.is_out_of_chalk(self) -> Bool { @points.size == most_points }
 
 pub fn Scribble.add(edit self, at: Vector) {
+  // What's been drawn is never changed, and a point is only left out for one of two reasons.
+  spec nearest = cloth.keep_inside(Vector(at.x.round(), at.y.round()), 0.0)
+  spec is_tremble = old @points.last() is some(last) and last.distance_to(nearest) < 4.0
+  claim if old @points.size == 2000 or is_tremble {
+    identical(@points, old @points)
+  } else {
+    identical(@points, old @points + [nearest])
+  }
+
   point = cloth.keep_inside(Vector(at.x.round(), at.y.round()), 0.0)
   if @is_out_of_chalk() { return }
   if @points.last() is some(last) and last.distance_to(point) < least_spacing { return }

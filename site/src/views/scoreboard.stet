@@ -9,11 +9,8 @@ import ../wording
 pub view Scoreboard() {
   <section role="status">
     if hand.sketch is some(sketch) {
-      if sketch.is_out_of_chalk() {
-        <Call title="Out of chalk">"That's as much as one shot can hold. Let go to play it."</Call>
-      } else {
-        <Call title="Drawing">"Let go, and the cushions will be set out."</Call>
-      }
+      (title, advice) = wording.while_drawing(sketch)
+      <Call title={title}>{advice}</Call>
     } else if game.plan is some(plan) and game.shot is some(shot) {
       <Commentary shot={shot} cushion_count={plan.cushions.size}/>
     } else if not game.drawing.figure.is_empty() {
