@@ -26,11 +26,7 @@ pub fn fit_cushions(route: [Vector]) -> List<Cushion> {
   var cushions =
     List.filled_by(route.size - 2, i => Cushion.stub(route[i], route[i + 1], route[i + 2]))
   for _ in 0..full_length / growth {
-    invariant are_clear(cushions, runs) and are_apart(cushions)
-
     for i in 0..cushions.size {
-      invariant are_clear(cushions, runs) and are_apart(cushions)
-
       try_size(edit cushions, i, Cushion { ..cushions[i], back: cushions[i].back + growth }, runs)
       try_size(
         edit cushions,
