@@ -69,3 +69,11 @@ test "cushions that are put away can't be tapped, and a new figure brings them b
   tab.click("House")
   expect not tab.is_checked("Chalk only") and tab.count(css(".put-away")) == 0
 }
+
+test "a bump brings back the cushions that were put away" {
+  tab = open_tab("/")
+  trace_out(tab, star)
+  tab.click("Chalk only")
+  tab.type("Bumped cushion", "Cushion 2")
+  expect not tab.is_checked("Chalk only") and tab.count(css(".put-away")) == 0
+}

@@ -70,3 +70,12 @@ test "a shot that has gone astray isn't called either, or ringed, before its tim
   tab.type("Progress of the shot", "1000")
   expect call(tab)[0] == "Not complete"
 }
+
+test "the ball is struck a second and a half after the hand lets go" {
+  tab = open_tab("/")
+  stroke(tab, star)
+  wait(1400ms)
+  expect call(tab)[0] == "Lining up"
+  wait(200ms)
+  expect call(tab)[0] == "Rolling"
+}

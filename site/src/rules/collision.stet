@@ -89,6 +89,11 @@ fn nearest_hit(ball: Ball, cushions: [Segment]) -> (Obstacle, Hit) {
 }
 
 fn rail_hit(ball: Ball) -> Hit {
+  // Of the two rails that the ball is heading for, it meets the nearer.
+  spec to_side = distance_to_rail(ball.at.x, ball.heading.x, cloth.width)
+  spec to_top_or_bottom = distance_to_rail(ball.at.y, ball.heading.y, cloth.height)
+  claim not (to_side < result.distance or to_top_or_bottom < result.distance)
+
   across = distance_to_rail(ball.at.x, ball.heading.x, cloth.width)
   down = distance_to_rail(ball.at.y, ball.heading.y, cloth.height)
   if across < down {

@@ -88,3 +88,12 @@ test "every corner has a cross, a ring that leads to the chalk, or the chalk its
   expect tab.texts(css(".key li"))[..2]
     == ["{moved} corners moved", "{dropped.with_commas()} corners dropped"]
 }
+
+test "a wobble that's smoothed away has no mark, but shows in the scribble under the chalk" {
+  tab = open_tab("/")
+  wobbly = [(100, 100), (300, 106), (500, 100), (300, 400)]
+  trace_out(tab, wobbly)
+  expect follows(chalk(tab), [(100, 100), (500, 100), (300, 400)])
+  expect follows(points_in(tab, ".scribble", "points"), wobbly)
+  expect tab.count(css(".play .moved, .play .dropped")) == 0
+}
