@@ -4,10 +4,11 @@ Draw a figure on a pool table, and the page sets out little cushions so that one
 chalk. It's a web page of HTML and SVG, written in Stet. Stet's pages are experimental, and this
 one has only been tried in Chromium.
 
-    stet run --watch    # serves it at http://127.0.0.1:8080, and needs Node 22.15 or later
-    stet test           # runs the tests, many of them in Chromium
-    stet prove          # proves the claims
-    stet release        # writes the site to site/dist
+    stet run --watch       # serves it at http://127.0.0.1:8080, and needs Node 22.15 or later
+    stet test              # runs the tests, many of them in Chromium
+    stet test --scripts    # also checks the built site's pixels, and needs Python 3.10 or later
+    stet prove             # proves the claims
+    stet release           # writes the site to site/dist
 
 ## Using it
 
@@ -15,7 +16,8 @@ one has only been tried in Chromium.
   and the ball is struck a second and a half later. A stroke that begins before then joins the
   figure, by a straight run, since the ball can't lift off. One that begins later starts a new one.
 - **Bump** a cushion by tapping or dragging it, or with the list and the slider in the panel.
-  **Restore** puts it back and replays the shot. Bumping a second cushion restores the first.
+  **Restore** puts it back and replays the shot. Bumping a second cushion restores the first. A new
+  figure starts with nothing bumped, even if a drag is still being held.
 - **Read the table.** A blue ring is where a corner was drawn before it had to move, and a pink
   cross is a corner that was dropped. Orange cushions were shifted, and violet ones shortened. The
   beads under the table are what the ball has touched, in order.
@@ -25,38 +27,62 @@ one has only been tried in Chromium.
 ## Its rules
 
 The rules are in site/src/rules, which has no vars or views. The proofs cover that code, for calls
-that return. That the page draws what it works out is only tested.
+that return, and don't show that planning ends or never panics. They stop in two other places:
+- **At the geometry.** They take a distance or an angle as the code works it out. That those are
+  right is only tested, against slow models in collision.tests, segment.tests and route.tests.
+- **At the page.** That it passes the rules the right things, and draws their answers, is only
+  tested. The page tests read the chalk, the cushions and the marks back, and test/paint.py checks
+  that one of each is really painted in its color.
 
 **The chalk line comes from the ball's actual bounces.** The code that rolls the ball is given the
 cushions, the ball and how hard it's hit, and never sees the drawing.
-- Proved: each contact follows from the one before it, with no nearer cushion passed over. None is
-  left off the end, unless the ball drops into a pocket or gets wedged. The line goes through every
-  contact that's been made, and has no other points but its two ends.
-- Only tested: the geometry of a bounce, which is how far ahead a cushion, a rail or a pocket is,
-  and the angle at which the ball leaves.
+- Proved: each contact follows from the one before it, with no nearer cushion, rail or pocket passed
+  over, and is named for the thing that was met. None is out of the ball's range or comes after a
+  pocket, and none is left off the end unless the ball drops or gets wedged. Every pocket reaches
+  inside the rails.
+- Proved: at any moment, the line is the ball's start, then just the contacts that it has made so
+  far, in order, and then the place where it is.
+- Only tested: how far ahead a cushion, a rail or a pocket is, and the angle at which the ball
+  leaves. That there are six pockets, and where. That the cushions on the page are the ones that
+  the ball met: a shot keeps its cushions, and the page draws those.
 
 **A shot is complete only if it hits every cushion in the planned order, with no extra contacts.**
 - Proved: the judge says "complete" exactly then, so never after a rail, a pocket or a second touch.
   Otherwise it names the first thing that went wrong.
 - Checked for every figure: the planner rolls the ball, and gives no plan unless the shot is
   complete. It's proved that no plan gets past that check.
-- Only tested: that the planner does find a plan, that the ball then turns where the plan says, that
-  cushions stay on the cloth and off each other, and that nothing is called until the ball stops.
+- Only tested: that the planner does find a plan, that the call and the beads agree with the chalk,
+  and that nothing is called until the ball stops.
 
 **Corners that had to move or be dropped are shown.**
 - Proved: a plan accounts for every corner of the figure. It calls a corner kept only if the route
-  has it exactly where it was drawn, and dropped only if the route leaves it out.
-- Only tested: the marks and the counts, and that no such corner could simply be put back.
+  has it exactly where it was drawn, and dropped only if the route leaves it out. The ball starts
+  along the route's first run, and is given the route's length to roll.
+- Checked for every figure: there's no plan unless the finished chalk has the route's points and no
+  others, each to within 0.01 units. It's proved that no plan gets past that check, and so that
+  every kept corner is on the chalk until something is bumped.
+- Only tested: every mark and the counts, on figures of up to some 1,800 corners. How far a corner
+  moves, that it couldn't simply be put back, and that there are at most 100 cushions.
+
+**A cushion that would block the route is shortened or shifted.** Each starts as a stub, 8 long.
+- Proved: a cushion keeps its stub's place and angle, and is at most 40 long. If it grows at all,
+  its ends are inside the rails and out of the pockets, and it's clear of the other cushions and of
+  every run but its own two.
+- Only tested: that a stub has that room too, and that a cushion is only shifted or shortened when
+  something is in its way.
 
 **One cushion can be bumped, and restored.**
-- Proved: a bump changes nothing but its own cushion, and with the bump gone the shot is the very
-  one that was planned, and so is complete.
-- Only tested: where a bumped cushion goes.
+- Proved: the ball is rolled with the bumped cushion in its new place, and nothing else changed.
+  With the bump gone, the shot is the very one that was planned, and so is complete.
+- Only tested: where that new place is, and that a bump is always of a cushion that's on the table.
 
 **A scribble is reduced to straight runs.**
-- Proved: the points that are chosen as corners include both ends, and each point between two of
-  them is within 8 units of the run that joins them. The cloth is 1000 by 540.
-- Only tested: measuring that distance, and that few corners are chosen.
+- Proved: the corners are points of the scribble, in the order drawn, and include both ends. Each
+  point between two corners is within 8 units of the run that joins them. The cloth is 1000 by 540.
+- Proved: a scribble keeps every point that it's given, rounded and brought onto the cloth, unless
+  that's under 4 units from the last or there are already 2,000.
+- Only tested: that no corner is left that a run could do without, and that a link holds a figure
+  exactly.
 
 ## What the brief left open
 
@@ -69,6 +95,8 @@ cushions, the ball and how hard it's hit, and never sees the drawing.
   scribble has at most 2,000 points, and the page says when the chalk has run out.
 - The ball is hit just hard enough to finish the figure, and has no spin. One that's wedged stops
   after 200 contacts more than there are cushions.
+- A bumped cushion slides by up to 60 units and turns by up to 20 degrees. It may then overlap
+  another, or overhang a rail or a pocket.
 - The verdict goes by contacts alone. So a slight bump can bend the line and leave the shot complete.
 - Planning runs on the page's own thread. A signature took about 40 ms, and a dense scrawl of 150
   corners half a second. A link that's packed with 2,000 corners can hold the page up for seconds.

@@ -80,7 +80,7 @@ proof fn tracing_keeps_corners(corners: [Corner], route: [Vector], chalk: [Vecto
   }
 }
 
-// This is none if the figure is too small to have a run.
+// This is none if the figure is too small to have a run, or if the ball doesn't bear the plan out.
 pub fn Plan.of(figure: [Vector]) -> Plan? {
   // No corner goes missing without a trace.
   claim if result is some(plan) {
