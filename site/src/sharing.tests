@@ -1,5 +1,5 @@
 import test_tabs { css, open_tab }
-import ./player { call, chalk, follows, skip_to_end, star, trace_out }
+import ./player { call, chalk, follows, skip_to_end, star, stroke, trace_out }
 
 with test_tabs
 
@@ -57,4 +57,11 @@ test "a link that's copied while a cushion is bumped has the figure without the 
   friend = open_tab("/#{code}", browser: "friend")
   skip_to_end(friend)
   expect call(friend)[0] == "Shot complete" and follows(chalk(friend), star)
+}
+
+test "a stroke that comes to a single point is still there after a reload" {
+  tab = open_tab("/")
+  stroke(tab, [(300, -38), (300, -3)])
+  tab.reload()
+  expect not tab.is_visible(unreadable) and call(tab)[0] == "No shot in that"
 }
