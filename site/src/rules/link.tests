@@ -2,7 +2,7 @@ import ./figures { points, tangle }
 import ./reduction { reduce }
 import ./scribble { Scribble }
 
-type CornerCount = Int where 2 <= it <= 2000
+type CornerCount = Int where 1 <= it <= 2000
 
 // Links that people have already sent depend on this.
 expect encode(points([(1, 2), (1000, 540)])) == "AAEAAgPoAhw"
@@ -22,10 +22,10 @@ test "a link that's cut short, off the cloth or too long is refused" {
 }
 
 test "whatever a hand draws, on the cloth or off it, its link holds exactly" (
+  press: (i16, i16),
   moves: List<(i16, i16)>,
 ) {
-  hand =
-    [Vector(100.4, 100.6), Vector(200, 200)] + moves.map(((x, y)) => Vector(F64(x), F64(y)) / 7.0)
+  hand = ([press] + moves).map(((x, y)) => Vector(F64(x), F64(y)) / 7.0)
   figure = reduce(Scribble.through(hand).points)
   expect decode(encode(figure)) == figure
 }
