@@ -17,7 +17,7 @@ pub fn encode(figure: [Vector]) -> Text {
 // This is none unless the text is a figure that could have been drawn on this table.
 pub fn decode(text: Str) -> List<Vector>? {
   bytes = try codec.from_base64_exact(text, codec.base64_url_safe)
-  if bytes.size % 4 != 0 or not (2 <= bytes.size / 4 <= most_points) { return none }
+  if bytes.size % 4 != 0 or not (1 <= bytes.size / 4 <= most_points) { return none }
 
   var figure = List<Vector>()
   for at in 0..bytes.size by 4 {

@@ -12,11 +12,10 @@ test "a figure comes back from its link exactly" (seed: u32, size: CornerCount) 
   expect decode(encode(figure)) == figure
 }
 
-test "a link that's cut short, off the cloth or too long is refused" {
+test "a link that's cut in the middle of a corner, off the cloth or too long is refused" {
   expect decode("") is none
   expect decode("not a figure") is none
   expect decode("AAEAAgPo") is none
-  expect decode(encode(points([(1, 2)]))) is none
   expect decode(encode(points([(1, 2), (1001, 540)]))) is none
   expect decode(encode(tangle(1, 2001, 200))) is none
 }
