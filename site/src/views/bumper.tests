@@ -136,3 +136,14 @@ test "a drag that's still held when the figure is replaced doesn't bump the new 
   skip_to_end(tab)
   expect tab.is_disabled("Restore") and call(tab)[0] == "Shot complete"
 }
+
+test "a tap that's still held when the figure is replaced doesn't bump the new one" {
+  tab = open_tab("/")
+  tab.click("House")
+
+  // The house and the star each have a cushion here.
+  tab.finger_down(table_top, 500, 42)
+  tab.press_in("Star", "enter")
+  tab.finger_up()
+  expect tab.is_disabled("Restore")
+}
