@@ -147,3 +147,19 @@ test "a tap that's still held when the figure is replaced doesn't bump the new o
   tab.finger_up()
   expect tab.is_disabled("Restore")
 }
+
+test "whatever a finger was doing, a figure that arrives under it is left unbumped" {
+  tab = open_tab("/")
+  tab.click("Star")
+  tab.click("House")
+
+  // The finger is on a cushion of both figures, near one, or on one that only the star has.
+  (x, y) = each((500.0, 42.0), (500.0, 26.0), (738.0, 215.0))
+  tab.finger_down(table_top, x, y)
+  tab.press_in(each("Star", "Undo"), "enter")
+  tab.finger_move(table_top, x + each(0.0, 15.0), y)
+  if each(true, false) { tab.finger_up() } else { tab.cancel_touch() }
+
+  skip_to_end(tab)
+  expect tab.is_disabled("Restore") and call(tab)[0] == "Shot complete"
+}
