@@ -17,7 +17,7 @@ one has only been tried in Chromium.
   figure, by a straight run, since the ball can't lift off. One that begins later starts a new one.
 - **Bump** a cushion by tapping or dragging it, or with the list and the slider in the panel.
   **Restore** puts it back and replays the shot. Bumping a second cushion restores the first. A new
-  figure starts with nothing bumped, even if a drag is still being held.
+  figure starts with nothing bumped, even if a tap or a drag is still being held.
 - **Read the table.** A blue ring is where a corner was drawn before it had to move, and a pink
   cross is a corner that was dropped. Orange cushions were shifted, and violet ones shortened. The
   beads under the table are what the ball has touched, in order.

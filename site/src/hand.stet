@@ -87,12 +87,13 @@ fn Gesture.follow(edit self, at: Vector) {
   if edit @intent is :draw(scribble) { scribble.add(at) }
 }
 
-// A key or another finger can replace the figure, and take away the cushion that's being pushed.
+// A key or another finger can replace the figure, and take away the cushion that's being held.
 fn Gesture.is_on_same_figure(self) -> Bool { @figure == game.drawing.figure }
 
 pub fn release(id: Int) {
   held = end_gesture(id) else return
   if not held.has_begun {
+    if not held.is_on_same_figure() { return }
     if cushion_under(held.start, tap_distance) is some(index) { game.knock_or_restore(index) }
   } else if held.intent is :draw(scribble) {
     game.draw(scribble)
