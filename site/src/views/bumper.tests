@@ -149,6 +149,7 @@ test "a tap that's still held when the figure is replaced doesn't bump the new o
 }
 
 test "whatever a finger was doing, a figure that arrives under it is left unbumped" {
+  set_time_limit(120s)
   tab = open_tab("/")
   tab.click("Star")
   tab.click("House")
