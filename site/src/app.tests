@@ -66,6 +66,16 @@ test "a second finger doesn't join in, and a stroke that's interrupted is forgot
   expect follows(chalk(tab), star)
 }
 
+// A menu that opens during a stroke swallows the release, so the page next hears another press.
+test "a stroke whose release was never reported is played at the next click" {
+  tab = open_tab("/")
+  begin_stroke(tab, star)
+  tab.fire_event(table_top, "pointerdown")
+  tab.pointer_up()
+  skip_to_end(tab)
+  expect follows(chalk(tab), star)
+}
+
 test "the page opens with a signature, which plays by itself" {
   tab = open_tab("/")
   tab.set_frame_rate(5)
