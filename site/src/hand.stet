@@ -43,7 +43,9 @@ pub live sketch: Scribble? = match @gesture {
 }
 
 pub fn press(touch: Touch) {
-  if @gesture is some(held) and held.start.id != touch.id { return }
+  // If a menu swallowed a release, the same pointer presses again. What it had begun carries on,
+  // and ends when this press does.
+  if @gesture is some(held) and (held.start.id != touch.id or held.has_begun) { return }
 
   // While a figure takes more strokes, even a tap is one, so that dotting an i bumps nothing.
   has_begun = copy game.takes_more_strokes
