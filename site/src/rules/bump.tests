@@ -78,3 +78,10 @@ test "a bumped cushion turns by its twist and slides by its slide, for up to 60 
   moved = (after.from + after.to - before.from - before.to) / 2.0
   expect moved.distance_to(slide * (60.0 / max(slide.length(), 60.0))) < 1e-6
 }
+
+test "a cushion that's pushed at the ball stays off it" {
+  // The last cushion is upright at x = 310.5, and the ball starts 24.5 to the right of that.
+  plan = planned(points([(335, 200), (600, 200), (600, 400), (100, 250), (300, 200), (100, 150)]))
+  shot = shoot(plan, Bump { cushion: 3, slide: Vector(23, 0) })
+  expect shot.cushions[3].distance_to(shot.start.at) > 10.5
+}
