@@ -1,4 +1,6 @@
-import ./figures { points, star }
+import random
+import ./figures { points, star, tangle }
+import ./segment { runs_through }
 import ./verdict { Verdict, judge }
 
 fn planned(figure: [Vector]) -> Plan { Plan.of(figure) else panic("there's no plan") }
@@ -84,4 +86,19 @@ test "a cushion that's pushed at the ball stays off it" {
   plan = planned(points([(335, 200), (600, 200), (600, 400), (100, 250), (300, 200), (100, 150)]))
   shot = shoot(plan, Bump { cushion: 3, slide: Vector(23, 0) })
   expect shot.cushions[3].distance_to(shot.start.at) > 10.5
+}
+
+// In a tight figure, a bump can reach the ball, the other cushions, and often a rail or a pocket.
+test "wherever a cushion is bumped, the ball is never inside one" (seed: u32, twist: Twist) {
+  var rng = random.new(seed)
+  plan = planned(tangle(seed, 8, 40))
+  for index, cushion in plan.cushions {
+    at_ball = plan.route[0] - cushion.anchor
+    for slide in [Vector {}, at_ball, at_ball + Vector(rng.normal(), rng.normal()) * 20.0] {
+      shot = shoot(plan, Bump { cushion: index, twist, slide })
+      for run in runs_through(shot.chalk(shot.rest.rolled)) {
+        expect shot.cushions.all(spine => not spine.is_within(10.499, run))
+      }
+    }
+  }
 }

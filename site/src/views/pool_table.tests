@@ -38,10 +38,8 @@ fn expect_one_story(tab: BrowserTab) -> Bool {
   for i, bead in beads { expect touching(bends[i], cushions).has(bead) }
   expect beads.size == bends.size or tab.is_visible("and {bends.size - beads.size} more")
 
-  // A cushion that's been bumped against the ball may be as near as it began.
   for cushion in cushions {
-    gap = min(10.5, cushion.distance_to(line[0])) - rounding
-    expect runs_through(line).all(run => not cushion.is_within(gap, run))
+    expect runs_through(line).all(run => not cushion.is_within(10.5 - rounding, run))
   }
 
   expect points_in(tab, ".ball", "transform") == line[line.size - 1..]
