@@ -95,8 +95,8 @@ cushions, the ball and how hard it's hit, and never sees the drawing.
   scribble has at most 2,000 points, and the page says when the chalk has run out.
 - The ball is hit just hard enough to finish the figure, and has no spin. One that's wedged stops
   after 200 contacts more than there are cushions.
-- A bumped cushion slides by up to 60 units and turns by up to 20 degrees. It may then overlap
-  another, or overhang a rail or a pocket.
+- A bumped cushion slides by up to 60 units and turns by up to 20 degrees. If that would put it on the
+  waiting ball, it's moved just clear. It may overlap another, or overhang a rail or a pocket.
 - The verdict goes by contacts alone. So a slight bump can bend the line and leave the shot complete.
 - Planning runs on the page's own thread. A signature took about 40 ms, and a dense scrawl of 150
   corners half a second. A link that's packed with 2,000 corners can hold the page up for seconds.

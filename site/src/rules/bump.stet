@@ -11,21 +11,36 @@ import ./verdict { is_as_planned }
 pub const most_twist = 20
 const furthest_slide = 60.0
 
+// A bumped cushion's spine stays this far from the waiting ball. Every planned one is further.
+const ball_room: F64 = cloth.reach + 0.25
+
 // This is in degrees, clockwise.
 pub type Twist = Int where -most_twist <= it <= most_twist
 
 pub data Bump { cushion: Int, twist: Twist = 0, slide: Vector = Vector {} }
 
-// The cushion stays near its place, with its anchor on the cloth. An end may overhang a rail.
-pub fn Bump.applied_to(self, cushion: Cushion) -> Cushion {
+// The cushion stays near its place, and off the ball that's waiting at `ball`. Its anchor stops at
+// the rails, though an end may overhang one.
+pub fn Bump.applied_to(self, cushion: Cushion, ball: Vector) -> Cushion {
   claim result.back == cushion.back and result.forward == cushion.forward
 
   angle = F64(@twist).to_radians()
-  Cushion {
+  moved = Cushion {
     ..cushion,
     anchor: cloth.keep_inside(cushion.anchor + @limited_slide(), cloth.cushion_radius),
     along: cushion.along * angle.cos() + cushion.along.perpendicular() * angle.sin(),
   }
+
+  Cushion { ..moved, anchor: moved.anchor + way_off(ball, moved.spine()) }
+}
+
+// The shortest move that takes a spine off the ball, which is none at all if it's already clear.
+fn way_off(ball: Vector, spine: Segment) -> Vector {
+  gap = spine.nearest_to(ball) - ball
+
+  // If the spine goes right through the ball's center, the gap's direction is only rounding.
+  away = if gap.length() < 1e-6 { spine.direction().perpendicular() } else { gap.unit() }
+  away * max(ball_room - gap.length(), 0.0)
 }
 
 pub fn Bump.limited_slide(self) -> Vector { @slide.unit() * min(@slide.length(), furthest_slide) }
@@ -43,13 +58,13 @@ fn set_up(plan: Plan, bump: Bump?) -> Setup {
   claim if bump is some(knock) and 0 <= knock.cushion < plan.cushions.size {
     identical(
       result.cushions[knock.cushion],
-      knock.applied_to(plan.cushions[knock.cushion]).spine(),
+      knock.applied_to(plan.cushions[knock.cushion], plan.setup.ball.at).spine(),
     )
   }
 
   var setup = plan.setup
   if bump is some(knock) and plan.cushions.get(knock.cushion) is some(cushion) {
-    setup.cushions[knock.cushion] = knock.applied_to(cushion).spine()
+    setup.cushions[knock.cushion] = knock.applied_to(cushion, plan.setup.ball.at).spine()
   }
 
   setup

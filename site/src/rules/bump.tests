@@ -86,6 +86,7 @@ test "a cushion that's pushed at the ball stays off it" {
   plan = planned(points([(335, 200), (600, 200), (600, 400), (100, 250), (300, 200), (100, 150)]))
   shot = shoot(plan, Bump { cushion: 3, slide: Vector(23, 0) })
   expect shot.cushions[3].distance_to(shot.start.at) > 10.5
+  expect shot.cushions[3].from.x.is_near(324.25, 1e-9)
 }
 
 // In a tight figure, a bump can reach the ball, the other cushions, and often a rail or a pocket.
@@ -99,6 +100,16 @@ test "wherever a cushion is bumped, the ball is never inside one" (seed: u32, tw
       for run in runs_through(shot.chalk(shot.rest.rolled)) {
         expect shot.cushions.all(spine => not spine.is_within(10.499, run))
       }
+    }
+  }
+}
+
+test "a bump of nothing moves nothing, however near the ball a cushion was planned" (seed: u32) {
+  // In the first figure, the first run is as short as one can be, and its turn nearly as slight.
+  for figure in [points([(100, 100), (110, 100), (310, 118)]), tangle(seed, 8, 20)] {
+    plan = planned(figure)
+    for index in 0..plan.cushions.size {
+      expect shoot(plan, Bump { cushion: index }).cushions == plan.setup.cushions
     }
   }
 }
