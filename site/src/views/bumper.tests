@@ -96,6 +96,13 @@ test "a cushion that was dragged as far as it goes comes back as soon as it's dr
   expect follows(points_in(tab, ".cushion .body", "d"), [(550, 220), (550, 180)])
 }
 
+test "a cushion that was dragged into a rail comes back as soon as it's dragged again" {
+  tab = tab_with([(500, 200), (40, 200), (300, 200)])
+  stroke(tab, [(30, 200), (-35, 200)])
+  stroke(tab, [(4, 200), (34, 200)])
+  expect follows(points_in(tab, ".cushion .body", "d"), [(34, 180), (34, 220)])
+}
+
 test "a cushion that's hit out of turn is named, and tagged on the cloth" {
   tab = tab_with([(100, 200), (300, 200), (300, 400), (600, 400), (600, 200), (700, 100)])
   stroke(tab, [(307, 193), (307, 143)])
