@@ -2,6 +2,7 @@ import test_tabs { BrowserTab, css, open_tab }
 import ../player {
   call, chalk, follows, numbers_in, points_in, skip_to_end, star, stroke, table_top, trace_out,
 }
+import ../rules/vector { Vector }
 
 with test_tabs
 
@@ -12,6 +13,18 @@ fn tab_with(figure: [(Int, Int)]) -> BrowserTab {
   tab = open_tab("/")
   trace_out(tab, figure)
   tab
+}
+
+// These two are for a table that has only one cushion.
+fn cushion_middle(tab: BrowserTab) -> Vector {
+  ends = points_in(tab, ".cushion .body", "d")
+  (ends[0] + ends[1]) / 2.0
+}
+
+fn drag_cushion(tab: BrowserTab, right: Int, down: Int) {
+  middle = cushion_middle(tab)
+  (x, y) = (middle.x.to_int_clamped(), middle.y.to_int_clamped())
+  stroke(tab, [(x, y), (x + right, y + down)])
 }
 
 test "tapping a cushion spoils the star, and Restore brings it back for the replay" {
@@ -101,6 +114,25 @@ test "a cushion that was dragged into a rail comes back as soon as it's dragged 
   stroke(tab, [(30, 200), (-35, 200)])
   stroke(tab, [(4, 200), (34, 200)])
   expect follows(points_in(tab, ".cushion .body", "d"), [(34, 180), (34, 220)])
+}
+
+test "whatever stopped a cushion, the next drag moves it just as far as the hand goes" {
+  set_time_limit(120s)
+
+  // Each figure's one cushion is pushed one way: into the open, into each rail, or at the ball.
+  (start, corner, (x, y)) = each(
+    ((100, 200), (500, 200), (1, 0)),
+    ((500, 200), (40, 200), (-1, 0)),
+    ((500, 200), (960, 200), (1, 0)),
+    ((300, 400), (300, 40), (0, -1)),
+    ((300, 100), (300, 500), (0, 1)),
+    ((447, 200), (500, 200), (-1, 0)),
+  )
+  tab = tab_with([start, corner, start])
+  drag_cushion(tab, 70 * x, 70 * y)
+  stopped = cushion_middle(tab)
+  drag_cushion(tab, -20 * x, -20 * y)
+  expect cushion_middle(tab).distance_to(stopped - Vector(F64(x), F64(y)) * 20.0) < 1.0
 }
 
 test "a cushion that's hit out of turn is named, and tagged on the cloth" {
