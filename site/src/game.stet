@@ -90,9 +90,13 @@ fn show(next: Drawing) {
   restore()
 }
 
-// The cushion's bump, which is one that does nothing if it hasn't been bumped.
+// The bump that a drag goes on from, which is one that does nothing if the cushion has none.
 pub fn bump_of(cushion: Int) -> Bump {
-  if @bump is some(current) and current.cushion == cushion { current } else { Bump { cushion } }
+  if @bump is some(current) and current.cushion == cushion and @plan is some(plan) {
+    current.settled(plan)
+  } else {
+    Bump { cushion }
+  }
 }
 
 // Changes the bump, and shows at once what comes of it.

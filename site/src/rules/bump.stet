@@ -43,7 +43,13 @@ fn way_off(ball: Vector, spine: Segment) -> Vector {
   away * max(ball_room - gap.length(), 0.0)
 }
 
-pub fn Bump.limited_slide(self) -> Vector { @slide.unit() * min(@slide.length(), furthest_slide) }
+fn Bump.limited_slide(self) -> Vector { @slide.unit() * min(@slide.length(), furthest_slide) }
+
+// The same bump, with only as much slide as the rails and the ball have really allowed it.
+pub fn Bump.settled(self, plan: Plan) -> Bump {
+  planned = plan.cushions[@cushion]
+  Bump { ..self, slide: @applied_to(planned, plan.setup.ball.at).anchor - planned.anchor }
+}
 
 // The table as it stands.
 fn set_up(plan: Plan, bump: Bump?) -> Setup {

@@ -11,6 +11,7 @@ const there_and_back = [(100, 200), (500, 200), (200, 200)]
 
 fn tab_with(figure: [(Int, Int)]) -> BrowserTab {
   tab = open_tab("/")
+  tab.click("Clear")
   trace_out(tab, figure)
   tab
 }
