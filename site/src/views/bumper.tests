@@ -96,6 +96,18 @@ test "a cushion can be bumped and twisted without the pointer" {
   expect follows(chalk(tab), there_and_back)
 }
 
+test "a cushion can be slid without the pointer" {
+  tab = tab_with(there_and_back)
+  tab.type("Bumped cushion", "Cushion 1")
+  tab.type("Twist", "0")
+  tab.type("Slide right", "-20")
+  expect follows(chalk(tab), [(100, 200), (480, 200), (160, 200)])
+
+  tab.type("Slide down", "40")
+  expect follows(points_in(tab, ".cushion .body", "d"), [(490, 260), (490, 220)])
+  expect call(tab) == ["Not complete", "The ball stopped without reaching cushion 1."]
+}
+
 test "a new figure starts with nothing bumped" {
   tab = tab_with(star)
   stroke(tab, [(610, 460)])
