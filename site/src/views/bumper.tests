@@ -108,6 +108,22 @@ test "a cushion can be slid without the pointer" {
   expect call(tab) == ["Not complete", "The ball stopped without reaching cushion 1."]
 }
 
+test "wherever the pointer can put a cushion, the panel shows how, and can put it there too" {
+  set_time_limit(120s)
+  tab = tab_with(there_and_back)
+  if each(true, false) { drag_cushion(tab, 0, 0) }
+  (right, down) = each((25, -10), (-40, 30), (300, 100))
+  drag_cushion(tab, right, down)
+  pointed = points_in(tab, ".cushion .body", "d")
+  sliders = ["Twist", "Slide right", "Slide down"]
+  settings = sliders.map(slider => tab.value(slider))
+
+  tab.press_in("Restore", "enter")
+  tab.type("Bumped cushion", "Cushion 1")
+  for i, slider in sliders { tab.type(slider, settings[i]) }
+  for i, end in points_in(tab, ".cushion .body", "d") { expect end.distance_to(pointed[i]) < 1.0 }
+}
+
 test "a new figure starts with nothing bumped" {
   tab = tab_with(star)
   stroke(tab, [(610, 460)])
