@@ -15,7 +15,7 @@ one has only been tried in Chromium.
 - **Draw** on the cloth with a mouse, a pen or a finger, or pick a figure from the panel. Let go,
   and the ball is struck a second and a half later. A stroke that begins before then joins the
   figure, by a straight run, since the ball can't lift off. One that begins later starts a new one.
-- **Bump** a cushion by tapping or dragging it, or with the list and the slider in the panel.
+- **Bump** a cushion by tapping or dragging it, or with the list and the sliders in the panel.
   **Restore** puts it back and replays the shot. Bumping a second cushion restores the first. A new
   figure starts with nothing bumped, even if a tap or a drag is still being held.
 - **Read the table.** A blue ring is where a corner was drawn before it had to move, and a pink

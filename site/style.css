@@ -14,6 +14,9 @@
   --bad: #ff8f9c;
 
   background: #100d0b;
+
+  /* The panel grows when a cushion is bumped, and a new scroll bar would move the table mid-drag. */
+  scrollbar-gutter: stable;
 }
 
 body {

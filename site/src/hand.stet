@@ -77,7 +77,7 @@ pub fn move(touch: Touch) {
     match held.intent {
       :draw(_) => playback.finish()
       :push(grabbed) => if held.is_on_same_figure() {
-        game.adjust(Bump { ..grabbed, slide: grabbed.slide + touch.at - held.start.at })
+        game.adjust(grabbed.pushed(touch.at - held.start.at))
       }
     }
   }

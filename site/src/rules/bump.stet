@@ -9,7 +9,7 @@ import ./vector { Vector }
 import ./verdict { is_as_planned }
 
 pub const most_twist = 20
-const furthest_slide = 60.0
+pub const furthest_slide = 60.0
 
 // A bumped cushion's spine stays this far from the waiting ball. Every planned one is further.
 const ball_room: F64 = cloth.reach + 0.25
@@ -27,7 +27,7 @@ pub fn Bump.applied_to(self, cushion: Cushion, ball: Vector) -> Cushion {
   angle = F64(@twist).to_radians()
   moved = Cushion {
     ..cushion,
-    anchor: cloth.keep_inside(cushion.anchor + @limited_slide(), cloth.cushion_radius),
+    anchor: cloth.keep_inside(cushion.anchor + limited(@slide), cloth.cushion_radius),
     along: cushion.along * angle.cos() + cushion.along.perpendicular() * angle.sin(),
   }
 
@@ -43,7 +43,11 @@ fn way_off(ball: Vector, spine: Segment) -> Vector {
   away * max(ball_room - gap.length(), 0.0)
 }
 
-fn Bump.limited_slide(self) -> Vector { @slide.unit() * min(@slide.length(), furthest_slide) }
+fn limited(slide: Vector) -> Vector { slide.unit() * min(slide.length(), furthest_slide) }
+
+pub fn Bump.pushed(self, push: Vector) -> Bump {
+  Bump { ..self, slide: limited(@slide + push) }
+}
 
 // The same bump, with only as much slide as the rails and the ball have really allowed it.
 pub fn Bump.settled(self, plan: Plan) -> Bump {

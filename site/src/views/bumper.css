@@ -1,3 +1,3 @@
 .controls { display: flex; align-items: center; gap: 0.6rem }
 select, input { flex: 1; min-width: 0 }
-.twist { min-width: 5.2rem; font-variant-numeric: tabular-nums; text-align: end }
+.caption { min-width: 5.2rem; font-variant-numeric: tabular-nums; text-align: end }

@@ -1,7 +1,8 @@
 // The controls for bumping a cushion without pointing at it, and for restoring it.
 import icons { Icon }
 import ../game
-import ../rules/bump { Bump, most_twist }
+import ../rules/bump { Bump, furthest_slide, most_twist }
+import ../rules/vector { Vector }
 
 pub view Bumper(cushion_count: Int) {
   <section class="of-figure">
@@ -31,8 +32,31 @@ pub view Bumper(cushion_count: Int) {
           value={bump.twist}
           on.input={game.adjust(Bump { ..bump, twist: value })}
         />
-        <span class="twist">"Twist {bump.twist}°"</span>
+        <span class="caption">"Twist {bump.twist}°"</span>
       </div>
+      <Slide
+        label="Slide right"
+        distance={bump.slide.x}
+        on.move={game.adjust(Bump { ..bump, slide: Vector(value, bump.slide.y) })}
+      />
+      <Slide
+        label="Slide down"
+        distance={bump.slide.y}
+        on.move={game.adjust(Bump { ..bump, slide: Vector(bump.slide.x, value) })}
+      />
     }
   </section>
+}
+
+view Slide(label: Str, distance: F64, on.move: F64) {
+  <label class="controls">
+    <input
+      type="range"
+      min={-furthest_slide}
+      max={furthest_slide}
+      value={distance.round()}
+      on.input={on.move(value)}
+    />
+    <span class="caption">{label}</span>
+  </label>
 }
