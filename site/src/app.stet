@@ -2,7 +2,7 @@
 import widgets/toasts
 import ./game
 import ./hand
-import ./sound
+import ./sound { Speaker, WebAudio }
 import ./views/beads { Beads }
 import ./views/bumper { Bumper }
 import ./views/changes { Changes }
@@ -10,6 +10,8 @@ import ./views/gallery { Gallery }
 import ./views/pool_table { PoolTable }
 import ./views/scoreboard { Scoreboard }
 import ./views/transport { Transport }
+
+with Speaker = WebAudio {}
 
 view Page() {
   <div class="room dark">

@@ -11,15 +11,16 @@ const scale = [0, 2, 4, 7, 9, 12, 14, 16, 19, 21, 24]
 const middle_c = 261.63
 const knock = 98.0
 
-pub var is_on = false
+// This is a port so that a test can listen.
+pub port Speaker {
+  ring(frequency: F64, seconds: F64)
+}
 
-// A browser allows sound only after a click, so this is made when the sound is turned on.
-var audio: AudioContext? = none
+pub var is_on = false
 
 pub fn toggle() {
   @is_on = not @is_on
-  if @audio is none and window.supports("AudioContext") { @audio = AudioContext() }
-  if @is_on { ring(middle_c * 2.0, 0.5) }
+  if @is_on { Speaker.ring(middle_c * 2.0, 0.5) }
 }
 
 task ring_contacts {
@@ -31,9 +32,9 @@ task ring_contacts {
   made = shot.contacts[..game.contacts_made]
   latest = made.last() else return
   if judge(made, plan.cushions.size) is :strayed(_, _) {
-    ring(knock, 0.12)
+    Speaker.ring(knock, 0.12)
   } else {
-    ring(pitch_at(latest.ball.at.y), 0.5)
+    Speaker.ring(pitch_at(latest.ball.at.y), 0.5)
   }
 }
 
@@ -42,15 +43,23 @@ fn pitch_at(y: F64) -> F64 {
   middle_c * (F64(scale[step]) / 12.0).exp2()
 }
 
-fn ring(frequency: F64, seconds: F64) {
-  context = @audio else return
-  now = context.current_time
-  tone = OscillatorNode(context, frequency: frequency, type: :triangle)
-  volume = GainNode(context)
-  volume.gain.set_value_at_time(0.18, now)
-  volume.gain.exponential_ramp_to_value_at_time(0.001, now + seconds)
-  tone.connect(volume)
-  volume.connect(context.destination)
-  tone.start(now)
-  tone.stop(now + seconds)
+// A browser allows sound only after a click, so this is made when the sound is turned on.
+var audio: AudioContext? = none
+
+pub data WebAudio {}
+
+pub WebAudio is Speaker {
+  fn ring(self, frequency: F64, seconds: F64) {
+    if sound.audio is none and window.supports("AudioContext") { sound.audio = AudioContext() }
+    context = sound.audio else return
+    now = context.current_time
+    tone = OscillatorNode(context, frequency: frequency, type: :triangle)
+    volume = GainNode(context)
+    volume.gain.set_value_at_time(0.18, now)
+    volume.gain.exponential_ramp_to_value_at_time(0.001, now + seconds)
+    tone.connect(volume)
+    volume.connect(context.destination)
+    tone.start(now)
+    tone.stop(now + seconds)
+  }
 }
