@@ -1,5 +1,6 @@
-import test_tabs { open_tab, wait }
-import ./player { call, stroke, trace_out }
+import test_tabs { css, open_tab, wait }
+import ./player { call, chalk, open_finished, skip_to_end, stroke, trace_out }
+import ./rules/figures { tangle }
 
 expect pitch_at(540) == 261.63
 expect pitch_at(0).is_near(1046.52, 1e-6)
@@ -30,4 +31,40 @@ test "a ball that drops into a pocket knocks" with test_tabs, Speaker = Ear {} {
   wait(4s)
   expect call(tab)[1] == "Cushion 1 was next, but the ball dropped into a pocket."
   expect Speaker.notes[1..] == [98.0]
+}
+
+test "each cushion rings once and in order, however few frames there are"
+    with test_tabs, Speaker = Ear {} {
+  set_time_limit(120s)
+  tab = open_finished(tangle(1, 14, 60))
+  tab.set_frame_rate(each(2, 30))
+  line = chalk(tab)
+  tab.click("Sound")
+  tab.click("Replay")
+  wait(10s)
+  expect call(tab)[0] == "Shot complete"
+  expect Speaker.notes[1..] == line[1..line.size - 1].map(bend => pitch_at(bend.y))
+}
+
+test "only a ball that's rolling is heard, and only with the sound on"
+    with test_tabs, Speaker = Ear {} {
+  tab = open_tab("/")
+  tab.set_frame_rate(10)
+  tab.click("Star")
+  wait(7s)
+  expect Speaker.notes == [] and tab.count(css(".planned")) == 4
+
+  // Turning the sound on plays one note. Skipping about and twisting a cushion play none.
+  tab.click("Sound")
+  tab.click("Replay")
+  skip_to_end(tab)
+  tab.type("Bumped cushion", "Cushion 2")
+  tab.type("Twist", "-9")
+  wait(1s)
+  expect Speaker.notes.size == 1
+
+  tab.click("Replay")
+  wait(7s)
+  expect Speaker.notes.size == 1 + tab.count(css(".planned, .stray"))
+  expect Speaker.notes.count(note => note == 98.0) == tab.count(css(".stray")) > 0
 }
