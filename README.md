@@ -22,7 +22,8 @@ one has only been tried in Chromium.
   cross is a corner that was dropped. Orange cushions were shifted, and violet ones shortened. The
   beads under the table are what the ball has touched, in order.
 - **Copy link** gives an address that holds the figure, without any bump. A reload keeps it too.
-  **Chalk only** hides the cushions and the marks, and **Sound** plays a note for each contact.
+  **Chalk only** hides the cushions and the marks, and **Sound** plays a note for each contact
+  as the ball rolls. Stray contacts in the same frame share one knock.
 
 ## Its rules
 

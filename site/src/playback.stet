@@ -10,6 +10,9 @@ pub var phase = Phase.still
 // How much of the shot's time has passed, from zero to one.
 pub var progress = 1.0
 
+// Whether the clock was set to where it is, rather than running there.
+pub var has_jumped = false
+
 // This changes each time the cue is lined up, so that its animation starts over.
 pub var takes = 0
 
@@ -24,6 +27,7 @@ pub action play(distance: F64) {
 
   @phase = :lining_up
   @progress = 0.0
+  @has_jumped = false
   @takes += 1
   await sleep(line_up_time)
 
@@ -46,6 +50,7 @@ pub fn seek(share: F64) {
   play.stop()
   @phase = :still
   @progress = share.clamp(0.0, 1.0)
+  @has_jumped = true
 }
 
 pub fn finish() { seek(1.0) }

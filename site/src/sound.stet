@@ -23,18 +23,24 @@ pub fn toggle() {
   if @is_on { Speaker.ring(middle_c * 2.0, 0.5) }
 }
 
+// How many of the shot's contacts have gone by, heard or not.
+var contacts_passed = 0
+
 task ring_contacts {
-  run while @is_on and playback.phase == :rolling
   restart on game.contacts_made
 
+  first_new = replace(edit @contacts_passed, game.contacts_made)
+  if not @is_on or playback.has_jumped { return }
   plan = game.plan else return
   shot = game.shot else return
-  made = shot.contacts[..game.contacts_made]
-  latest = made.last() else return
-  if judge(made, plan.cushions.size) is :strayed(_, _) {
-    Speaker.ring(knock, 0.12)
-  } else {
-    Speaker.ring(pitch_at(latest.ball.at.y), 0.5)
+  for index in first_new..game.contacts_made {
+    if judge(shot.contacts[..index + 1], plan.cushions.size) is :strayed(_, _) {
+      // The rest are strays too. A wedged ball makes hundreds at once, so they share one knock.
+      Speaker.ring(knock, 0.12)
+      return
+    }
+
+    Speaker.ring(pitch_at(shot.contacts[index].ball.at.y), 0.5)
   }
 }
 
