@@ -24,6 +24,14 @@ test "a line that doubles back keeps its turning point" {
     == [Vector(0, 0), Vector(200, 0), Vector(50, 0)]
 }
 
+// The claims would let one run stand for all of these, since every point is close to it.
+test "a line that's gone over several times keeps each of its turns" (seed: u32) {
+  to_and_fro = [100, 700, 200, 600, 300, 800].map(x => Vector(F64(x), 100))
+  corners = reduce(by_hand(to_and_fro, seed))
+  expect corners.size == 6
+  for i, corner in corners { expect corner.distance_to(to_and_fro[i]) < 15.0 }
+}
+
 test "a shaky star comes out as five runs" {
   star = [(300, 450), (450, 50), (600, 450), (230, 200), (670, 200), (300, 450)].map(
     ((x, y)) => Vector(F64(x), F64(y))
