@@ -45,9 +45,7 @@ fn way_off(ball: Vector, spine: Segment) -> Vector {
 
 fn limited(slide: Vector) -> Vector { slide.unit() * min(slide.length(), furthest_slide) }
 
-pub fn Bump.pushed(self, push: Vector) -> Bump {
-  Bump { ..self, slide: limited(@slide + push) }
-}
+pub fn Bump.pushed(self, push: Vector) -> Bump { Bump { ..self, slide: limited(@slide + push) } }
 
 // The same bump, with only as much slide as the rails and the ball have really allowed it.
 pub fn Bump.settled(self, plan: Plan) -> Bump {
@@ -65,15 +63,17 @@ fn set_up(plan: Plan, bump: Bump?) -> Setup {
   }
 
   // The bumped one is where the bump puts it.
-  claim if bump is some(knock) and 0 <= knock.cushion < plan.cushions.size {
-    identical(
-      result.cushions[knock.cushion],
-      knock.applied_to(plan.cushions[knock.cushion], plan.setup.ball.at).spine(),
-    )
+  claim if bump is some(knock) {
+    0 <= knock.cushion < plan.cushions.size
+      and identical(
+        result.cushions[knock.cushion],
+        knock.applied_to(plan.cushions[knock.cushion], plan.setup.ball.at).spine(),
+      )
   }
 
   var setup = plan.setup
-  if bump is some(knock) and plan.cushions.get(knock.cushion) is some(cushion) {
+  if bump is some(knock) {
+    cushion = plan.cushions[knock.cushion]
     setup.cushions[knock.cushion] = knock.applied_to(cushion, plan.setup.ball.at).spine()
   }
 

@@ -35,6 +35,7 @@ pub type Plan {
   claim identical(@route, @corners.filter_map(corner => corner.placed))
   // There's a cushion for each turn, and those are the cushions that the ball meets.
   claim @cushions.size == @route.size - 2
+  claim identical(@cushions, fit_cushions(@route))
   claim identical(@setup.cushions, @cushions.map(cushion => cushion.spine()))
   // Until something is bumped, the ball hits every cushion in order, and nothing else.
   claim is_as_planned(roll(@setup).contacts, @cushions.size)
@@ -80,26 +81,29 @@ proof fn tracing_keeps_corners(corners: [Corner], route: [Vector], chalk: [Vecto
   }
 }
 
-// This is none if the figure is too small to have a run, or if the ball doesn't bear the plan out.
 pub fn Plan.of(figure: [Vector]) -> Plan? {
+  // A figure is only refused if it has no run at all.
+  claim (result is none) == (figure.size < 2)
+
   // No corner goes missing without a trace.
   claim if result is some(plan) {
     plan.corners.size == figure.size
       and every i in 0..figure.size { identical(plan.corners[i].drawn, figure[i]) }
   }
 
+  if figure.size < 2 { return none }
   places = place_corners(figure)
   corners = List.filled_by(figure.size, i => Corner { drawn: figure[i], placed: places[i] })
   route = corners.filter_map(corner => corner.placed)
-  if route.size < 2 { return none }
-
   cushions = fit_cushions(route)
   setup = line_up(route, cushions)
 
   // The planner works by geometry, and the ball has the last word.
   shot = roll(setup)
-  if judge(shot.contacts, cushions.size) is not :complete { return none }
-  if not follows(shot, route) { return none }
+  if judge(shot.contacts, cushions.size) is not :complete or not follows(shot, route) {
+    panic("a route with no clashes is always traced")
+  }
+
   proof tracing_keeps_corners(corners, route, shot.chalk(shot.rest.rolled))
   Plan { corners, route, cushions, setup }
 }
