@@ -10,6 +10,26 @@ one has only been tried in Chromium.
     stet prove             # proves the claims
     stet release           # writes the site to site/dist
 
+## Questions for the owner
+
+The brief doesn't settle these. Each says what the page does today, and then what it could do.
+
+1. **Should a bump that bends the line always spoil the shot?** The verdict goes by contacts alone,
+   so tapping one of the star's four cushions leaves a crooked star and "Shot complete". It could
+   also say that the line is off.
+2. **Should there be a Redo?** One Undo too many loses a drawing for good. So does a reload after
+   Clear or a sample, since only the figure on the table is in the address.
+3. **Should an interrupted or tiny stroke be kept?** One that the system cancels is forgotten, as a
+   resting palm should be, and so is a first stroke that stays within 20 pixels. Both could be played.
+4. **Should a link say how long it is?** One that's cut between two corners, as about one cut in
+   five is, opens as a shorter figure with no warning. A count would catch that, in a new format.
+5. **Should a bumped cushion stop at other things?** It may overlap another, or overhang a rail or a
+   pocket. The ball bounces properly off what's drawn. It could stop at the first thing that it meets.
+6. **Is a pause of a few seconds acceptable?** Planning runs on the page's own thread. A dense scrawl
+   took up to a second, and a link packed with 2,000 corners about three. A worker could do it.
+7. **Should the keyboard draw?** It can pick a sample and do everything else, but can't make a figure
+   of its own. The arrow keys could place corners.
+
 ## Using it
 
 - **Draw** on the cloth with a mouse, a pen or a finger, or pick a figure from the panel. Let go,
@@ -21,9 +41,11 @@ one has only been tried in Chromium.
 - **Read the table.** A blue ring is where a corner was drawn before it had to move, and a pink
   cross is a corner that was dropped. Orange cushions were shifted, and violet ones shortened. The
   beads under the table are what the ball has touched, in order.
-- **Copy link** gives an address that holds the figure, without any bump. A reload keeps it too.
-  **Chalk only** hides the cushions and the marks, and **Sound** plays a note for each contact
-  as the ball rolls. Stray contacts in the same frame share one knock.
+- **Copy link** gives an address that holds the figure, without any bump. A reload keeps it too,
+  though an empty table comes back with the page's own signature.
+- **Undo** goes back a figure or a stroke, up to 50 times, and undoes **Clear** too.
+- **Chalk only** hides the cushions and the marks, and **Sound** plays a note for each contact as the
+  ball rolls. Stray contacts in the same frame share one knock.
 
 ## Its rules
 
@@ -50,17 +72,17 @@ cushions, the ball and how hard it's hit, and never sees the drawing.
 **A shot is complete only if it hits every cushion in the planned order, with no extra contacts.**
 - Proved: the judge says "complete" exactly then, so never after a rail, a pocket or a second touch.
   Otherwise it names the first thing that went wrong.
-- Checked for every figure: the planner rolls the ball, and gives no plan unless the shot is
-  complete. It's proved that no plan gets past that check.
-- Only tested: that the planner does find a plan, that the call and the beads agree with the chalk,
-  and that nothing is called until the ball stops.
+- Checked for every figure: the planner rolls the ball, and panics unless the shot is complete. It's
+  proved that no plan gets past that check, and that only a figure with no run is refused.
+- Only tested: that the check never fails, that the ball is never inside a cushion, that the call and
+  the beads agree with the chalk, and that nothing is called until the ball stops.
 
 **Corners that had to move or be dropped are shown.**
 - Proved: a plan accounts for every corner of the figure. It calls a corner kept only if the route
   has it exactly where it was drawn, and dropped only if the route leaves it out. The ball starts
   along the route's first run, and is given the route's length to roll.
-- Checked for every figure: there's no plan unless the finished chalk has the route's points and no
-  others, each to within 0.01 units. It's proved that no plan gets past that check, and so that
+- Checked for every figure: the planner panics unless the finished chalk has the route's points and
+  no others, each to within 0.01 units. It's proved that no plan gets past that check, and so that
   every kept corner is on the chalk until something is bumped.
 - Only tested: every mark and the counts, on figures of up to some 1,800 corners. How far a corner
   moves, that it couldn't simply be put back, and that there are at most 100 cushions.
@@ -75,15 +97,16 @@ cushions, the ball and how hard it's hit, and never sees the drawing.
 **One cushion can be bumped, and restored.**
 - Proved: the ball is rolled with the bumped cushion in its new place, and nothing else changed.
   With the bump gone, the shot is the very one that was planned, and so is complete.
-- Only tested: where that new place is, and that a bump is always of a cushion that's on the table.
+- Only tested: where that new place is, that it's clear of the ball, and that a bump is always of a
+  cushion that's on the table.
 
 **A scribble is reduced to straight runs.**
 - Proved: the corners are points of the scribble, in the order drawn, and include both ends. Each
   point between two corners is within 8 units of the run that joins them. The cloth is 1000 by 540.
 - Proved: a scribble keeps every point that it's given, rounded and brought onto the cloth, unless
   that's under 4 units from the last or there are already 2,000.
-- Only tested: that no corner is left that a run could do without, and that a link holds a figure
-  exactly.
+- Only tested: that no corner is left that a run could do without, that a line that's gone over
+  several times keeps its turns, and that a link holds a figure exactly.
 
 ## What the brief left open
 
@@ -97,10 +120,7 @@ cushions, the ball and how hard it's hit, and never sees the drawing.
 - The ball is hit just hard enough to finish the figure, and has no spin. One that's wedged stops
   after 200 contacts more than there are cushions.
 - A bumped cushion slides by up to 60 units and turns by up to 20 degrees. If that would put it on the
-  waiting ball, it's moved just clear. It may overlap another, or overhang a rail or a pocket.
-- The verdict goes by contacts alone. So a slight bump can bend the line and leave the shot complete.
-- Planning runs on the page's own thread. A signature took about 40 ms, and a dense scrawl of 150
-  corners half a second. A link that's packed with 2,000 corners can hold the page up for seconds.
+  waiting ball, it's moved just clear.
 
 ## The code
 
