@@ -1,14 +1,24 @@
-import test_tabs { css, open_tab }
+import test_tabs { BrowserTab, css, open_tab }
 import ./player { call, chalk, follows, skip_to_end, star, stroke, trace_out }
 
 with test_tabs
 
 const unreadable = "That link's figure couldn't be read, so here's one of ours."
 
+// A link of the kind that people have already sent, and its figure.
+const old_link = "/#AMgBkAGQAGQCWAGQAyAAZA"
+const zigzag = [(200, 400), (400, 100), (600, 400), (800, 100)]
+
+fn code_in(address: Str) -> Text { address.cut('#').1 else panic("{address} holds no figure") }
+
+fn copy_code(tab: BrowserTab) -> Text {
+  tab.click("Copy link")
+  code_in(tab.copied() else panic("no link was copied"))
+}
+
 test "a friend who opens a copied link sees the same chalk line" {
   tab = open_tab("/")
-  tab.click("Copy link")
-  (_, some(code)) = (tab.copied() else "").cut('#') else panic("no link was copied")
+  code = copy_code(tab)
   skip_to_end(tab)
 
   friend = open_tab("/#{code}", browser: "friend")
@@ -51,8 +61,7 @@ test "a link that's copied while a cushion is bumped has the figure without the 
   tab = open_tab("/")
   trace_out(tab, star)
   tab.type("Bumped cushion", "Cushion 2")
-  tab.click("Copy link")
-  (_, some(code)) = (tab.copied() else "").cut('#') else panic("no link was copied")
+  code = copy_code(tab)
 
   friend = open_tab("/#{code}", browser: "friend")
   skip_to_end(friend)
@@ -64,4 +73,14 @@ test "a stroke that comes to a single point is still there after a reload" {
   stroke(tab, [(300, -38), (300, -3)])
   tab.reload()
   expect not tab.is_visible(unreadable) and call(tab)[0] == "No shot in that"
+}
+
+test "a link that has lost its last corner isn't taken for a shorter figure" {
+  code = copy_code(open_tab(old_link))
+  whole = open_tab("/#{code}", browser: "friend")
+  skip_to_end(whole)
+  expect follows(chalk(whole), zigzag) and not whole.is_visible(unreadable)
+
+  clipped = open_tab("/#{code[..code.size - 6]}", browser: "another friend")
+  expect clipped.is_visible(unreadable)
 }
