@@ -1,5 +1,6 @@
 import test_tabs { BrowserTab, css, open_tab }
 import ./player { call, chalk, follows, skip_to_end, star, stroke, trace_out }
+import ./rules/vector { Vector }
 
 with test_tabs
 
@@ -83,4 +84,34 @@ test "a link that has lost its last corner isn't taken for a shorter figure" {
 
   clipped = open_tab("/#{code[..code.size - 6]}", browser: "another friend")
   expect clipped.is_visible(unreadable)
+}
+
+// Opens a link, and then each cut of it that leaves something after the "#".
+fn expect_whole_or_nothing(code: Str, whole: [Vector]) {
+  hello = open_tab("/", browser: "stranger")
+  skip_to_end(hello)
+  signature = chalk(hello)
+  for size in 1..=code.size {
+    friend = open_tab("/#{code[..size]}", browser: "friend")
+    is_cut = size < code.size
+    expect friend.is_visible(unreadable) == is_cut
+    skip_to_end(friend)
+    expect chalk(friend) == if is_cut { signature[..] } else { whole }
+    friend.close()
+  }
+}
+
+test "wherever a copied link is cut, the page warns and shows its own figure" {
+  set_time_limit(120s)
+  tab = open_tab(old_link)
+  skip_to_end(tab)
+  expect_whole_or_nothing(copy_code(tab), chalk(tab))
+}
+
+test "wherever the address is cut, the page warns and shows its own figure" {
+  set_time_limit(120s)
+  tab = open_tab(old_link)
+  tab.click("Hello")
+  skip_to_end(tab)
+  expect_whole_or_nothing(code_in(tab.address()), chalk(tab))
 }

@@ -28,3 +28,9 @@ pub fn decode(text: Str) -> List<Vector>? {
 
   figure
 }
+
+// Wherever a link is cut, what's left doesn't pass for a figure.
+pub proof fn a_cut_link_is_refused(figure: [Vector], left: Str) {
+  require left.is_prefix_of(encode(figure)), left != encode(figure)
+  claim decode(left) is none
+}

@@ -28,3 +28,9 @@ test "whatever a hand draws, on the cloth or off it, its link holds exactly" (
   figure = reduce(Scribble.through(hand).points)
   expect decode(encode(figure)) == figure
 }
+
+test "a link opens as its whole figure or not at all" {
+  // The sizes are on each side of a multiple of three bytes, and of a power of ten.
+  link = encode(tangle(1, each(1, 2, 3, 4, 9, 10, 11, 99, 100, 101, 999, 1000, 2000), 200))
+  for size in 0..=link.size { expect (decode(link[..size]) is none) == (size < link.size) }
+}
