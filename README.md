@@ -21,13 +21,11 @@ The brief doesn't settle these. Each says what the page does today, and then wha
    Clear or a sample, since only the figure on the table is in the address.
 3. **Should an interrupted or tiny stroke be kept?** One that the system cancels is forgotten, as a
    resting palm should be, and so is a first stroke that stays within 20 pixels. Both could be played.
-4. **Should a link say how long it is?** One that's cut between two corners, as about one cut in
-   five is, opens as a shorter figure with no warning. A count would catch that, in a new format.
-5. **Should a bumped cushion stop at other things?** It may overlap another, or overhang a rail or a
+4. **Should a bumped cushion stop at other things?** It may overlap another, or overhang a rail or a
    pocket. The ball bounces properly off what's drawn. It could stop at the first thing that it meets.
-6. **Is a pause of a few seconds acceptable?** Planning runs on the page's own thread. A dense scrawl
+5. **Is a pause of a few seconds acceptable?** Planning runs on the page's own thread. A dense scrawl
    took up to a second, and a link packed with 2,000 corners about three. A worker could do it.
-7. **Should the keyboard draw?** It can pick a sample and do everything else, but can't make a figure
+6. **Should the keyboard draw?** It can pick a sample and do everything else, but can't make a figure
    of its own. The arrow keys could place corners.
 
 ## Using it
@@ -42,7 +40,8 @@ The brief doesn't settle these. Each says what the page does today, and then wha
   cross is a corner that was dropped. Orange cushions were shifted, and violet ones shortened. The
   beads under the table are what the ball has touched, in order.
 - **Copy link** gives an address that holds the figure, without any bump. A reload keeps it too,
-  though an empty table comes back with the page's own signature.
+  though an empty table comes back with the page's own signature. A link that's been cut short gets
+  a warning, and that signature.
 - **Undo** goes back a figure or a stroke, up to 50 times, and undoes **Clear** too.
 - **Chalk only** hides the cushions and the marks, and **Sound** plays a note for each contact as the
   ball rolls. Stray contacts in the same frame share one knock.
@@ -105,8 +104,14 @@ cushions, the ball and how hard it's hit, and never sees the drawing.
   point between two corners is within 8 units of the run that joins them. The cloth is 1000 by 540.
 - Proved: a scribble keeps every point that it's given, rounded and brought onto the cloth, unless
   that's under 4 units from the last or there are already 2,000.
-- Only tested: that no corner is left that a run could do without, that a line that's gone over
-  several times keeps its turns, and that a link holds a figure exactly.
+- Only tested: that no corner is left that a run could do without, and that a line that's gone
+  over several times keeps its turns.
+
+**A link that the page writes opens as the whole figure, or not at all.** It begins with how many
+corners it has, as in `#3.AMgBkAH0AGQDIAGQ`. An older link has no count, and still opens.
+- Proved: however much is cut from the end of a link, what's left isn't read as a figure.
+- Only tested: that a whole link holds its figure exactly, that the address and Copy link both give
+  such a link, and that the page warns of one that it can't read.
 
 ## What the brief left open
 
@@ -121,6 +126,11 @@ cushions, the ball and how hard it's hit, and never sees the drawing.
   after 200 contacts more than there are cushions.
 - A bumped cushion slides by up to 60 units and turns by up to 20 degrees. If that would put it on the
   waiting ball, it's moved just clear.
+
+## Limits
+
+- A cut in an older link, which has no count, can't always be seen. If it falls between two corners,
+  the link opens as a shorter figure, with no warning.
 
 ## The code
 

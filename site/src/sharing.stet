@@ -18,6 +18,8 @@ task open_address {
 
   // A link's corners aren't reduced again, so that a friend gets the same cushions.
   if link.decode(router.fragment()) is some(figure) {
+    // An older link spells the same figure another way, and mustn't cost it its scribble.
+    if figure == game.drawing.figure { return }
     game.open(Drawing { scribble: Scribble.through(figure), figure })
   } else {
     game.open(Drawing.of(Sample.hello.scribble()))

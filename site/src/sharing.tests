@@ -1,5 +1,5 @@
-import test_tabs { BrowserTab, css, open_tab }
-import ./player { call, chalk, follows, skip_to_end, star, stroke, trace_out }
+import test_tabs { BrowserTab, css, open_tab, wait }
+import ./player { call, chalk, follows, points_in, skip_to_end, star, stroke, trace_out }
 import ./rules/vector { Vector }
 
 with test_tabs
@@ -86,18 +86,21 @@ test "a link that has lost its last corner isn't taken for a shorter figure" {
   expect clipped.is_visible(unreadable)
 }
 
-// Opens a link, and then each cut of it that leaves something after the "#".
+// Opens each cut of a link that leaves something after the "#", and then the whole of it.
 fn expect_whole_or_nothing(code: Str, whole: [Vector]) {
-  hello = open_tab("/", browser: "stranger")
-  skip_to_end(hello)
-  signature = chalk(hello)
+  friend = open_tab("/", browser: "friend")
+  skip_to_end(friend)
+  signature = chalk(friend)
   for size in 1..=code.size {
-    friend = open_tab("/#{code[..size]}", browser: "friend")
+    friend.visit("/#{code[..size]}")
     is_cut = size < code.size
     expect friend.is_visible(unreadable) == is_cut
     skip_to_end(friend)
     expect chalk(friend) == if is_cut { signature[..] } else { whole }
-    friend.close()
+
+    // Each cut has to earn a warning of its own.
+    wait(1m)
+    expect not friend.is_visible(unreadable)
   }
 }
 
@@ -114,4 +117,27 @@ test "wherever the address is cut, the page warns and shows its own figure" {
   tab.click("Hello")
   skip_to_end(tab)
   expect_whole_or_nothing(code_in(tab.address()), chalk(tab))
+}
+
+test "a link that was sent before links had a count still opens" {
+  tab = open_tab(old_link)
+  skip_to_end(tab)
+  expect follows(chalk(tab), zigzag) and not tab.is_visible(unreadable)
+  expect call(tab)[0] == "Shot complete"
+}
+
+test "an older link to the figure that's on the table leaves its scribble alone" {
+  tab = open_tab("/")
+  tab.click("Heart")
+  scribble = points_in(tab, ".scribble", "points")
+  (_, some(corners)) = code_in(tab.address()).cut('.') else panic("the address has no count")
+  tab.visit("/#{corners}")
+  expect points_in(tab, ".scribble", "points") == scribble and scribble.size > 100
+}
+
+test "an empty table comes back as the page's own figure, with no warning" {
+  tab = open_tab(old_link)
+  tab.click("Clear")
+  tab.reload()
+  expect not tab.is_visible(unreadable) and tab.count(css(".cushion")) > 30
 }

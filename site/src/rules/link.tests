@@ -5,11 +5,21 @@ import ./scribble { Scribble }
 type CornerCount = Int where 1 <= it <= 2000
 
 // Links that people have already sent depend on this.
-expect encode(points([(1, 2), (1000, 540)])) == "AAEAAgPoAhw"
+expect encode(points([(1, 2), (1000, 540)])) == "2.AAEAAgPoAhw"
+expect decode("AAEAAgPoAhw") == points([(1, 2), (1000, 540)])
 
 test "a figure comes back from its link exactly" (seed: u32, size: CornerCount) {
   figure = tangle(seed, size, 200)
   expect decode(encode(figure)) == figure
+}
+
+test "an older link, which has no count, still opens" (seed: u32, size: CornerCount) {
+  figure = tangle(seed, size, 200)
+  expect decode(encode_corners(figure)) == figure
+}
+
+test "a link whose count is wrong is refused" {
+  expect decode("{each("", "0", "1", "3", "02", "two", "2.")}.AAEAAgPoAhw") is none
 }
 
 test "a link that's cut in the middle of a corner, off the cloth or too long is refused" {
