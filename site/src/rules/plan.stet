@@ -43,7 +43,7 @@ pub type Plan {
   claim identical(@setup.ball, Ball { at: @route[0], heading: (@route[1] - @route[0]).unit() })
   claim identical(@setup.range, runs_through(@route).sum(run => run.length()))
   // The chalk that it leaves is the route, point for point.
-  claim is_traced(@route, finished_chalk(@setup))
+  claim is_traced(@route, finished_chalk(@setup), 0.01)
   // So no corner is missing from the chalk without a mark to say so.
   claim has_kept_corners(@corners, finished_chalk(@setup))
 
@@ -52,8 +52,8 @@ spec fn finished_chalk(setup: Setup) -> [Vector] {
   shot.chalk(shot.rest.rolled)
 }
 
-spec fn is_traced(route: [Vector], chalk: [Vector]) -> Bool {
-  chalk.size == route.size and every i in 0..route.size { chalk[i].distance_to(route[i]) <= 0.01 }
+spec fn is_traced(route: [Vector], chalk: [Vector], within: F64) -> Bool {
+  chalk.size == route.size and every i in 0..route.size { chalk[i].distance_to(route[i]) <= within }
 }
 
 spec fn has_kept_corners(corners: [Corner], chalk: [Vector]) -> Bool {
@@ -65,7 +65,8 @@ spec fn has_kept_corners(corners: [Corner], chalk: [Vector]) -> Bool {
 }
 
 proof fn tracing_keeps_corners(corners: [Corner], route: [Vector], chalk: [Vector]) {
-  require identical(route, corners.filter_map(corner => corner.placed)), is_traced(route, chalk)
+  require identical(route, corners.filter_map(corner => corner.placed)),
+    is_traced(route, chalk, 0.01)
   claim has_kept_corners(corners, chalk)
 
   prove every corner in corners {
@@ -109,12 +110,11 @@ pub fn Plan.of(figure: [Vector]) -> Plan? {
 }
 
 // The right contacts aren't enough, since a ball could make them all and still miss a corner.
-fn follows(shot: Shot, route: [Vector]) -> Bool {
-  claim result == is_traced(route, shot.chalk(shot.rest.rolled))
+pub fn follows(shot: Shot, route: [Vector], within: F64 = most_drift) -> Bool {
+  claim result == is_traced(route, shot.chalk(shot.rest.rolled), within)
 
   chalk = shot.chalk(shot.rest.rolled)
-  chalk.size == route.size
-    and every i in 0..route.size { chalk[i].distance_to(route[i]) <= most_drift }
+  chalk.size == route.size and every i in 0..route.size { chalk[i].distance_to(route[i]) <= within }
 }
 
 fn line_up(route: [Vector], cushions: [Cushion]) -> Setup {
