@@ -14,18 +14,15 @@ one has only been tried in Chromium.
 
 The brief doesn't settle these. Each says what the page does today, and then what it could do.
 
-1. **Should a bump that bends the line always spoil the shot?** The verdict goes by contacts alone,
-   so tapping one of the star's four cushions leaves a crooked star and "Shot complete". It could
-   also say that the line is off.
-2. **Should there be a Redo?** One Undo too many loses a drawing for good. So does a reload after
+1. **Should there be a Redo?** One Undo too many loses a drawing for good. So does a reload after
    Clear or a sample, since only the figure on the table is in the address.
-3. **Should an interrupted or tiny stroke be kept?** One that the system cancels is forgotten, as a
+2. **Should an interrupted or tiny stroke be kept?** One that the system cancels is forgotten, as a
    resting palm should be, and so is a first stroke that stays within 20 pixels. Both could be played.
-4. **Should a bumped cushion stop at other things?** It may overlap another, or overhang a rail or a
+3. **Should a bumped cushion stop at other things?** It may overlap another, or overhang a rail or a
    pocket. The ball bounces properly off what's drawn. It could stop at the first thing that it meets.
-5. **Is a pause of a few seconds acceptable?** Planning runs on the page's own thread. A dense scrawl
+4. **Is a pause of a few seconds acceptable?** Planning runs on the page's own thread. A dense scrawl
    took up to a second, and a link packed with 2,000 corners about three. A worker could do it.
-6. **Should the keyboard draw?** It can pick a sample and do everything else, but can't make a figure
+5. **Should the keyboard draw?** It can pick a sample and do everything else, but can't make a figure
    of its own. The arrow keys could place corners.
 
 ## Using it
@@ -36,6 +33,8 @@ The brief doesn't settle these. Each says what the page does today, and then wha
 - **Bump** a cushion by tapping or dragging it, or with the list and the sliders in the panel.
   **Restore** puts it back and replays the shot. Bumping a second cushion restores the first. A new
   figure starts with nothing bumped, even if a tap or a drag is still being held.
+- **The call** comes when the ball stops: "Shot complete" in green, "Complete, but crooked" in yellow
+  if a bump bent the line but spoiled no contact, or "Not complete" in pink.
 - **Read the table.** A blue ring is where a corner was drawn before it had to move, and a pink
   cross is a corner that was dropped. Orange cushions were shifted, and violet ones shortened. The
   beads under the table are what the ball has touched, in order.
@@ -75,6 +74,15 @@ cushions, the ball and how hard it's hit, and never sees the drawing.
   proved that no plan gets past that check, and that only a figure with no run is refused.
 - Only tested: that the check never fails, that the ball is never inside a cushion, that the call and
   the beads agree with the chalk, and that nothing is called until the ball stops.
+
+**The page says "Shot complete" only when the chalk follows the planned line, to within 8 units.** A
+complete shot is crooked if a bounce, or the place where the ball stops, is further than that from
+where it would be with nothing bumped. The limit allows a millionth of a unit for rounding.
+- Proved: a complete shot is called crooked exactly when its chalk doesn't follow the planned route,
+  point for point, to within that limit. A shot with nothing bumped is never crooked, and being
+  crooked doesn't change whether a shot is complete.
+- Only tested: that the route is the unbumped shot to within that millionth, since the planner checks
+  only to 0.01. That the page's words match the call, and keep up with a drag or a slider.
 
 **Corners that had to move or be dropped are shown.**
 - Proved: a plan accounts for every corner of the figure. It calls a corner kept only if the route
@@ -138,7 +146,7 @@ corners it has, as in `#3.AMgBkAH0AGQDIAGQ`. An older link has no count, and sti
 |-|-|
 | rules/scribble, reduction | From a hand's points to a figure's corners |
 | rules/route, routing, cushion, fitting, plan | From corners to cushions |
-| rules/collision, shot, verdict, bump | The ball, the judge and the bump |
+| rules/collision, shot, verdict, outcome, bump | The ball, the judge, the call and the bump |
 | game, hand, playback, sharing, sound | The page's state |
 | views/ | The table and the panel, each with its own styles |
 

@@ -11,6 +11,7 @@
   --shifted: #ee8b3e;
   --shortened: #c79af0;
   --good: #7fdca4;
+  --mixed: #ffd166;
   --bad: #ff8f9c;
 
   background: #100d0b;

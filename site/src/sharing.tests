@@ -123,7 +123,7 @@ test "a link that was sent before links had a count still opens" {
   tab = open_tab(old_link)
   skip_to_end(tab)
   expect follows(chalk(tab), zigzag) and not tab.is_visible(unreadable)
-  expect call(tab)[0] == "Shot complete"
+  expect call(tab) == ["Shot complete", "The ball hit both cushions in order, and nothing else."]
 }
 
 test "an older link to the figure that's on the table leaves its scribble alone" {

@@ -1,5 +1,6 @@
 // Puts a stroke's progress and the judge's verdict into words. People count cushions from one.
 import ./rules/collision { Obstacle }
+import ./rules/outcome { Outcome }
 import ./rules/scribble { Scribble }
 import ./rules/vector { Vector }
 import ./rules/verdict { Verdict }
@@ -13,14 +14,17 @@ pub fn while_drawing(sketch: Scribble) -> (Str, Str) {
   }
 }
 
-pub fn headline(verdict: Verdict) -> Str {
-  if verdict is :complete { "Shot complete" } else { "Not complete" }
+pub table headline(outcome: Outcome) -> Str {
+  :clean      => "Shot complete"
+  :crooked    => "Complete, but crooked"
+  :incomplete => "Not complete"
 }
 
 pub fn explanation(verdict: Verdict, cushion_count: Int) -> Text {
   match verdict {
     :complete if cushion_count == 0 => "A straight line needs no cushions. Try some corners."
     :complete if cushion_count == 1 => "The ball hit its one cushion, and nothing else."
+    :complete if cushion_count == 2 => "The ball hit both cushions in order, and nothing else."
     :complete => "The ball hit all {cushion_count} cushions in order, and nothing else."
     :stopped_short(after) => "The ball stopped without reaching cushion {after + 1}."
     :strayed(after, into) if after == cushion_count =>
@@ -45,6 +49,7 @@ pub fn label(obstacle: Obstacle) -> Text {
   }
 }
 
+expect explanation(:complete, 3) == "The ball hit all 3 cushions in order, and nothing else."
 expect explanation(:stopped_short(2), 4) == "The ball stopped without reaching cushion 3."
 expect explanation(:strayed(2, :cushion(0)), 4) == "Cushion 3 was next, but the ball hit cushion 1."
 

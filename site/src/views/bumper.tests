@@ -65,7 +65,7 @@ test "the chalk follows a cushion that's dragged, and a second drag goes on from
   tab = tab_with(there_and_back)
   stroke(tab, [(510, 200), (490, 200)])
   expect follows(chalk(tab), [(100, 200), (480, 200), (160, 200)])
-  expect call(tab)[0] == "Shot complete"
+  expect call(tab)[0] == "Complete, but crooked"
 
   stroke(tab, [(490, 200), (490, 240)])
   expect follows(points_in(tab, ".cushion .body", "d"), [(490, 260), (490, 220)])

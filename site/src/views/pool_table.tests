@@ -5,6 +5,7 @@ import ../player { call, centers_of, chalk, numbers_in, points_in, skip_to_end }
 import ../rules/figures { pocket_centers, tangle }
 import ../rules/link
 import ../rules/segment { Segment, runs_through }
+import ../rules/vector { Vector }
 
 with test_tabs
 
@@ -30,8 +31,8 @@ fn touching(at: Vector, cushions: [Segment]) -> List<Text> {
   names
 }
 
-// Returns whether the shot was called complete.
-fn expect_one_story(tab: BrowserTab) -> Bool {
+// `unbumped` is the chalk with nothing bumped. Returns whether the shot was called complete.
+fn expect_one_story(tab: BrowserTab, unbumped: [Vector]) -> Bool {
   (cushions, line, beads) = (drawn_cushions(tab), chalk(tab), tab.texts(css(".planned, .stray")))
   bends = line[1..line.size - 1]
   for bend in bends { expect not touching(bend, cushions).is_empty() }
@@ -45,7 +46,15 @@ fn expect_one_story(tab: BrowserTab) -> Bool {
   expect points_in(tab, ".ball", "transform") == line[line.size - 1..]
 
   is_complete = beads == List.filled_by(cushions.size, i => Text("{i + 1}"))
-  expect call(tab)[0] == if is_complete { "Shot complete" } else { "Not complete" }
+  expect call(tab)[0]
+    == if not is_complete {
+      "Not complete"
+    } else if any i in 0..line.size { line[i].distance_to(unbumped[i]) > 8.0 } {
+      "Complete, but crooked"
+    } else {
+      "Shot complete"
+    }
+
   is_complete
 }
 
@@ -54,15 +63,15 @@ test "the chalk bounces off the cushions that are drawn, however one is twisted"
   (seed, size, stride) = each((u32(1), 5, 250.0), (u32(2), 9, 150.0), (u32(3), 12, 40.0))
   tab = open_tab("/#{link.encode(tangle(seed, size, stride))}")
   skip_to_end(tab)
-  expect expect_one_story(tab)
   (planned, traced) = (drawn_cushions(tab), chalk(tab))
+  expect expect_one_story(tab, traced)
 
   var spoiled = 0
   for bumped in 0..planned.size {
     tab.type("Bumped cushion", "Cushion {bumped + 1}")
     for twist in [-20, 1, 9] {
       tab.type("Twist", "{twist}")
-      if not expect_one_story(tab) { spoiled += 1 }
+      if not expect_one_story(tab, traced) { spoiled += 1 }
       for i, cushion in drawn_cushions(tab) { expect (cushion == planned[i]) == (i != bumped) }
     }
   }
@@ -70,7 +79,7 @@ test "the chalk bounces off the cushions that are drawn, however one is twisted"
   expect spoiled > 0
   tab.click("Restore")
   skip_to_end(tab)
-  expect expect_one_story(tab) and drawn_cushions(tab) == planned and chalk(tab) == traced
+  expect expect_one_story(tab, traced) and drawn_cushions(tab) == planned and chalk(tab) == traced
 }
 
 test "the pockets, the ball and the cushions are drawn at the sizes that the ball feels" {

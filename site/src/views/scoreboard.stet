@@ -2,6 +2,8 @@
 import ../game
 import ../hand
 import ../playback
+import ../rules/outcome { Outcome }
+import ../rules/plan { Plan }
 import ../rules/shot { Shot }
 import ../rules/verdict { judge }
 import ../wording
@@ -12,7 +14,7 @@ pub view Scoreboard() {
       (title, advice) = wording.while_drawing(sketch)
       <Call title={title}>{advice}</Call>
     } else if game.plan is some(plan) and game.shot is some(shot) {
-      <Commentary shot={shot} cushion_count={plan.cushions.size}/>
+      <Commentary shot={shot} plan={plan}/>
     } else if not game.drawing.figure.is_empty() {
       <Call title="No shot in that">"Try a larger figure, in the middle of the cloth."</Call>
     } else {
@@ -21,7 +23,13 @@ pub view Scoreboard() {
   </section>
 }
 
-type Tone = plain | good | bad
+type Tone = plain | good | mixed | bad
+
+table tone_of(outcome: Outcome) -> Tone {
+  :clean      => :good
+  :crooked    => :mixed
+  :incomplete => :bad
+}
 
 view Call(title: Str, tone: Tone = :plain, children: view()) {
   <div class="call {tone.name}">
@@ -31,20 +39,19 @@ view Call(title: Str, tone: Tone = :plain, children: view()) {
 }
 
 // A shot isn't called until the ball has stopped, since it may yet touch something.
-view Commentary(shot: Shot, cushion_count: Size) {
-  live verdict = judge(shot.contacts, cushion_count)
+view Commentary(shot: Shot, plan: Plan) {
+  live verdict = judge(shot.contacts, plan.cushions.size)
+  live outcome = Outcome.of(shot, plan)
 
   if playback.is_over {
-    <Call
-      title={wording.headline(@verdict)}
-      tone={if @verdict is :complete { :good } else { :bad }}
-    >
-      {wording.explanation(@verdict, cushion_count)}
+    <Call title={wording.headline(@outcome)} tone={tone_of(@outcome)}>
+      {wording.explanation(@verdict, plan.cushions.size)}
+      if @outcome is :crooked { " The bump bent the line." }
     </Call>
   } else if game.takes_more_strokes {
     <Call title="Lining up">"Not finished? Draw again now to add to it."</Call>
   } else if playback.phase == :lining_up {
-    <Call title="Lining up">"{cushion_count.with_noun("cushion")}, and one ball."</Call>
+    <Call title="Lining up">"{plan.cushions.size.with_noun("cushion")}, and one ball."</Call>
   } else {
     <Call title={if playback.phase == :rolling { "Rolling" } else { "Paused" }}>
       "The shot is called when the ball stops."
