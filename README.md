@@ -14,15 +14,13 @@ one has only been tried in Chromium.
 
 The brief doesn't settle these. Each says what the page does today, and then what it could do.
 
-1. **Should there be a Redo?** One Undo too many loses a drawing for good. So does a reload after
-   Clear or a sample, since only the figure on the table is in the address.
-2. **Should an interrupted or tiny stroke be kept?** One that the system cancels is forgotten, as a
+1. **Should an interrupted or tiny stroke be kept?** One that the system cancels is forgotten, as a
    resting palm should be, and so is a first stroke that stays within 20 pixels. Both could be played.
-3. **Should a bumped cushion stop at other things?** It may overlap another, or overhang a rail or a
+2. **Should a bumped cushion stop at other things?** It may overlap another, or overhang a rail or a
    pocket. The ball bounces properly off what's drawn. It could stop at the first thing that it meets.
-4. **Is a pause of a few seconds acceptable?** Planning runs on the page's own thread. A dense scrawl
+3. **Is a pause of a few seconds acceptable?** Planning runs on the page's own thread. A dense scrawl
    took up to a second, and a link packed with 2,000 corners about three. A worker could do it.
-5. **Should the keyboard draw?** It can pick a sample and do everything else, but can't make a figure
+4. **Should the keyboard draw?** It can pick a sample and do everything else, but can't make a figure
    of its own. The arrow keys could place corners.
 
 ## Using it
@@ -41,7 +39,8 @@ The brief doesn't settle these. Each says what the page does today, and then wha
 - **Copy link** gives an address that holds the figure, without any bump. A reload keeps it too,
   though an empty table comes back with the page's own signature. A link that's been cut short gets
   a warning, and that signature.
-- **Undo** goes back a figure or a stroke, up to 50 times, and undoes **Clear** too.
+- **Undo** goes back a figure or a stroke, up to 50 times, and undoes **Clear** too. **Redo** takes
+  back each Undo in turn, until a stroke, a sample, Clear or a link changes the figure.
 - **Chalk only** hides the cushions and the marks, and **Sound** plays a note for each contact as the
   ball rolls. Stray contacts in the same frame share one knock.
 
@@ -116,10 +115,16 @@ where it would be with nothing bumped. The limit allows a millionth of a unit fo
   over several times keeps its turns.
 
 **A link that the page writes opens as the whole figure, or not at all.** It begins with how many
-corners it has, as in `#3.AMgBkAH0AGQDIAGQ`. An older link has no count, and still opens.
+corners it has, as in `#3.AMgBkAH0AGQDIAGQ`. An older link has no count. It still opens, and
+the address bar then shows it with one.
 - Proved: however much is cut from the end of a link, what's left isn't read as a figure.
 - Only tested: that a whole link holds its figure exactly, that the address and Copy link both give
   such a link, and that the page warns of one that it can't read.
+
+**Undo and then Redo gives back the very drawing,** with its scribble, cushions, marks and address,
+and with nothing bumped. If the page's own signature stood in for a missing or unreadable link, it
+comes back with a link of its own.
+- Only tested, against a plain list of the tables that have been seen.
 
 ## What the brief left open
 

@@ -34,6 +34,7 @@ var history = undo.History<Drawing>.new(max_steps: 50)
 var is_first_take = false
 
 pub live can_undo = @history.can_undo()
+pub live can_redo = @history.can_redo()
 
 // Until the ball is struck, another stroke joins the figure. After that, it starts a new one.
 pub live takes_more_strokes = @is_first_take and playback.phase == :lining_up
@@ -72,6 +73,12 @@ pub fn clear() { set_out(Scribble()) }
 
 pub fn undo_drawing() {
   if not @history.undo(edit @drawing) { return }
+  restore()
+  update_address()
+}
+
+pub fn redo_drawing() {
+  if not @history.redo(edit @drawing) { return }
   restore()
   update_address()
 }

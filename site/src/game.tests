@@ -1,5 +1,7 @@
-import test_tabs { css, open_tab, wait }
-import ./player { begin_stroke, call, chalk, follows, skip_to_end, star, stroke, trace_out }
+import test_tabs { BrowserTab, css, open_tab, wait }
+import ./player {
+  begin_stroke, call, chalk, follows, points_in, skip_to_end, star, stroke, trace_out,
+}
 
 with test_tabs
 
@@ -76,4 +78,165 @@ test "a bump brings back the cushions that were put away" {
   tab.click("Chalk only")
   tab.type("Bumped cushion", "Cushion 2")
   expect not tab.is_checked("Chalk only") and tab.count(css(".put-away")) == 0
+}
+
+// What's on the table once its shot has played. `cushions` has each one's two ends.
+data Table {
+  address: Text,
+  scribble: List<Vector> = [],
+  chalk: List<Vector> = [],
+  cushions: List<List<Vector>> = [],
+  changes: List<Text> = [],
+  mark_count: Int = 0,
+}
+
+fn table_in(tab: BrowserTab) -> Table {
+  if tab.is_disabled("Replay") { return Table { address: tab.address() } }
+  skip_to_end(tab)
+  Table {
+    address: tab.address(),
+    scribble: points_in(tab, ".scribble", "points"),
+    chalk: chalk(tab),
+    cushions: List.filled_by(tab.count(css(".cushion")), i => {
+      points_in(tab, ".cushion:nth-child({i + 1}) .body", "d")
+    }),
+    changes: tab.texts(css(".key li")),
+    mark_count: tab.count(css(".marks > *")),
+  }
+}
+
+fn pick(tab: BrowserTab, sample: Str) -> Table {
+  tab.click(sample)
+  table_in(tab)
+}
+
+test "Redo takes back each Undo, and brings back the very drawing that was made by hand" {
+  tab = open_tab("/")
+  expect tab.is_disabled("Redo")
+  hello = table_in(tab)
+
+  // The wobbles aren't in the address, and the corner by the rail has to move.
+  stroke(tab, [(100, 400), (154, 300), (196, 200), (254, 100), (300, 10), (404, 200), (500, 400)])
+  drawn = table_in(tab)
+  expect drawn.scribble.size > drawn.chalk.size and drawn.mark_count == 1
+  picked = pick(tab, "Star")
+
+  tab.click("Undo")
+  expect table_in(tab) == drawn
+  tab.click("Undo")
+  expect table_in(tab).chalk == hello.chalk
+  tab.click("Redo")
+  expect table_in(tab) == drawn
+  tab.click("Redo")
+  expect table_in(tab) == picked and tab.is_disabled("Redo")
+}
+
+test "a bump leaves Redo alone, and a new figure ends it" {
+  tab = open_tab("/")
+  first = pick(tab, "Star")
+  second = pick(tab, "Cat")
+  tab.click("Undo")
+  stroke(tab, [(500, 42)])
+  expect not tab.is_disabled("Restore")
+  tab.click("Redo")
+  expect call(tab)[0] == "Lining up" and tab.is_disabled("Restore") and table_in(tab) == second
+
+  tab.click("Undo")
+  if each(true, false) { tab.click("Heart") } else { stroke(tab, second_stroke) }
+  expect tab.is_disabled("Redo")
+  tab.click("Undo")
+  expect table_in(tab) == first
+}
+
+test "Redo can empty the table again" {
+  tab = open_tab("/")
+  picked = pick(tab, "Star")
+  tab.click("Clear")
+  tab.click("Undo")
+  expect table_in(tab) == picked
+  tab.click("Redo")
+  expect call(tab)[0] == "The table is yours" and tab.is_disabled("Redo")
+  tab.click("Undo")
+  expect table_in(tab) == picked
+}
+
+test "Redo keeps the focus, and goes forward as far as Undo went back" {
+  set_time_limit(120s)
+  tab = open_tab("/")
+  var addresses = List<Text>()
+  for i in 0..=50 {
+    tab.visit("/#{link.encode([Vector(100, 100), Vector(F64(200 + i), 300)])}")
+    addresses.push(tab.address())
+  }
+
+  for _ in 0..50 { tab.click("Undo") }
+  expect tab.is_disabled("Undo")
+  tab.focus("Redo")
+  key = each("enter", "space")
+  for address in addresses[1..] {
+    tab.press(key)
+    expect tab.address() == address
+  }
+
+  expect tab.is_disabled("Redo")
+}
+
+test "Redo is beside Undo on a phone" {
+  tab = open_tab("/")
+  tab.resize(each(320, 360, 390), 740)
+  (back, forward) = (tab.bounding_box("Undo"), tab.bounding_box("Redo"))
+  expect forward.y == back.y and (forward.x - back.x).is_near(back.width, 1.0)
+  expect not tab.overflows_horizontally(css("html"))
+}
+
+test "Redo comes back to the address that an older link was opened at" {
+  tab = open_tab("/")
+  tab.visit("/#AMgBkAH0AGQDIAGQ")
+  opened = table_in(tab)
+  tab.click("Undo")
+  tab.click("Redo")
+  expect table_in(tab) == opened and opened.address == "/#3.AMgBkAH0AGQDIAGQ"
+}
+
+type Source = star | house | older_link | clear
+type Step = set_out(Source) | undo | redo | bump | restore | replay
+type Steps = List<Step> where it.size <= 14
+
+fn click_if_enabled(tab: BrowserTab, button: Str) {
+  if not tab.is_disabled(button) { tab.click(button) }
+}
+
+fn take_step(tab: BrowserTab, step: Step) {
+  has_figure = not tab.is_disabled("Clear")
+  match step {
+    :set_out(:star) => tab.click("Star")
+    :set_out(:house) => tab.click("House")
+    :set_out(:older_link) => tab.visit("/#AMgBkAH0AGQDIAGQ")
+    :set_out(:clear) => click_if_enabled(tab, "Clear")
+    :undo => click_if_enabled(tab, "Undo")
+    :redo => click_if_enabled(tab, "Redo")
+    :bump => if has_figure { tab.type("Bumped cushion", "Cushion 1") }
+    :restore => if has_figure { click_if_enabled(tab, "Restore") }
+    :replay => click_if_enabled(tab, "Replay")
+  }
+}
+
+test "Undo and Redo agree with a plain list of the tables that have been seen" (steps: Steps) {
+  set_time_limit(120s)
+  tab = open_tab("/#AMgBkAH0AGQDIAGQ")
+  var seen: List<(Source, Table)> = [(:older_link, table_in(tab))], at = 0
+  for step in steps {
+    take_step(tab, step)
+    if step is :set_out(source) and source != seen[at].0 {
+      // Undo doesn't stop at a table that was cleared to make way for a figure.
+      if seen[at].0 != :clear { at += 1 }
+      seen.truncate(at)
+      seen.push((source, table_in(tab)))
+    } else if (step is :undo and at > 0) or (step is :redo and at < seen.size - 1) {
+      at += if step is :undo { -1 } else { 1 }
+      expect table_in(tab) == seen[at].1
+    }
+
+    expect tab.is_disabled("Undo") == (at == 0) and tab.is_disabled("Redo") == (at == seen.size - 1)
+  }
 }

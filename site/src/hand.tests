@@ -4,7 +4,7 @@ import ./player { begin_stroke, chalk, follows, point_at, skip_to_end, stroke, t
 with test_tabs
 
 // Something that can happen in the middle of a stroke without the hand having let go.
-type Disturbance = second_press | other_finger | sample | clear | undo | replay
+type Disturbance = second_press | other_finger | sample | clear | undo | undo_and_redo | replay
 
 fn disturb(tab: BrowserTab, disturbance: Disturbance) {
   match disturbance {
@@ -16,6 +16,10 @@ fn disturb(tab: BrowserTab, disturbance: Disturbance) {
     :sample => tab.press_in("Star", "enter")
     :clear => tab.press_in("Clear", "enter")
     :undo => tab.press_in("Undo", "enter")
+    :undo_and_redo => {
+      tab.press_in("Undo", "enter")
+      tab.press_in("Redo", "enter")
+    }
     :replay => tab.press_in("Replay", "enter")
   }
 }

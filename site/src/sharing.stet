@@ -19,8 +19,12 @@ task open_address {
   // A link's corners aren't reduced again, so that a friend gets the same cushions.
   if link.decode(router.fragment()) is some(figure) {
     // An older link spells the same figure another way, and mustn't cost it its scribble.
-    if figure == game.drawing.figure { return }
-    game.open(Drawing { scribble: Scribble.through(figure), figure })
+    if figure != game.drawing.figure {
+      game.open(Drawing { scribble: Scribble.through(figure), figure })
+    }
+
+    // It gets its count now, so that Undo and Redo come back to this very address.
+    game.update_address()
   } else {
     game.open(Drawing.of(Sample.hello.scribble()))
     if not router.fragment().is_empty() {

@@ -28,6 +28,10 @@ pub view Transport() {
         <Icon name={icons.undo_2}/>
         "Undo"
       </button>
+      <button class="ghost" disabled={not game.can_redo} on.click={game.redo_drawing()}>
+        <Icon name={icons.redo_2}/>
+        "Redo"
+      </button>
       <button class="ghost" disabled={game.drawing.figure.is_empty()} on.click={game.clear()}>
         <Icon name={icons.eraser}/>
         "Clear"
