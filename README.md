@@ -10,19 +10,6 @@ one has only been tried in Chromium.
     stet prove             # proves the claims
     stet release           # writes the site to site/dist
 
-## Questions for the owner
-
-The brief doesn't settle these. Each says what the page does today, and then what it could do.
-
-1. **Should an interrupted or tiny stroke be kept?** One that the system cancels is forgotten, as a
-   resting palm should be, and so is a first stroke that stays within 20 pixels. Both could be played.
-2. **Should a bumped cushion stop at other things?** It may overlap another, or overhang a rail or a
-   pocket. The ball bounces properly off what's drawn. It could stop at the first thing that it meets.
-3. **Is a pause of a few seconds acceptable?** Planning runs on the page's own thread. A dense scrawl
-   took up to a second, and a link packed with 2,000 corners about three. A worker could do it.
-4. **Should the keyboard draw?** It can pick a sample and do everything else, but can't make a figure
-   of its own. The arrow keys could place corners.
-
 ## Using it
 
 - **Draw** on the cloth with a mouse, a pen or a finger, or pick a figure from the panel. Let go,
@@ -144,6 +131,15 @@ comes back with a link of its own.
 
 - A cut in an older link, which has no count, can't always be seen. If it falls between two corners,
   the link opens as a shorter figure, with no warning.
+- A reload keeps only the figure on the table. Its scribble, any bump, and what could be undone or
+  redone are lost.
+- A stroke that the system cancels is forgotten, as a resting palm should be. So is a first stroke
+  that stays within 20 pixels.
+- A bumped cushion may overlap another, or overhang a rail or a pocket. The ball bounces properly off
+  what's drawn.
+- Planning may hold the page for a few seconds on the densest figures. A dense scrawl took up to a
+  second, and a link packed with 2,000 corners about three.
+- Drawing needs a pointer. The keyboard can pick a sample, and do everything else.
 
 ## The code
 
@@ -152,9 +148,10 @@ comes back with a link of its own.
 | rules/scribble, reduction | From a hand's points to a figure's corners |
 | rules/route, routing, cushion, fitting, plan | From corners to cushions |
 | rules/collision, shot, verdict, outcome, bump | The ball, the judge, the call and the bump |
+| rules/link | A figure as the text of a link |
 | game, hand, playback, sharing, sound | The page's state |
 | views/ | The table and the panel, each with its own styles |
 
 It uses Stet's look, icons, toasts and extra/undo. It leaves out extra/zoomable, since a drag on the
 table has to draw and not pan, and widgets/shortcuts and tooltips, since every command is a labeled
-control that's always on the page. Drawing needs a pointer, and the rest works from the keyboard.
+control that's always on the page.
