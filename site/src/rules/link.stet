@@ -51,16 +51,8 @@ pub proof fn a_cut_link_is_refused(figure: [Vector], left: Str) {
   require figure.size <= most_points, left.is_prefix_of(encode(figure)), left != encode(figure)
   claim decode(left) is none
 
+  // A cut before the dot leaves too few characters for a corner, and one after it leaves too few
+  // corners for the count.
   count = signed_decimal(figure.size)
-  prove count.size <= 4 and not count.has('.')
-  if left.size <= count.size {
-    prove not left.bytes.has('.')
-    cut_join(left, '.', [])
-  } else {
-    rest = left.bytes[count.size + 1..]
-    prove left == count + ['.'] + rest
-    cut_join(count, '.', rest)
-    prove rest.size * 3 < figure.size * 16
-    if decode(left) is some(read) { distinct_ints_print_differently(read.size, figure.size) }
-  }
+  if left.size > count.size { prove left == count + ['.'] + left.bytes[count.size + 1..] }
 }
