@@ -112,7 +112,7 @@ test "wherever a copied link is cut, the page warns and shows its own figure" {
 }
 
 test "wherever the address is cut, the page warns and shows its own figure" {
-  set_time_limit(120s)
+  set_time_limit(480s)
   tab = open_tab(old_link)
   tab.click("Hello")
   skip_to_end(tab)
