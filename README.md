@@ -14,7 +14,9 @@ one has only been tried in Chromium.
 
 - **Draw** on the cloth with a mouse, a pen or a finger, or pick a figure from the panel. Let go,
   and the ball is struck a second and a half later. A stroke that begins before then joins the
-  figure, by a straight run, since the ball can't lift off. One that begins later starts a new one.
+  figure, with the chalk lifted. One that begins later starts a new one.
+- **Keep drawing** lets you take your time. While it's on, every press on the cloth adds a stroke,
+  even on a cushion, and only the panel can bump. A sample or a link turns it off.
 - **Bump** a cushion by tapping or dragging it, or with the list and the sliders in the panel.
   **Restore** puts it back and replays the shot. Bumping a second cushion restores the first. A new
   figure starts with nothing bumped, even if a tap or a drag is still being held.
@@ -22,14 +24,15 @@ one has only been tried in Chromium.
   if a bump bent the line but spoiled no contact, or "Not complete" in pink.
 - **Read the table.** A blue ring is where a corner was drawn before it had to move, and a pink
   cross is a corner that was dropped. Orange cushions were shifted, and violet ones shortened. The
-  beads under the table are what the ball has touched, in order.
+  beads under the table are what the ball has touched, in order. A badge behind a cushion says that
+  it wipes, chalks or dabs the ball, and a dotted track is where the ball rolled clean.
 - **Copy link** gives an address that holds the figure, without any bump. A reload keeps it too,
   though an empty table comes back with the page's own signature. A link that's been cut short gets
   a warning, and that signature.
 - **Undo** goes back a figure or a stroke, up to 50 times, and undoes **Clear** too. **Redo** takes
   back each Undo in turn, until a stroke, a sample, Clear or a link changes the figure.
-- **Chalk only** hides the cushions and the marks, and **Sound** plays a note for each contact as the
-  ball rolls. Stray contacts in the same frame share one knock.
+- **Chalk only** hides the cushions, the marks and the track, and **Sound** plays a note for each
+  contact as the ball rolls. Stray contacts in the same frame share one knock.
 
 ## Its rules
 
@@ -52,6 +55,14 @@ cushions, the ball and how hard it's hit, and never sees the drawing.
 - Only tested: how far ahead a cushion, a rail or a pocket is, and the angle at which the ball
   leaves. That there are six pockets, and where. That the cushions on the page are the ones that
   the ball met: a shot keeps its cushions, and the page draws those.
+
+**With nothing bumped, a run has chalk exactly when both its ends are from the same stroke.** The
+cushion at a stroke's last remaining corner wipes the ball, and the one at its first chalks it. A
+stroke with only one is a dot, whose cushion dabs a spot and sends the ball on clean. A dot at either
+end of the route is a spot where the ball starts, or comes to rest on the cloth.
+
+**Chalk and spots lie only where the ball really went, and the chalk goes on or off only where it
+hits a cushion.** A cushion does its job whenever it's hit, in turn or not.
 
 **A shot is complete only if it hits every cushion in the planned order, with no extra contacts.**
 - Proved: the judge says "complete" exactly then, so never after a rail, a pocket or a second touch.
@@ -101,9 +112,13 @@ where it would be with nothing bumped. The limit allows a millionth of a unit fo
 - Only tested: that no corner is left that a run could do without, and that a line that's gone
   over several times keeps its turns.
 
-**A link that the page writes opens as the whole figure, or not at all.** It begins with how many
-corners it has, as in `#3.AMgBkAH0AGQDIAGQ`. An older link has no count. It still opens, and
-the address bar then shows it with one.
+**A new stroke leaves the earlier corners as they were.** It's reduced by itself. If it begins within
+8 units of where the last one ended, it continues that one, and if it never gets more than 8 units
+from where it began, it's a dot.
+
+**A link that the page writes opens with all its strokes and dots, or not at all.** It begins with
+how many corners it has, as in `#3.AMgBkAH0AGQDIAGQ`. An older link has no count. It still opens, as
+one stroke, and the address bar then shows it with a count.
 - Proved: however much is cut from the end of a link, what's left isn't read as a figure.
 - Only tested: that a whole link holds its figure exactly, that the address and Copy link both give
   such a link, and that the page warns of one that it can't read.
@@ -120,8 +135,10 @@ comes back with a link of its own.
 - A cushion that's in the way slides along its own face, and then gets shorter. If even a stub has
   no room, a corner moves by up to 36 units, and failing that one is dropped. Corners also move in
   to 30 units from the rails.
-- There are at most 100 cushions. Past that, the slightest corners are dropped, and marked. A
-  scribble has at most 2,000 points, and the page says when the chalk has run out.
+- There are at most 100 cushions. Past that, the slightest corners are dropped, and marked. Dots and
+  the ends of strokes go last, except in a figure of one stroke, whose shot has to stay as it was
+  before there were strokes.
+- A figure's strokes have at most 2,000 points in all, and the page says when the chalk has run out.
 - The ball is hit just hard enough to finish the figure, and has no spin. One that's wedged stops
   after 200 contacts more than there are cushions.
 - A bumped cushion slides by up to 60 units and turns by up to 20 degrees. If that would put it on the
