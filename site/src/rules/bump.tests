@@ -49,9 +49,7 @@ test "however a cushion is bumped, the ball stays on the table" (
   plan =
     planned(points([(40, 40), (70, 60), (30, 90), (500, 30), (960, 510), (930, 470), (45, 45)]))
   shot = shoot(plan, Bump { cushion: which % 5, twist, slide: Vector(F64(x), F64(y)) })
-  for at in shot.chalk(plan.setup.range) {
-    expect 6.999 < at.x < 993.001 and 6.999 < at.y < 533.001
-  }
+  for at in shot.path(plan.setup.range) { expect 6.999 < at.x < 993.001 and 6.999 < at.y < 533.001 }
 }
 
 test "the nearest cushion is picked, and only if it's close" {
@@ -97,7 +95,7 @@ test "wherever a cushion is bumped, the ball is never inside one" (seed: u32, tw
     at_ball = plan.route[0] - cushion.anchor
     for slide in [Vector {}, at_ball, at_ball + Vector(rng.normal(), rng.normal()) * 20.0] {
       shot = shoot(plan, Bump { cushion: index, twist, slide })
-      for run in runs_through(shot.chalk(shot.rest.rolled)) {
+      for run in runs_through(shot.path(shot.rest.rolled)) {
         expect shot.cushions.all(spine => not spine.is_within(10.499, run))
       }
     }

@@ -13,8 +13,8 @@ pub type Outcome = clean | crooked | incomplete
 pub fn Outcome.of(shot: Shot, plan: Plan) -> Outcome {
   claim (result is :incomplete) == not is_as_planned(shot.contacts, plan.cushions.size)
 
-  // A complete shot is clean just when its chalk follows the route, point for point.
-  spec line = shot.chalk(shot.rest.rolled)
+  // A complete shot is clean just when its path follows the route, point for point.
+  spec line = shot.path(shot.rest.rolled)
   claim if result is not :incomplete {
     (result is :clean)
       == (line.size == plan.route.size

@@ -8,7 +8,7 @@ import ./shot { Setup, Shot, roll }
 import ./vector { Vector }
 import ./verdict { is_as_planned, judge }
 
-// The chalk may miss a corner by this much, which is for rounding and is too little to see.
+// The ball may miss a corner by this much, which is for rounding and is too little to see.
 const most_drift = 0.01
 
 // A corner of the figure, and where the route has it. `placed` is none if it was dropped.
@@ -42,42 +42,42 @@ pub type Plan {
   // The ball is aimed along the first run, and is hit just hard enough to finish the last.
   claim identical(@setup.ball, Ball { at: @route[0], heading: (@route[1] - @route[0]).unit() })
   claim identical(@setup.range, runs_through(@route).sum(run => run.length()))
-  // The chalk that it leaves is the route, point for point.
-  claim is_traced(@route, finished_chalk(@setup), 0.01)
-  // So no corner is missing from the chalk without a mark to say so.
-  claim has_kept_corners(@corners, finished_chalk(@setup))
+  // The path that it takes is the route, point for point.
+  claim is_traced(@route, finished_path(@setup), 0.01)
+  // So no corner is missing from the path without a mark to say so.
+  claim has_kept_corners(@corners, finished_path(@setup))
 
-spec fn finished_chalk(setup: Setup) -> [Vector] {
+spec fn finished_path(setup: Setup) -> [Vector] {
   shot = roll(setup)
-  shot.chalk(shot.rest.rolled)
+  shot.path(shot.rest.rolled)
 }
 
-spec fn is_traced(route: [Vector], chalk: [Vector], within: F64) -> Bool {
-  chalk.size == route.size and every i in 0..route.size { chalk[i].distance_to(route[i]) <= within }
+spec fn is_traced(route: [Vector], path: [Vector], within: F64) -> Bool {
+  path.size == route.size and every i in 0..route.size { path[i].distance_to(route[i]) <= within }
 }
 
-spec fn has_kept_corners(corners: [Corner], chalk: [Vector]) -> Bool {
+spec fn has_kept_corners(corners: [Corner], path: [Vector]) -> Bool {
   every corner in corners {
     if corner.fate() is :kept {
-      any point in chalk { point.distance_to(corner.drawn) <= 0.01 }
+      any point in path { point.distance_to(corner.drawn) <= 0.01 }
     }
   }
 }
 
-proof fn tracing_keeps_corners(corners: [Corner], route: [Vector], chalk: [Vector]) {
+proof fn tracing_keeps_corners(corners: [Corner], route: [Vector], path: [Vector]) {
   require identical(route, corners.filter_map(corner => corner.placed)),
-    is_traced(route, chalk, 0.01)
-  claim has_kept_corners(corners, chalk)
+    is_traced(route, path, 0.01)
+  claim has_kept_corners(corners, path)
 
   prove every corner in corners {
     if corner.fate() is :kept {
-      any point in chalk { point.distance_to(corner.drawn) <= 0.01 }
+      any point in path { point.distance_to(corner.drawn) <= 0.01 }
     }
   } by {
     prove route.has(corner.drawn)
     if route.find(corner.drawn) is some(i) {
-      prove chalk[i].distance_to(route[i]) <= 0.01
-      prove chalk[i].distance_to(corner.drawn) <= 0.01
+      prove path[i].distance_to(route[i]) <= 0.01
+      prove path[i].distance_to(corner.drawn) <= 0.01
     }
   }
 }
@@ -105,16 +105,16 @@ pub fn Plan.of(figure: [Vector]) -> Plan? {
     panic("a route with no clashes is always traced")
   }
 
-  proof tracing_keeps_corners(corners, route, shot.chalk(shot.rest.rolled))
+  proof tracing_keeps_corners(corners, route, shot.path(shot.rest.rolled))
   Plan { corners, route, cushions, setup }
 }
 
 // The right contacts aren't enough, since a ball could make them all and still miss a corner.
 pub fn follows(shot: Shot, route: [Vector], within: F64 = most_drift) -> Bool {
-  claim result == is_traced(route, shot.chalk(shot.rest.rolled), within)
+  claim result == is_traced(route, shot.path(shot.rest.rolled), within)
 
-  chalk = shot.chalk(shot.rest.rolled)
-  chalk.size == route.size and every i in 0..route.size { chalk[i].distance_to(route[i]) <= within }
+  path = shot.path(shot.rest.rolled)
+  path.size == route.size and every i in 0..route.size { path[i].distance_to(route[i]) <= within }
 }
 
 fn line_up(route: [Vector], cushions: [Cushion]) -> Setup {

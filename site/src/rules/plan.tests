@@ -10,9 +10,9 @@ fn fits(figure: [Vector]) -> List<Fit> { planned(figure).cushions.map(cushion =>
 
 // The ball really turns at each point of the route, and stops at the last.
 fn expect_traced(plan: Plan) {
-  chalk = roll(plan.setup).chalk(plan.setup.range)
-  expect chalk.size == plan.route.size
-  for i, point in chalk { expect point.distance_to(plan.route[i]) < 1e-4 }
+  path = roll(plan.setup).path(plan.setup.range)
+  expect path.size == plan.route.size
+  for i, point in path { expect point.distance_to(plan.route[i]) < 1e-4 }
 }
 
 test "a star gets four full cushions, and keeps its corners" {

@@ -1,5 +1,5 @@
 // One shot, from the strike until the ball stops. This file knows nothing of the drawing or the
-// plan, so a chalk line can only come from the ball's bounces.
+// plan, so the ball's path can only come from the ball's bounces.
 import ./collision { Ball, Contact, next_contact }
 import ./segment { Segment }
 import ./vector { Vector }
@@ -107,8 +107,8 @@ pub fn Shot.ball_at(self, rolled: F64) -> Ball {
   latest.advanced(rolled - latest.rolled)
 }
 
-// The chalk that the ball has left by the time it has rolled this far.
-pub fn Shot.chalk(self, rolled: F64) -> List<Vector> {
+// Where the ball has been by the time it has rolled this far.
+pub fn Shot.path(self, rolled: F64) -> List<Vector> {
   // It starts where the ball did, and ends where the ball is.
   claim 2 <= result.size <= @contacts.size + 2
   claim identical(result[0], @start.at)

@@ -18,11 +18,11 @@ test "the ball rolls for its range, and touches nothing that lies beyond it" {
   expect there_and_back(500).rest.at == Vector(14, 200)
 }
 
-test "the chalk follows the ball, and goes no further than it has" {
+test "the path follows the ball, and goes no further than it has" {
   shot = there_and_back(500)
-  expect shot.chalk(50) == [Vector(100, 200), Vector(150, 200)]
-  expect shot.chalk(260) == [Vector(100, 200), Vector(300, 200), Vector(240, 200)]
-  expect shot.chalk(900) == [Vector(100, 200), Vector(300, 200), Vector(7, 200), Vector(14, 200)]
+  expect shot.path(50) == [Vector(100, 200), Vector(150, 200)]
+  expect shot.path(260) == [Vector(100, 200), Vector(300, 200), Vector(240, 200)]
+  expect shot.path(900) == [Vector(100, 200), Vector(300, 200), Vector(7, 200), Vector(14, 200)]
 }
 
 test "a pocket ends the shot" {
@@ -53,10 +53,10 @@ fn cluttered_table(seed: u32) -> Setup {
   Setup { cushions, ball, range: 2000.0 }
 }
 
-// This walks along the chalk in small steps, and uses none of the code that finds contacts.
+// This walks along the path in small steps, and uses none of the code that finds contacts.
 test "the ball never passes through a cushion or a rail" (seed: u32) {
   setup = cluttered_table(seed)
-  for run in runs_through(roll(setup).chalk(setup.range)) {
+  for run in runs_through(roll(setup).path(setup.range)) {
     for step in 0..=run.length().to_int_clamped() by 3 {
       at = run.from + run.direction() * F64(step)
       expect setup.cushions.all(cushion => cushion.distance_to(at) > 10.499)
@@ -85,12 +85,12 @@ test "the ball turns only where it touches something, and then as light does" (s
 
 type Distance = Int where 0 <= it <= 2100
 
-test "at any moment, the chalk is as long as the way that the ball has come" (
+test "at any moment, the path is as long as the way that the ball has come" (
   seed: u32,
   rolled: Distance,
 ) {
   shot = roll(cluttered_table(seed))
-  length = runs_through(shot.chalk(F64(rolled))).sum(run => run.length())
+  length = runs_through(shot.path(F64(rolled))).sum(run => run.length())
   expect length.is_near(min(F64(rolled), shot.rest.rolled), 1e-6)
   expect shot.is_pocketed() or shot.rest.rolled.is_near(2000.0, 1e-6)
 }

@@ -55,7 +55,7 @@ view Arrangement(plan: Plan, shot: Shot) {
       <polyline class="scribble" points={listed(game.drawing.scribble.points)}/>
     }
   </g>
-  <Chalk points={shot.chalk(game.rolled)}/>
+  <Chalk points={shot.path(game.rolled)}/>
   <g class="workings" class.put-away={game.is_chalk_only}>
     <Cushions plan={plan} shot={shot}/>
     <CornerMarks corners={plan.corners}/>
