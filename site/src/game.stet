@@ -9,16 +9,16 @@ import ./rules/reduction { reduce }
 import ./rules/scribble { Scribble }
 import ./rules/segment { Segment }
 import ./rules/shot { Shot }
-import ./rules/vector { Vector }
+import ./rules/strokes { Strokes }
 
 // How far a tap twists a cushion, in degrees.
 const knock_twist = 6
 
 // `figure` is the scribble's two ends, and the corners between them.
-pub data Drawing { scribble: Scribble, figure: List<Vector> }
+pub data Drawing { scribble: Scribble, figure: Strokes }
 
 pub fn Drawing.of(scribble: Scribble) -> Drawing {
-  Drawing { scribble, figure: reduce(scribble.points) }
+  Drawing { scribble, figure: Strokes.one(reduce(scribble.points)) }
 }
 
 pub var drawing = Drawing.of(Scribble())

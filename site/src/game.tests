@@ -2,6 +2,7 @@ import test_tabs { BrowserTab, css, open_tab, wait }
 import ./player {
   begin_stroke, call, chalk, follows, points_in, skip_to_end, star, stroke, trace_out,
 }
+import ./rules/vector { Vector }
 
 with test_tabs
 
@@ -165,7 +166,9 @@ test "Redo keeps the focus, and goes forward as far as Undo went back" {
   tab = open_tab("/")
   var addresses = List<Text>()
   for i in 0..=50 {
-    tab.visit("/#{link.encode([Vector(100, 100), Vector(F64(200 + i), 300)])}")
+    tab.visit(
+      "/#{link.encode(Strokes.one([Vector(100, 100), Vector(F64(200 + i), 300)]))}"
+    )
     addresses.push(tab.address())
   }
 

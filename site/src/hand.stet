@@ -3,6 +3,7 @@ import ./game
 import ./playback
 import ./rules/bump { Bump, cushion_near }
 import ./rules/scribble { Scribble }
+import ./rules/strokes { Strokes }
 import ./rules/vector { Vector }
 
 // These are in pixels on the screen. A tap can be well off its cushion, but a push has to start
@@ -23,13 +24,7 @@ type Intent = draw(Scribble) | push(grabbed: Bump)
 
 // `bump_before` is what a push goes back to if it's interrupted, and `figure` is what was on the
 // table at the press.
-data Gesture {
-  start: Touch,
-  intent: Intent,
-  bump_before: Bump?,
-  figure: List<Vector>,
-  has_begun: Bool,
-}
+data Gesture { start: Touch, intent: Intent, bump_before: Bump?, figure: Strokes, has_begun: Bool }
 
 var gesture: Gesture? = none
 

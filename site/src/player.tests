@@ -1,6 +1,7 @@
 // What the page's tests do at the table, and what they read from it. Places are on the cloth.
 import test_tabs { BrowserTab, css, open_blank_tab }
 import ./rules/link
+import ./rules/strokes { Strokes }
 import ./rules/vector { Vector }
 
 pub const table_top = css("svg.play")
@@ -8,7 +9,7 @@ pub const table_top = css("svg.play")
 pub const star = [(300, 450), (450, 50), (600, 450), (230, 200), (670, 200), (300, 450)]
 
 // Opens a figure by its link, with its shot already played and nothing still fading in.
-pub fn open_finished(figure: [Vector]) -> BrowserTab {
+pub fn open_finished(figure: Strokes) -> BrowserTab {
   tab = open_blank_tab()
   tab.set_reduced_motion(true)
   tab.visit("/#{link.encode(figure)}")

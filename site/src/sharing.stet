@@ -20,7 +20,7 @@ task open_address {
   if link.decode(router.fragment()) is some(figure) {
     // An older link spells the same figure another way, and mustn't cost it its scribble.
     if figure != game.drawing.figure {
-      game.open(Drawing { scribble: Scribble.through(figure), figure })
+      game.open(Drawing { scribble: Scribble.through(figure.points), figure })
     }
 
     // It gets its count now, so that Undo and Redo come back to this very address.

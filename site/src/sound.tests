@@ -1,6 +1,7 @@
 import test_tabs { css, open_tab, wait }
 import ./player { call, chalk, open_finished, skip_to_end, stroke, trace_out }
 import ./rules/figures { tangle }
+import ./rules/strokes { Strokes }
 
 expect pitch_at(540) == 261.63
 expect pitch_at(0).is_near(1046.52, 1e-6)
@@ -36,7 +37,7 @@ test "a ball that drops into a pocket knocks" with test_tabs, Speaker = Ear {} {
 test "each cushion rings once and in order, however few frames there are"
     with test_tabs, Speaker = Ear {} {
   set_time_limit(120s)
-  tab = open_finished(tangle(1, 14, 60))
+  tab = open_finished(Strokes.one(tangle(1, 14, 60)))
   tab.set_frame_rate(each(2, 30))
   line = chalk(tab)
   tab.click("Sound")

@@ -1,9 +1,10 @@
 import random
 import ./figures { points, star, tangle }
 import ./segment { runs_through }
+import ./strokes { Strokes }
 import ./verdict { Verdict, judge }
 
-fn planned(figure: [Vector]) -> Plan { Plan.of(figure) else panic("there's no plan") }
+fn planned(figure: [Vector]) -> Plan { Plan.of(Strokes.one(figure)) else panic("there's no plan") }
 
 // The ball goes 200 east, and comes 100 straight back off an upright cushion.
 fn there_and_back() -> Plan { planned(points([(100, 200), (300, 200), (200, 200)])) }

@@ -1,6 +1,7 @@
 // Figures that several files' tests share.
 import random
 import ./cloth
+import ./strokes { Strokes }
 import ./vector { Vector }
 
 // Where the pockets should be, written out so that a test doesn't take it from `cloth`.
@@ -26,4 +27,17 @@ pub fn tangle(seed: u32, size: Int, stride: F64) -> List<Vector> {
   }
 
   figure
+}
+
+pub fn strokes_of(lines: [List<Vector>]) -> Strokes {
+  var strokes = Strokes()
+  for line in lines { strokes.extend(line) }
+  strokes
+}
+
+// The same corners, with the hand lifted before about one in three, which makes some of them dots.
+pub fn broken_up(corners: [Vector], seed: u32) -> Strokes {
+  var rng = random.new(seed), strokes = Strokes()
+  for corner in corners { strokes.extend([corner], is_apart: rng.below(3) == 0) }
+  strokes
 }

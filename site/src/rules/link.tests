@@ -1,20 +1,23 @@
-import ./figures { points, tangle }
+import ./figures { broken_up, points, strokes_of, tangle }
 import ./reduction { reduce }
 import ./scribble { Scribble }
 
 type CornerCount = Int where 1 <= it <= 2000
 
 // Links that people have already sent depend on this.
-expect encode(points([(1, 2), (1000, 540)])) == "2.AAEAAgPoAhw"
-expect decode("AAEAAgPoAhw") == points([(1, 2), (1000, 540)])
+expect encode(Strokes.one(points([(1, 2), (1000, 540)]))) == "2.AAEAAgPoAhw"
+expect decode("AAEAAgPoAhw") == Strokes.one(points([(1, 2), (1000, 540)]))
+expect encode(strokes_of([[Vector(1, 2)], [Vector(1000, 540)]])) == "2.AAEAAoPoAhw"
 
 test "a figure comes back from its link exactly" (seed: u32, size: CornerCount) {
-  figure = tangle(seed, size, 200)
-  expect decode(encode(figure)) == figure
+  corners = tangle(seed, size, 200)
+  for figure in [Strokes.one(corners), broken_up(corners, seed)] {
+    expect decode(encode(figure)) == figure
+  }
 }
 
 test "an older link, which has no count, still opens" (seed: u32, size: CornerCount) {
-  figure = tangle(seed, size, 200)
+  figure = Strokes.one(tangle(seed, size, 200))
   expect decode(encode_corners(figure)) == figure
 }
 
@@ -26,8 +29,13 @@ test "a link that's cut in the middle of a corner, off the cloth or too long is 
   expect decode("") is none
   expect decode("not a figure") is none
   expect decode("AAEAAgPo") is none
-  expect decode(encode(points([(1, 2), (1001, 540)]))) is none
-  expect decode(encode(tangle(1, 2001, 200))) is none
+  expect decode(encode(Strokes.one(points([(1, 2), (1001, 540)])))) is none
+  expect decode(encode(Strokes.one(tangle(1, 2001, 200)))) is none
+}
+
+test "a lift is refused before the first corner, off the cloth, or in a link with no count" {
+  expect decode("2.AAEAAoPoAhw") is not none
+  expect decode(each("2.gAEAAgPoAhw", "2.AAEAAoPpAhw", "AAEAAoPoAhw")) is none
 }
 
 test "whatever a hand draws, on the cloth or off it, its link holds exactly" (
@@ -35,12 +43,13 @@ test "whatever a hand draws, on the cloth or off it, its link holds exactly" (
   moves: List<(i16, i16)>,
 ) {
   hand = ([press] + moves).map(((x, y)) => Vector(F64(x), F64(y)) / 7.0)
-  figure = reduce(Scribble.through(hand).points)
+  figure = Strokes.one(reduce(Scribble.through(hand).points))
   expect decode(encode(figure)) == figure
 }
 
 test "a link opens as its whole figure or not at all" {
   // The sizes are on each side of a multiple of three bytes, and of a power of ten.
-  link = encode(tangle(1, each(1, 2, 3, 4, 9, 10, 11, 99, 100, 101, 999, 1000, 2000), 200))
+  corners = tangle(1, each(1, 2, 3, 4, 9, 10, 11, 99, 100, 101, 999, 1000, 2000), 200)
+  link = encode(each(Strokes.one(corners), broken_up(corners, 1)))
   for size in 0..=link.size { expect (decode(link[..size]) is none) == (size < link.size) }
 }

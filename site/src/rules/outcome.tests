@@ -1,9 +1,10 @@
 import random
 import ./bump { Bump, Twist, shoot }
 import ./figures { points, star, tangle }
+import ./strokes { Strokes }
 import ./vector { Vector }
 
-fn planned(figure: [Vector]) -> Plan { Plan.of(figure) else panic("there's no plan") }
+fn planned(figure: [Vector]) -> Plan { Plan.of(Strokes.one(figure)) else panic("there's no plan") }
 
 fn outcome_of(figure: [Vector], bump: Bump?) -> Outcome {
   plan = planned(figure)

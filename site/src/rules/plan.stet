@@ -5,14 +5,16 @@ import ./fitting { fit_cushions }
 import ./routing { place_corners }
 import ./segment { runs_through }
 import ./shot { Setup, Shot, roll }
+import ./strokes { Strokes }
 import ./vector { Vector }
 import ./verdict { is_as_planned, judge }
 
 // The ball may miss a corner by this much, which is for rounding and is too little to see.
 const most_drift = 0.01
 
-// A corner of the figure, and where the route has it. `placed` is none if it was dropped.
-pub data Corner { drawn: Vector, placed: Vector? }
+// A corner of the figure, the stroke that it's from, and where the route has it. `placed` is none
+// if it was dropped.
+pub data Corner { drawn: Vector, stroke: Int, placed: Vector? }
 
 pub type Fate = kept | moved | dropped
 
@@ -82,19 +84,23 @@ proof fn tracing_keeps_corners(corners: [Corner], route: [Vector], path: [Vector
   }
 }
 
-pub fn Plan.of(figure: [Vector]) -> Plan? {
+pub fn Plan.of(figure: Strokes) -> Plan? {
   // A figure is only refused if it has no run at all.
-  claim (result is none) == (figure.size < 2)
+  claim (result is none) == (figure.points.size < 2)
 
   // No corner goes missing without a trace.
   claim if result is some(plan) {
-    plan.corners.size == figure.size
-      and every i in 0..figure.size { identical(plan.corners[i].drawn, figure[i]) }
+    plan.corners.size == figure.points.size and every i, corner in plan.corners {
+      identical(corner.drawn, figure.points[i]) and corner.stroke == figure.numbers[i]
+    }
   }
 
-  if figure.size < 2 { return none }
-  places = place_corners(figure)
-  corners = List.filled_by(figure.size, i => Corner { drawn: figure[i], placed: places[i] })
+  if figure.points.size < 2 { return none }
+  places = place_corners(figure.points)
+  corners = List.filled_by(figure.points.size, i => {
+    Corner { drawn: figure.points[i], stroke: figure.numbers[i], placed: places[i] }
+  })
+
   route = corners.filter_map(corner => corner.placed)
   cushions = fit_cushions(route)
   setup = line_up(route, cushions)

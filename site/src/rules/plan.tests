@@ -4,7 +4,7 @@ import ./figures { points, star, tangle }
 type CornerCount = Int where 2 <= it <= 30
 type Stride = Int where 20 <= it <= 400
 
-fn planned(figure: [Vector]) -> Plan { Plan.of(figure) else panic("there's no plan") }
+fn planned(figure: [Vector]) -> Plan { Plan.of(Strokes.one(figure)) else panic("there's no plan") }
 
 fn fits(figure: [Vector]) -> List<Fit> { planned(figure).cushions.map(cushion => cushion.fit()) }
 
@@ -24,8 +24,8 @@ test "a star gets four full cushions, and keeps its corners" {
 
 test "a straight line needs no cushions, and a dot has no plan" {
   expect fits(points([(100, 100), (400, 100)])) == []
-  expect Plan.of(points([(100, 100)])) is none
-  expect Plan.of([]) is none
+  expect Plan.of(Strokes.one(points([(100, 100)]))) is none
+  expect Plan.of(Strokes()) is none
 }
 
 test "a cushion slides away from a run that passes one of its ends" {

@@ -1,6 +1,7 @@
 import test_tabs { css, open_tab }
 import ../player { centers_of, chalk, follows, open_finished, points_in, star, trace_out }
 import ../rules/figures { tangle }
+import ../rules/strokes { Strokes }
 
 with test_tabs
 
@@ -59,7 +60,7 @@ test "every corner has a cross, a ring that leads to the chalk, or the chalk its
   set_time_limit(120s)
   (size, stride) = each((40, 8.0), (200, 60.0), (2000, 150.0))
   figure = without_repeats(tangle(1, size, stride))
-  tab = open_finished(figure)
+  tab = open_finished(Strokes.one(figure))
   line = chalk(tab)
   crosses = centers_of(tab, ".play .dropped")
   rings = centers_of(tab, ".play .moved circle")

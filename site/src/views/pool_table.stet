@@ -39,7 +39,7 @@ pub view PoolTable() {
       if hand.sketch is some(sketch) {
         <polyline class="sketch" points={listed(sketch.points)}/>
       } else if game.plan is some(plan) and game.shot is some(shot) {
-        <Arrangement key={listed(game.drawing.figure)} plan={plan} shot={shot}/>
+        <Arrangement key={listed(game.drawing.figure.points)} plan={plan} shot={shot}/>
       } else {
         <text class="invitation" x="500" y="280">"Draw here"</text>
       }

@@ -5,6 +5,7 @@ import ../player { call, centers_of, chalk, numbers_in, points_in, skip_to_end }
 import ../rules/figures { pocket_centers, tangle }
 import ../rules/link
 import ../rules/segment { Segment, runs_through }
+import ../rules/strokes { Strokes }
 import ../rules/vector { Vector }
 
 with test_tabs
@@ -61,7 +62,7 @@ fn expect_one_story(tab: BrowserTab, unbumped: [Vector]) -> Bool {
 test "the chalk bounces off the cushions that are drawn, however one is twisted" {
   set_time_limit(120s)
   (seed, size, stride) = each((u32(1), 5, 250.0), (u32(2), 9, 150.0), (u32(3), 12, 40.0))
-  tab = open_tab("/#{link.encode(tangle(seed, size, stride))}")
+  tab = open_tab("/#{link.encode(Strokes.one(tangle(seed, size, stride)))}")
   skip_to_end(tab)
   (planned, traced) = (drawn_cushions(tab), chalk(tab))
   expect expect_one_story(tab, traced)
