@@ -1,11 +1,14 @@
 import random
 import ./figures { pocket_centers, points, tangle }
 import ./routing { place_corners }
+import ./strokes { Strokes }
 
 type CornerCount = Int where 3 <= it <= 20
 type Stride = Int where 20 <= it <= 400
 
-fn route_for(figure: [Vector]) -> List<Vector> { place_corners(figure).filter_map(place => place) }
+fn route_for(figure: [Vector]) -> List<Vector> {
+  place_corners(Strokes.one(figure)).filter_map(place => place)
+}
 
 // Whether a cushion could stand in place of the one at `index`, with its ends on the cloth and
 // 1.5 to spare from the ball's other runs and from the other cushions.

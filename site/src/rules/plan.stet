@@ -96,7 +96,7 @@ pub fn Plan.of(figure: Strokes) -> Plan? {
   }
 
   if figure.points.size < 2 { return none }
-  places = place_corners(figure.points)
+  places = place_corners(figure)
   corners = List.filled_by(figure.points.size, i => {
     Corner { drawn: figure.points[i], stroke: figure.numbers[i], placed: places[i] }
   })

@@ -3,6 +3,7 @@ import math { tau }
 import ./cloth
 import ./route { Clash, Route }
 import ./segment { Segment }
+import ./strokes { Strokes }
 import ./vector { Vector }
 
 pub const most_cushions = 100
@@ -19,21 +20,34 @@ fn ring(radius: F64) -> List<Vector> {
 }
 
 // Where each corner of the figure ends up, or none if it's dropped.
-pub fn place_corners(figure: [Vector]) -> List<Vector?> {
-  claim result.size == figure.size
+pub fn place_corners(figure: Strokes) -> List<Vector?> {
+  claim result.size == figure.points.size
 
-  var route = Route.through(figure.map(within_margin))
+  var route = Route.through(figure.points.map(within_margin))
   while route.stops.size > most_cushions + 2 {
-    route.remove(least_missed(route, List.filled_by(route.stops.size, i => i)))
+    route.remove(least_missed(route, List.filled_by(route.stops.size, i => i), figure))
   }
 
   // Each pass leaves fewer clashes or fewer stops, so this ends.
   while route.first_clash() is some(clash) { mend(edit route, clash, figure) }
 
-  // Mending one clash can take away the reason for an earlier change.
-  while take_back_changes(edit route, figure) {}
+  // Mending one clash can take away the reason for an earlier change. The spared corners have first
+  // call on any cushions that are left.
+  corners = List.filled_by(figure.points.size, i => i)
+  spared = corners.filter(corner => is_spared(figure, corner))
+  others = corners.filter(corner => not is_spared(figure, corner))
+  while take_back_changes(edit route, figure, spared)
+    or take_back_changes(edit route, figure, others) {}
 
-  List.filled_by(figure.size, corner => route.stops.first_where(it => it.corner == corner)?.at)
+  corners.map(corner => route.stops.first_where(it => it.corner == corner)?.at)
+}
+
+// Dots and the ends of strokes are the last to be dropped. A lone stroke's ends aren't spared,
+// since that would change the shot for links that people have already sent.
+fn is_spared(figure: Strokes, corner: Int) -> Bool {
+  is_first = corner == 0 or figure.lifts_before(corner)
+  is_last = corner == figure.points.size - 1 or figure.lifts_before(corner + 1)
+  figure.count() > 1 and (is_first or is_last)
 }
 
 fn within_margin(point: Vector) -> Vector { cloth.keep_inside(point, margin) }
@@ -47,10 +61,10 @@ fn places_for(drawn: Vector) -> List<Vector> {
 // `gain` is how many clashes it gets rid of, and `distance` is from where the corner was drawn.
 data Move { index: Int, to: Vector, gain: Int, distance: F64 }
 
-fn mend(edit route: Route, clash: Clash, figure: [Vector]) {
+fn mend(edit route: Route, clash: Clash, figure: Strokes) {
   var moves = List<Move>()
   for index in clash.suspects {
-    if best_move(edit route, index, figure[route.stops[index].corner]) is some(move) {
+    if best_move(edit route, index, figure.points[route.stops[index].corner]) is some(move) {
       moves.push(move)
     }
   }
@@ -58,7 +72,7 @@ fn mend(edit route: Route, clash: Clash, figure: [Vector]) {
   if moves.min_by(move => move.distance / F64(move.gain)) is some(move) {
     route.move(move.index, move.to)
   } else {
-    route.remove(least_missed(route, clash.suspects))
+    route.remove(least_missed(route, clash.suspects, figure))
   }
 }
 
@@ -82,23 +96,25 @@ fn best_move(edit route: Route, index: Int, drawn: Vector) -> Move? {
   best
 }
 
-// Of some stops, the one whose loss would change the line least.
-fn least_missed(route: Route, indexes: [Int]) -> Int {
+// Of some stops, the one whose loss would change the line least, and a spared one only if they all
+// are.
+fn least_missed(route: Route, indexes: [Int], figure: Strokes) -> Int {
   last = route.stops.size - 1
   indexes.min_by(index => {
     shortcut = Segment(
       route.stops[if index == 0 { 1 } else { index - 1 }].at,
       route.stops[if index == last { last - 1 } else { index + 1 }].at,
     )
-    shortcut.distance_to(route.stops[index].at)
+    (is_spared(figure, route.stops[index].corner), shortcut.distance_to(route.stops[index].at))
   }) else panic("there's no stop to choose from")
 }
 
-// Puts back each dropped corner that now has room, and brings each moved one as near home as it
-// can go. Returns whether anything changed.
-fn take_back_changes(edit route: Route, figure: [Vector]) -> Bool {
+// Of some corners, puts back each dropped one that now has room, and brings each moved one as near
+// home as it can go. Returns whether anything changed.
+fn take_back_changes(edit route: Route, figure: Strokes, corners: [Int]) -> Bool {
   var has_changed = false
-  for corner, drawn in figure {
+  for corner in corners {
+    drawn = figure.points[corner]
     index = route.stops.partition_point(stop => stop.corner < corner)
     if route.stops.get(index)?.corner == corner {
       current = copy route.stops[index].at
