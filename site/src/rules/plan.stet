@@ -2,10 +2,12 @@
 import ./collision { Ball }
 import ./cushion { Cushion }
 import ./fitting { fit_cushions }
+import ./jobs { Jobs }
 import ./routing { place_corners }
 import ./segment { runs_through }
 import ./shot { Setup, Shot, roll }
 import ./strokes { Strokes }
+import ./trail { Trail }
 import ./vector { Vector }
 import ./verdict { is_as_planned, judge }
 
@@ -31,6 +33,7 @@ pub type Plan {
   pub readonly corners: List<Corner>,
   pub readonly route: List<Vector>,
   pub readonly cushions: List<Cushion>,
+  pub readonly jobs: Jobs,
   pub readonly setup: Setup,
 }
   // The route has every corner that isn't marked as dropped, in order, and nothing else.
@@ -48,6 +51,26 @@ pub type Plan {
   claim is_traced(@route, finished_path(@setup), 0.01)
   // So no corner is missing from the path without a mark to say so.
   claim has_kept_corners(@corners, finished_path(@setup))
+  // The cushions' jobs go by the corners that are left.
+  claim identical(@jobs, Jobs.along(strokes_left(@corners)))
+
+// The stroke that each point of the route is from.
+fn strokes_left(corners: [Corner]) -> List<Int> {
+  corners.filter(corner => corner.placed is not none).map(corner => corner.stroke)
+}
+
+// With nothing bumped, a run has chalk exactly when both its ends are from the same stroke.
+pub proof fn chalk_follows_strokes(plan: Plan) {
+  spec shot = roll(plan.setup)
+  spec trail = Trail.of(shot, plan.jobs, shot.rest.rolled)
+  spec left = plan.corners.filter(corner => corner.placed is not none)
+  claim left.size == plan.route.size
+    and every i, corner in left { identical(corner.placed, some(plan.route[i])) }
+
+  claim trail.is_chalked.size == left.size - 1 and every run, is_chalked in trail.is_chalked {
+    is_chalked == (left[run].stroke == left[run + 1].stroke)
+  }
+}
 
 spec fn finished_path(setup: Setup) -> [Vector] {
   shot = roll(setup)
@@ -112,7 +135,7 @@ pub fn Plan.of(figure: Strokes) -> Plan? {
   }
 
   proof tracing_keeps_corners(corners, route, shot.path(shot.rest.rolled))
-  Plan { corners, route, cushions, setup }
+  Plan { corners, route, cushions, jobs: Jobs.along(strokes_left(corners)), setup }
 }
 
 // The right contacts aren't enough, since a ball could make them all and still miss a corner.

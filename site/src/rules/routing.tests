@@ -123,10 +123,11 @@ test "when there are too many ends as well, no other corner is kept" {
 
 test "in a crowded scrawl, an end or a dot is only dropped if it has no room" {
   // The last of these has three ends by one pocket.
-  corners = tangle(each(u32(1), 2, 3, 101), 160, 150)
+  (seed, size) = each((u32(1), 160), (u32(2), 160), (u32(3), 400), (u32(101), 120))
+  corners = tangle(seed, size, 150)
   places = place_corners(strokes_of([corners[..60].list(), [corners[60]], corners[61..].list()]))
   expect places.count(place => place is not none) <= 102
-  for end in [0, 59, 60, 61, 159] {
+  for end in [0, 59, 60, 61, size - 1] {
     if places[end] is not none { continue }
     var restored = copy places
     restored[end] = within_margin(corners[end])
