@@ -1,5 +1,6 @@
 // What the page's tests do at the table, and what they read from it. Places are on the cloth.
 import test_tabs { BrowserTab, css, open_blank_tab }
+import ./rules/figures { points, strokes_of }
 import ./rules/link
 import ./rules/strokes { Strokes }
 import ./rules/vector { Vector }
@@ -7,6 +8,24 @@ import ./rules/vector { Vector }
 pub const table_top = css("svg.play")
 
 pub const star = [(300, 450), (450, 50), (600, 450), (230, 200), (670, 200), (300, 450)]
+
+// Three strokes, each drawn downward.
+pub const posts: List<List<(Int, Int)>> = [
+  [(250, 150), (250, 400)],
+  [(450, 150), (450, 400)],
+  [(650, 150), (650, 400)],
+]
+
+// An upright, its dot, and a second upright.
+pub const dotted: List<List<(Int, Int)>> = [
+  [(400, 250), (400, 400)],
+  [(400, 180)],
+  [(650, 250), (650, 400)],
+]
+
+pub fn figure_of(strokes: [List<(Int, Int)>]) -> Strokes {
+  strokes_of(strokes.map(places => points(places)))
+}
 
 // Opens a figure by its link, with its shot already played and nothing still fading in.
 pub fn open_finished(figure: Strokes) -> BrowserTab {
@@ -64,6 +83,23 @@ pub fn centers_of(tab: BrowserTab, selector: Str) -> List<Vector> {
   })
 }
 
+// The points of each of several siblings, or of one `part` of each.
+pub fn lines_in(tab: BrowserTab, selector: Str, part: Str = "") -> List<List<Vector>> {
+  List.filled_by(tab.count(css(selector)), i => {
+    points_in(tab, "{selector}:nth-child({i + 1}) {part}", "points")
+  })
+}
+
+pub fn chalk_lines(tab: BrowserTab) -> List<List<Vector>> { lines_in(tab, ".chalk", part: ".core") }
+pub fn tracks(tab: BrowserTab) -> List<List<Vector>> { lines_in(tab, ".play .track") }
+
+pub fn spots(tab: BrowserTab) -> List<Vector> {
+  List.filled_by(tab.count(css(".spot")), i => {
+    points_in(tab, ".spot:nth-child({i + 1})", "transform")[0]
+  })
+}
+
+// This is for a table that has only one line of chalk.
 pub fn chalk(tab: BrowserTab) -> List<Vector> { points_in(tab, ".chalk .core", "points") }
 
 // Whether a line goes through these places, to the nearest unit.
@@ -71,4 +107,8 @@ pub fn follows(line: [Vector], places: [(Int, Int)]) -> Bool {
   line.size == places.size and every i in 0..line.size {
     line[i].distance_to(Vector(F64(places[i].0), F64(places[i].1))) < 1.0
   }
+}
+
+pub fn all_follow(lines: [List<Vector>], strokes: [List<(Int, Int)>]) -> Bool {
+  lines.size == strokes.size and every i, line in lines { follows(line, strokes[i]) }
 }

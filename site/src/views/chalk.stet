@@ -1,4 +1,4 @@
-// Lines of chalk.
+// Lines and spots of chalk, and the track of a ball that has none.
 import random
 import ../rules/vector { Vector }
 
@@ -48,4 +48,18 @@ pub view Chalk(points: List<Vector>) {
     <polyline class="core" points={@line}/>
     <polyline class="worn" points={@line} stroke="url(#gaps)"/>
   </g>
+}
+
+// Its loose dust is wider than the ball, so a spot shows even when the ball rests on it.
+pub view Spot(at: Vector) {
+  <g class="spot" transform="translate({at.x.to_fixed(1)} {at.y.to_fixed(1)})">
+    <circle class="haze" r="13"/>
+    <circle class="loose" r="10.5" fill="url(#dust)"/>
+    <circle class="core" r="6"/>
+    <circle class="worn" r="6" fill="url(#gaps)"/>
+  </g>
+}
+
+pub view Track(points: List<Vector>) {
+  <polyline class="track" points={listed(points)}/>
 }

@@ -5,7 +5,7 @@ import ../rules/shot { Shot }
 import ../rules/verdict { judge }
 import ./chalk { listed }
 
-// The line that the ball should have drawn, and the place where the cushion should be.
+// The way that the ball should have gone, and the place where the cushion should be.
 pub view Intended(plan: Plan, bumped: Int) {
   <polyline class="intended" points={listed(plan.route)}/>
   if plan.setup.cushions.get(bumped) is some(spine) {

@@ -4,8 +4,9 @@ import ../hand
 import ../playback
 import ../rules/plan { Plan }
 import ../rules/shot { Shot }
+import ../rules/trail { Trail }
 import ../rules/vector { Vector }
-import ./chalk { Chalk, ChalkDust, listed }
+import ./chalk { Chalk, ChalkDust, Spot, Track, listed }
 import ./changes { CornerMarks }
 import ./furniture { Furniture }
 import ./mishap { Intended, Mishap }
@@ -48,14 +49,24 @@ pub view PoolTable() {
 }
 
 view Arrangement(plan: Plan, shot: Shot) {
+  live trail = Trail.of(shot, plan.jobs, game.rolled)
+
   <g class="workings" class.put-away={game.is_chalk_only}>
     if game.bump is some(bump) {
       <Intended plan={plan} bumped={bump.cushion}/>
     } else {
       <polyline class="scribble" points={listed(game.drawing.scribble.points)}/>
     }
+    <g class="tracks">
+      for i, line in @trail.track() key i { <Track points={line}/> }
+    </g>
   </g>
-  <Chalk points={shot.path(game.rolled)}/>
+  <g class="lines">
+    for i, line in @trail.chalk() key i { <Chalk points={line}/> }
+  </g>
+  <g class="spots">
+    for i, spot in @trail.spots key i { <Spot at={spot}/> }
+  </g>
   <g class="workings" class.put-away={game.is_chalk_only}>
     <Cushions plan={plan} shot={shot}/>
     <CornerMarks corners={plan.corners}/>
