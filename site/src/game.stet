@@ -3,25 +3,16 @@ import router
 import extra/undo
 import ./playback
 import ./rules/bump { Bump, shoot }
+import ./rules/drawing { Drawing }
 import ./rules/link
 import ./rules/plan { Plan }
-import ./rules/reduction { reduce }
-import ./rules/scribble { Scribble }
 import ./rules/segment { Segment }
 import ./rules/shot { Shot }
-import ./rules/strokes { Strokes }
 
 // How far a tap twists a cushion, in degrees.
 const knock_twist = 6
 
-// `figure` is the scribble's two ends, and the corners between them.
-pub data Drawing { scribble: Scribble, figure: Strokes }
-
-pub fn Drawing.of(scribble: Scribble) -> Drawing {
-  Drawing { scribble, figure: Strokes.one(reduce(scribble.points)) }
-}
-
-pub var drawing = Drawing.of(Scribble())
+pub var drawing = Drawing()
 pub var bump: Bump? = none
 
 // Hides all but the chalk and the ball, for admiring the line. A new figure or a bump brings
@@ -59,17 +50,17 @@ pub fn replay() {
   if @shot is some(shot) { playback.play(shot.rest.rolled) } else { playback.finish() }
 }
 
-pub fn set_out(scribble: Scribble) {
-  show(Drawing.of(scribble))
+pub fn set_out(next: Drawing) {
+  show(next)
   update_address()
 }
 
-pub fn draw(scribble: Scribble) {
-  set_out(scribble)
+pub fn draw(next: Drawing) {
+  set_out(next)
   @is_first_take = true
 }
 
-pub fn clear() { set_out(Scribble()) }
+pub fn clear() { set_out(Drawing()) }
 
 pub fn undo_drawing() {
   if not @history.undo(edit @drawing) { return }

@@ -1,7 +1,9 @@
 import test_tabs { BrowserTab, css, open_tab, wait }
 import ./player {
-  begin_stroke, call, chalk, follows, points_in, skip_to_end, star, stroke, trace_out,
+  all_follow, begin_stroke, call, chalk, chalk_lines, follows, lines_in, points_in, posts,
+  skip_to_end, spots, star, stroke, trace_out,
 }
+import ./rules/strokes { Strokes }
 import ./rules/vector { Vector }
 
 with test_tabs
@@ -18,7 +20,7 @@ test "a stroke that begins while the cue is lining up joins the figure, and Undo
   wait(3s)
   tab.pointer_up()
   skip_to_end(tab)
-  expect follows(chalk(tab), first_stroke[..] + second_stroke)
+  expect all_follow(chalk_lines(tab), [first_stroke, second_stroke])
 
   tab.click("Undo")
   skip_to_end(tab)
@@ -30,7 +32,29 @@ test "a dot that's added beside a cushion joins the figure, and bumps nothing" {
   stroke(tab, first_stroke)
   trace_out(tab, [(205, 72)])
   expect tab.is_disabled("Restore") and call(tab)[0] == "Shot complete"
-  expect chalk(tab).size == 4
+  expect chalk(tab).size == 3 and spots(tab).size == 1
+}
+
+test "strokes in quick succession stay apart, and one after the strike starts a new figure" {
+  tab = open_tab("/")
+  tab.click("Clear")
+  for post in posts { stroke(tab, post) }
+  skip_to_end(tab)
+  expect call(tab) == ["Shot complete", "The ball hit all 4 cushions in order, and nothing else."]
+  expect all_follow(chalk_lines(tab), posts)
+  trace_out(tab, first_stroke)
+  expect all_follow(chalk_lines(tab), [first_stroke])
+}
+
+test "the scribble doesn't join strokes, even while one is being drawn" {
+  tab = open_tab("/")
+  stroke(tab, first_stroke)
+  stroke(tab, [(400, 50)])
+  begin_stroke(tab, second_stroke)
+  drawn: List<List<(Int, Int)>> = [first_stroke, [(400, 50), (400, 50)], second_stroke]
+  expect all_follow(lines_in(tab, ".sketch"), drawn)
+  tab.pointer_up()
+  expect all_follow(lines_in(tab, ".scribble"), drawn)
 }
 
 test "once the ball has been struck, a stroke starts a new figure" {
@@ -166,9 +190,7 @@ test "Redo keeps the focus, and goes forward as far as Undo went back" {
   tab = open_tab("/")
   var addresses = List<Text>()
   for i in 0..=50 {
-    tab.visit(
-      "/#{link.encode(Strokes.one([Vector(100, 100), Vector(F64(200 + i), 300)]))}"
-    )
+    tab.visit("/#{link.encode(Strokes.one([Vector(100, 100), Vector(F64(200 + i), 300)]))}")
     addresses.push(tab.address())
   }
 

@@ -2,6 +2,7 @@
 import ./game
 import ./playback
 import ./rules/bump { Bump, cushion_near }
+import ./rules/drawing { Drawing }
 import ./rules/scribble { Scribble }
 import ./rules/strokes { Strokes }
 import ./rules/vector { Vector }
@@ -19,8 +20,9 @@ const least_stroke = 20.0
 // `pixel` is how much of the cloth one pixel covers.
 pub data Touch { id: Int, at: Vector, pixel: F64 }
 
-// What a press turns into once it moves. `grabbed` is the cushion's bump as it was at the press.
-type Intent = draw(Scribble) | push(grabbed: Bump)
+// What a press turns into once it moves. `onto` is the drawing that a stroke will join, and
+// `grabbed` is the cushion's bump, each as it was at the press.
+type Intent = draw(stroke: Scribble, onto: Drawing) | push(grabbed: Bump)
 
 // `bump_before` is what a push goes back to if it's interrupted, and `figure` is what was on the
 // table at the press.
@@ -31,9 +33,9 @@ var gesture: Gesture? = none
 // Whether the pointer is resting on a cushion.
 pub var can_grab = false
 
-// The scribble that's being drawn just now.
-pub live sketch: Scribble? = match @gesture {
-  some(Gesture { intent: :draw(scribble), has_begun: true, .. }) => scribble
+// The stroke that's being drawn just now, after any that it joins.
+pub live sketch: Strokes? = match @gesture {
+  some(Gesture { intent: :draw(stroke, onto), has_begun: true, .. }) => onto.sketch(stroke)
   else => none
 }
 
@@ -56,11 +58,10 @@ pub fn press(touch: Touch) {
 }
 
 fn intent_at(touch: Touch) -> Intent {
-  if game.takes_more_strokes {
-    return :draw(Scribble.through(game.drawing.scribble.points + [touch.at]))
-  }
+  stroke = Scribble.through([touch.at])
+  if game.takes_more_strokes { return :draw(stroke, game.drawing) }
 
-  index = cushion_under(touch, grab_distance) else return :draw(Scribble.through([touch.at]))
+  index = cushion_under(touch, grab_distance) else return :draw(stroke, Drawing())
   :push(game.bump_of(index))
 }
 
@@ -70,7 +71,7 @@ pub fn move(touch: Touch) {
   if edit @gesture is some(held) { held.follow(touch.at) }
   if @gesture is some(held) and held.has_begun {
     match held.intent {
-      :draw(_) => playback.finish()
+      :draw(_, _) => playback.finish()
       :push(grabbed) => if held.is_on_same_figure() {
         game.adjust(grabbed.pushed(touch.at - held.start.at))
       }
@@ -81,7 +82,7 @@ pub fn move(touch: Touch) {
 fn Gesture.follow(edit self, at: Vector) {
   threshold = if @intent is :push(_) { least_push } else { least_stroke }
   if at.distance_to(@start.at) >= threshold * @start.pixel { @has_begun = true }
-  if edit @intent is :draw(scribble) { scribble.add(at) }
+  if edit @intent is :draw(stroke, _) { stroke.add(at) }
 }
 
 // A key or another finger can replace the figure, and take away the cushion that's being held.
@@ -92,8 +93,8 @@ pub fn release(id: Int) {
   if not held.has_begun {
     if not held.is_on_same_figure() { return }
     if cushion_under(held.start, tap_distance) is some(index) { game.knock_or_restore(index) }
-  } else if held.intent is :draw(scribble) {
-    game.draw(scribble)
+  } else if held.intent is :draw(stroke, onto) {
+    game.draw(onto.plus(stroke))
   }
 }
 

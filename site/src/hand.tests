@@ -1,5 +1,5 @@
 import test_tabs { BrowserTab, open_tab }
-import ./player { begin_stroke, chalk, follows, point_at, skip_to_end, stroke, table_top }
+import ./player { all_follow, begin_stroke, chalk_lines, point_at, skip_to_end, stroke, table_top }
 
 with test_tabs
 
@@ -37,6 +37,7 @@ test "whatever happens during a stroke, all of it is played when the hand lets g
   tab.pointer_up()
 
   skip_to_end(tab)
-  earlier: List<(Int, Int)> = if is_joined { [(50, 500), (200, 500)] } else { [] }
-  expect follows(chalk(tab), earlier + [(100, 100), (300, 400), (500, 100), (700, 400)])
+  var drawn: List<List<(Int, Int)>> = [[(100, 100), (300, 400), (500, 100), (700, 400)]]
+  if is_joined { drawn.insert(0, [(50, 500), (200, 500)]) }
+  expect all_follow(chalk_lines(tab), drawn)
 }

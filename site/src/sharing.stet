@@ -2,9 +2,9 @@
 import browser
 import router
 import widgets/toasts
-import ./game { Drawing }
+import ./game
+import ./rules/drawing { Drawing }
 import ./rules/link
-import ./rules/scribble { Scribble }
 import ./samples { Sample }
 
 var has_opened = false
@@ -16,12 +16,9 @@ task open_address {
   if @has_opened and router.fragment() == link.encode(game.drawing.figure) { return }
   @has_opened = true
 
-  // A link's corners aren't reduced again, so that a friend gets the same cushions.
   if link.decode(router.fragment()) is some(figure) {
     // An older link spells the same figure another way, and mustn't cost it its scribble.
-    if figure != game.drawing.figure {
-      game.open(Drawing { scribble: Scribble.through(figure.points), figure })
-    }
+    if figure != game.drawing.figure { game.open(Drawing.through(figure)) }
 
     // It gets its count now, so that Undo and Redo come back to this very address.
     game.update_address()

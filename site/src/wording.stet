@@ -1,13 +1,14 @@
 // Puts a stroke's progress and the judge's verdict into words. People count cushions from one.
 import ./rules/collision { Obstacle }
 import ./rules/outcome { Outcome }
-import ./rules/scribble { Scribble }
+import ./rules/scribble { most_points }
+import ./rules/strokes { Strokes }
 import ./rules/vector { Vector }
 import ./rules/verdict { Verdict }
 
 // A title, and what to do next.
-pub fn while_drawing(sketch: Scribble) -> (Str, Str) {
-  if sketch.is_out_of_chalk() {
+pub fn while_drawing(sketch: Strokes) -> (Str, Str) {
+  if sketch.points.size == most_points {
     ("Out of chalk", "That's as much as one shot can hold. Let go to play it.")
   } else {
     ("Drawing", "Let go, and the cushions will be set out.")
@@ -58,6 +59,6 @@ expect explanation(:strayed(4, :pocket), 4)
 
 test "the hand is told when the chalk has run out, and not before" {
   to_and_fro = List.filled_by(2000, i => Vector(F64(i % 2) * 100.0, 0))
-  expect while_drawing(Scribble.through(to_and_fro[..1999])).0 == "Drawing"
-  expect while_drawing(Scribble.through(to_and_fro)).0 == "Out of chalk"
+  expect while_drawing(Strokes.one(to_and_fro[..1999])).0 == "Drawing"
+  expect while_drawing(Strokes.one(to_and_fro)).0 == "Out of chalk"
 }

@@ -1,4 +1,4 @@
-// What a hand has drawn. The ball can't lift off the cloth, so strokes join into one line.
+// What a hand has drawn in one stroke.
 import ./cloth
 import ./vector { Vector }
 
@@ -6,19 +6,20 @@ import ./vector { Vector }
 pub const most_points = 2000
 const least_spacing = 4.0
 
+// A stroke that never gets further than this from where it began is a dot.
+const dot_radius = 8.0
+
 // The points are on the cloth, and are whole numbers so that a link can hold them exactly.
-pub type Scribble { pub readonly points: List<Vector> }
+pub type Scribble { pub readonly points: List<Vector>, pub readonly is_dot: Bool }
   claim @points.size <= most_points
 
-pub fn Scribble.new() -> Scribble { Scribble { points: [] } }
+pub fn Scribble.new() -> Scribble { Scribble { points: [], is_dot: true } }
 
 pub fn Scribble.through(points: [Vector]) -> Scribble {
   var scribble = Scribble()
   for point in points { scribble.add(point) }
   scribble
 }
-
-pub fn Scribble.is_out_of_chalk(self) -> Bool { @points.size == most_points }
 
 pub fn Scribble.add(edit self, at: Vector) {
   // What's been drawn is never changed, and a point is only left out for one of two reasons.
@@ -30,8 +31,13 @@ pub fn Scribble.add(edit self, at: Vector) {
     identical(@points, old @points + [nearest])
   }
 
+  // Even a point that's left out shows that the stroke is more than a dot.
+  spec is_far = old @points.first() is some(first) and first.distance_to(nearest) > 8.0
+  claim @is_dot == (old @is_dot and not is_far)
+
   point = cloth.keep_inside(Vector(at.x.round(), at.y.round()), 0.0)
-  if @is_out_of_chalk() { return }
+  if @points.first() is some(first) and first.distance_to(point) > dot_radius { @is_dot = false }
+  if @points.size == most_points { return }
   if @points.last() is some(last) and last.distance_to(point) < least_spacing { return }
   @points.push(point)
 }
@@ -43,5 +49,5 @@ test "a scribble stays on the cloth, and ignores a trembling hand" {
 
 test "the chalk runs out" {
   scribble = Scribble.through(List.filled_by(2500, i => Vector(F64(i % 2) * 100.0, 0)))
-  expect scribble.points.size == 2000 and scribble.is_out_of_chalk()
+  expect scribble.points.size == 2000
 }

@@ -1,5 +1,6 @@
 // A button for each sample figure.
 import ../game
+import ../rules/drawing { Drawing }
 import ../samples { Sample }
 import ./chalk { listed }
 
@@ -15,7 +16,7 @@ pub view Gallery() {
 view Thumbnail(sample: Sample) {
   live scribble = sample.scribble()
 
-  <button class="plain" aria-label={sample.label} on.click={game.set_out(@scribble)}>
+  <button class="plain" aria-label={sample.label} on.click={game.set_out(Drawing.of(@scribble))}>
     <svg viewBox="0 -20 1000 580" aria-hidden="true">
       <polyline points={listed(@scribble.points)}/>
     </svg>

@@ -4,6 +4,7 @@ import ../hand
 import ../playback
 import ../rules/plan { Plan }
 import ../rules/shot { Shot }
+import ../rules/strokes { Strokes }
 import ../rules/trail { Trail }
 import ../rules/vector { Vector }
 import ./chalk { Chalk, ChalkDust, Spot, Track, listed }
@@ -38,7 +39,7 @@ pub view PoolTable() {
     >
       <ChalkDust/>
       if hand.sketch is some(sketch) {
-        <polyline class="sketch" points={listed(sketch.points)}/>
+        <Handwriting strokes={sketch} look="sketch"/>
       } else if game.plan is some(plan) and game.shot is some(shot) {
         <Arrangement key={listed(game.drawing.figure.points)} plan={plan} shot={shot}/>
       } else {
@@ -48,6 +49,15 @@ pub view PoolTable() {
   </div>
 }
 
+view Handwriting(strokes: Strokes, look: Literal) {
+  <g>
+    for i, line in strokes.lines() key i {
+      // A line of one point isn't painted, so a dot has its point twice.
+      <polyline class={look} points={listed(if line.size == 1 { line + line } else { line })}/>
+    }
+  </g>
+}
+
 view Arrangement(plan: Plan, shot: Shot) {
   live trail = Trail.of(shot, plan.jobs, game.rolled)
 
@@ -55,7 +65,7 @@ view Arrangement(plan: Plan, shot: Shot) {
     if game.bump is some(bump) {
       <Intended plan={plan} bumped={bump.cushion}/>
     } else {
-      <polyline class="scribble" points={listed(game.drawing.scribble.points)}/>
+      <Handwriting strokes={game.drawing.scribble} look="scribble"/>
     }
     <g class="tracks">
       for i, line in @trail.track() key i { <Track points={line}/> }

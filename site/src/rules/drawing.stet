@@ -1,0 +1,77 @@
+// All that's been drawn, a stroke at a time.
+import ./reduction { reduce }
+import ./scribble { Scribble, most_points }
+import ./strokes { Strokes }
+import ./vector { Vector }
+
+// A stroke that begins this close to where the last one ended continues it.
+const widest_join = 8.0
+
+// `figure` has the ends of each of the scribble's strokes, and the corners between them.
+pub type Drawing { pub readonly scribble: Strokes, pub readonly figure: Strokes }
+  // The limit is for all the strokes together, so a figure is never too long for its link.
+  claim @figure.points.size <= @scribble.points.size <= 2000
+
+pub fn Drawing.new() -> Drawing { Drawing { scribble: Strokes(), figure: Strokes() } }
+
+pub fn Drawing.of(stroke: Scribble) -> Drawing { Drawing().plus(stroke) }
+
+// A link's corners aren't reduced again, so that a friend gets the same cushions.
+pub fn Drawing.through(figure: Strokes) -> Drawing {
+  require figure.points.size <= most_points
+
+  Drawing { scribble: figure, figure }
+}
+
+// The scribble as it would be with one more stroke. This is quick, so it can follow the hand.
+pub fn Drawing.sketch(self, stroke: Scribble) -> Strokes {
+  var scribble = @scribble
+  scribble.extend(@new_points(stroke), is_apart: @end_continued_by(stroke) is none)
+  scribble
+}
+
+pub fn Drawing.plus(self, stroke: Scribble) -> Drawing {
+  // The earlier corners stay as they were, each in its own stroke.
+  spec earlier = @figure.points.size
+  claim result.figure.points.size >= earlier
+    and identical(result.figure.points[..earlier], @figure.points)
+    and result.figure.numbers[..earlier] == @figure.numbers
+
+  // The new corners are all of one stroke, which is the last one just if it began near its end.
+  spec is_continued = @figure.points.last() is some(end)
+    and stroke.points.first() is some(start)
+    and end.distance_to(start) <= 8.0
+  claim every i in earlier..result.figure.points.size {
+    result.figure.numbers[i] == if is_continued { @figure.count() - 1 } else { @figure.count() }
+  }
+
+  // While there's chalk enough, a stroke that's apart is a dot where it began, or is reduced alone.
+  claim if not is_continued and 0 < stroke.points.size <= 2000 - @scribble.points.size {
+    identical(
+      result.figure.points[earlier..],
+      if stroke.is_dot { stroke.points[..1] } else { reduce(stroke.points)[..] },
+    )
+  }
+
+  var figure = @figure
+  if @end_continued_by(stroke) is some(end) {
+    figure.extend(reduce([end] + @new_points(stroke))[1..], is_apart: false)
+  } else {
+    figure.extend(reduce(@new_points(stroke)))
+  }
+
+  Drawing { scribble: @sketch(stroke), figure }
+}
+
+fn Drawing.end_continued_by(self, stroke: Scribble) -> Vector? {
+  (end, start) = (try @figure.points.last(), try stroke.points.first())
+  if end.distance_to(start) <= widest_join { end } else { none }
+}
+
+// The points that a stroke adds, as far as the chalk lasts. If it continues the last stroke, that
+// one's end stands in for its first point.
+fn Drawing.new_points(self, stroke: Scribble) -> List<Vector> {
+  from = if @end_continued_by(stroke) is none { 0 } else { 1 }
+  to = if stroke.is_dot { min(stroke.points.size, 1) } else { stroke.points.size }
+  stroke.points[from..min(to, from + most_points - @scribble.points.size)]
+}
