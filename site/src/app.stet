@@ -3,6 +3,7 @@ import widgets/toasts
 import ./game
 import ./hand
 import ./sound { Speaker, WebAudio }
+import ./views/badges { BadgeKey }
 import ./views/beads { Beads }
 import ./views/bumper { Bumper }
 import ./views/changes { Changes }
@@ -47,6 +48,7 @@ view Page() {
         <Gallery/>
         if game.plan is some(plan) {
           if not plan.cushions.is_empty() { <Bumper cushion_count={plan.cushions.size}/> }
+          if game.drawing.figure.count() > 1 { <BadgeKey/> }
           <Changes plan={plan}/>
         }
       </aside>

@@ -99,6 +99,14 @@ pub fn spots(tab: BrowserTab) -> List<Vector> {
   })
 }
 
+// What each cushion's badge says that it does.
+pub fn jobs(tab: BrowserTab) -> List<Text> {
+  kinds: List<Text> = ["wipes", "chalks", "dabs"]
+  List.filled_by(tab.count(css(".cushion")), i => {
+    kinds.first_where(job => tab.count(css(".cushion:nth-child({i + 1}) .{job}")) > 0) else "plain"
+  })
+}
+
 // This is for a table that has only one line of chalk.
 pub fn chalk(tab: BrowserTab) -> List<Vector> { points_in(tab, ".chalk .core", "points") }
 

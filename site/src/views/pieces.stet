@@ -2,11 +2,13 @@
 import ../rules/cloth
 import ../rules/collision { Ball }
 import ../rules/cushion { Fit }
+import ../rules/jobs { Job }
 import ../rules/segment { Segment }
 import ../rules/vector { Vector }
+import ./badges { Badge }
 
 // `turn` says when it's set out, from zero for the first cushion to one for the last.
-pub view CushionPiece(spine: Segment, fit: Fit, turn: F64, is_bumped: Bool, is_hit: Bool) {
+pub view CushionPiece(spine: Segment, fit: Fit, job: Job, turn: F64, is_bumped: Bool, is_hit: Bool) {
   live outline = "M {spine.from.x.to_fixed(1)} {spine.from.y.to_fixed(1)} L {spine.to.x.to_fixed(1)} {spine.to.y.to_fixed(1)}"
 
   <g
@@ -18,6 +20,7 @@ pub view CushionPiece(spine: Segment, fit: Fit, turn: F64, is_bumped: Bool, is_h
     <path class="shadow" d={@outline} stroke-width={2.0 * cloth.cushion_radius + 1.0}/>
     <path class="body" d={@outline} stroke-width={2.0 * cloth.cushion_radius}/>
     <path class="shine" d={@outline}/>
+    if job != :plain { <Badge job={job} spine={spine}/> }
   </g>
 }
 

@@ -98,6 +98,7 @@ view Cushions(plan: Plan, shot: Shot) {
     <CushionPiece
       spine={shot.cushions[i]}
       fit={cushion.fit()}
+      job={plan.jobs.cushions[i]}
       turn={F64(i) / F64(plan.cushions.size)}
       is_bumped={game.bump?.cushion == i}
       is_hit={@touched.has(:cushion(i))}
