@@ -19,6 +19,9 @@ pub var bump: Bump? = none
 // the rest back, so that nobody misses a corner that moved.
 pub var is_chalk_only = false
 
+// While this is on, every press on the cloth adds a stroke, and only the panel can bump.
+pub var keeps_drawing = false
+
 var history = undo.History<Drawing>.new(max_steps: 50)
 
 // Whether the shot that's playing is the first of a figure that's just been drawn by hand.
@@ -27,8 +30,13 @@ var is_first_take = false
 pub live can_undo = @history.can_undo()
 pub live can_redo = @history.can_redo()
 
-// Until the ball is struck, another stroke joins the figure. After that, it starts a new one.
-pub live takes_more_strokes = @is_first_take and playback.phase == :lining_up
+// Without Keep drawing, another stroke joins the figure only until the ball is struck. After that,
+// it starts a new one.
+pub live takes_more_strokes = if @keeps_drawing {
+  not @drawing.figure.is_empty()
+} else {
+  @is_first_take and playback.phase == :lining_up
+}
 
 pub live plan: Plan? = Plan.of(@drawing.figure)
 pub live shot: Shot? = @plan.map(it => shoot(it, @bump))
@@ -44,13 +52,14 @@ pub live rolled = (@shot?.rest.rolled else 0.0) * playback.share_rolled
 pub live contacts_made = @shot?.contacts_by(@rolled).size else 0
 
 pub fn set_chalk_only(is_on: Bool) { @is_chalk_only = is_on }
+pub fn set_keeps_drawing(is_on: Bool) { @keeps_drawing = is_on }
 
 pub fn replay() {
   @is_first_take = false
   if @shot is some(shot) { playback.play(shot.rest.rolled) } else { playback.finish() }
 }
 
-pub fn set_out(next: Drawing) {
+fn set_out(next: Drawing) {
   show(next)
   update_address()
 }
@@ -58,6 +67,11 @@ pub fn set_out(next: Drawing) {
 pub fn draw(next: Drawing) {
   set_out(next)
   @is_first_take = true
+}
+
+pub fn set_out_sample(sample: Drawing) {
+  @keeps_drawing = false
+  set_out(sample)
 }
 
 pub fn clear() { set_out(Drawing()) }

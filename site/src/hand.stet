@@ -72,7 +72,7 @@ pub fn move(touch: Touch) {
   if @gesture is some(held) and held.has_begun {
     match held.intent {
       :draw(_, _) => playback.finish()
-      :push(grabbed) => if held.is_on_same_figure() {
+      :push(grabbed) => if held.is_on_same_figure() and not game.keeps_drawing {
         game.adjust(grabbed.pushed(touch.at - held.start.at))
       }
     }
@@ -110,6 +110,6 @@ fn end_gesture(id: Int) -> Gesture? {
 }
 
 fn cushion_under(touch: Touch, pixels: F64) -> Int? {
-  if game.is_chalk_only { return none }
+  if game.is_chalk_only or game.keeps_drawing { return none }
   cushion_near(game.spines, touch.at, pixels * touch.pixel)
 }

@@ -30,6 +30,15 @@ task open_address {
   }
 }
 
+// The browser reports each link that's opened in this tab, even one to the address that it's at,
+// and none of the page's own changes.
+task stop_drawing_at_link {
+  loop {
+    await Window.wait_for(["popstate"])
+    game.set_keeps_drawing(false)
+  }
+}
+
 pub action copy_link() {
   skip if running
 

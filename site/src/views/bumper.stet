@@ -7,7 +7,11 @@ import ../rules/vector { Vector }
 pub view Bumper(cushion_count: Int) {
   <section class="of-figure">
     <h2>"Spoil it"</h2>
-    <p>"Tap a cushion to knock it askew, or drag it and watch the line go wrong."</p>
+    if game.keeps_drawing {
+      <p>"While Keep drawing is on, only this panel can bump a cushion."</p>
+    } else {
+      <p>"Tap a cushion to knock it askew, or drag it and watch the line go wrong."</p>
+    }
     <div class="controls">
       <select
         aria-label="Bumped cushion"

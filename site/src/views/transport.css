@@ -1,3 +1,4 @@
 .transport { display: flex; flex-wrap: wrap; align-items: center; justify-content: center; gap: 0.6rem }
 .tools { display: flex; flex-wrap: wrap; justify-content: center }
-input { flex: 1 1 11rem; margin-inline: 0.4rem }
+input[type="range"] { flex: 1 1 11rem; margin-inline: 0.4rem }
+label { margin-inline-end: 0.6rem }

@@ -10,6 +10,15 @@ pub view Transport() {
   live notch = (playback.progress * F64(notches)).to_int_clamped(0, notches)
 
   <div class="transport">
+    <label>
+      <input
+        type="checkbox"
+        role="switch"
+        checked={game.keeps_drawing}
+        on.change={game.set_keeps_drawing(checked)}
+      />
+      "Keep drawing"
+    </label>
     <button class="primary" disabled={game.shot is none} on.click={game.replay()}>
       <Icon name={icons.play}/>
       "Replay"

@@ -1,0 +1,165 @@
+// Keep drawing, and the figures that it's for.
+import test_tabs { BrowserTab, css, open_tab, wait }
+import ../player {
+  all_follow, call, centers_of, chalk, chalk_lines, dotted, follows, jobs, point_at, points_in,
+  posts, skip_to_end, spots, stroke, table_top, trace_out, tracks,
+}
+import ../rules/vector { Vector }
+
+with test_tabs
+
+const peak_link = "/#3.AMgBkAH0AGQDIAGQ"
+const peak = [(200, 400), (500, 100), (800, 400)]
+
+// Each shot is skipped to its end, so only the switch can make the next stroke join the figure.
+fn tab_with(strokes: [List<(Int, Int)>]) -> BrowserTab {
+  tab = open_tab("/")
+  tab.click("Keep drawing")
+  tab.click("Clear")
+  for places in strokes { trace_out(tab, places) }
+  tab
+}
+
+test "posts that are drawn five seconds apart make one shot, with chalk on just the posts" {
+  tab = tab_with([])
+  tab.set_frame_rate(4)
+  for post in posts {
+    stroke(tab, post)
+    expect call(tab)[0] == "Lining up"
+    wait(5s)
+  }
+
+  expect call(tab) == ["Shot complete", "The ball hit all 4 cushions in order, and nothing else."]
+  expect jobs(tab) == ["wipes", "chalks", "wipes", "chalks"] and tab.count(css(".marks > *")) == 0
+  expect all_follow(chalk_lines(tab), posts) and tracks(tab).size == 2
+}
+
+test "a tap is a dot, where the ball stops, or is dabbed once another stroke follows" {
+  tab = tab_with(dotted[..2])
+  expect jobs(tab) == ["wipes"] and all_follow(chalk_lines(tab), dotted[..1])
+  expect follows(points_in(tab, ".ball", "transform"), dotted[1]) and follows(spots(tab), dotted[1])
+
+  trace_out(tab, dotted[2])
+  expect jobs(tab) == ["wipes", "dabs", "chalks"] and call(tab)[0] == "Shot complete"
+  expect all_follow(chalk_lines(tab), [dotted[0], dotted[2]]) and follows(spots(tab), dotted[1])
+}
+
+test "a tiny first stroke is still forgotten" {
+  tab = tab_with([])
+  stroke(tab, [(400, 180), (410, 180)])
+  expect call(tab)[0] == "The table is yours"
+}
+
+test "a stroke that begins by the last one's end continues it, and is a step of its own to undo" {
+  tab = tab_with([[(300, 150), (300, 400)], [(305, 400), (550, 400)]])
+  expect follows(chalk(tab), [(300, 150), (300, 400), (550, 400)]) and jobs(tab) == ["plain"]
+  tab.click("Undo")
+  skip_to_end(tab)
+  expect follows(chalk(tab), [(300, 150), (300, 400)])
+}
+
+test "of two dashes in line, a corner moves so that the ball can turn" {
+  tab = tab_with([[(200, 270), (400, 270)], [(600, 270), (800, 270)]])
+  expect call(tab)[0] == "Shot complete" and tab.count(css(".play .dropped")) == 0
+  expect tab.count(css(".play .moved")) == 1
+  (lines, lead) = (chalk_lines(tab), points_in(tab, ".play .moved path", "d"))
+  drawn = [200, 400, 600, 800].map(x => Vector(F64(x), 270))
+  expect lines.map(line => line.size) == [2, 2]
+  expect lines[0] + lines[1]
+    == drawn.map(corner => if corner == lead[0] { lead[1] } else { corner })
+}
+
+// This reads only the page, and knows nothing of the plan.
+test "in a knot of strokes, each is a line, a spot or just crosses, by the corners that it has left" {
+  knot: List<List<(Int, Int)>> =
+    List.filled_by(10, i => [(450 + 10 * i, 220), (550 - 10 * i, 320)].list())
+  tab = tab_with(knot)
+  expect call(tab)[0] == "Shot complete"
+  crosses = centers_of(tab, ".play .dropped")
+  leads = List.filled_by(tab.count(css(".play .moved")), i => {
+    points_in(tab, ".marks .moved:nth-of-type({i + 1}) path", "d")
+  })
+
+  left = knot.map(ends => {
+    ends
+      .map(((x, y)) => Vector(F64(x), F64(y)))
+      .filter(corner => crosses.all(cross => cross.distance_to(corner) > 0.2))
+      .map(corner => leads.first_where(lead => lead[0] == corner)?.last() else corner)
+  })
+
+  expect chalk_lines(tab) == left.filter(corners => corners.size == 2)
+  expect spots(tab) == left.filter(corners => corners.size == 1).map(dot => dot[0])
+}
+
+test "a link turns Keep drawing off, and while it's on a tap on a cushion is a dot" {
+  tab = tab_with([])
+  tab.visit(peak_link)
+  skip_to_end(tab)
+  expect not tab.is_checked("Keep drawing") and tab.address() == peak_link
+  expect follows(chalk(tab), peak)
+
+  tab.click("Keep drawing")
+  trace_out(tab, [(500, 90)])
+  expect tab.is_disabled("Restore") and tab.count(css(".cushion")) == 2 and spots(tab).size == 1
+
+  tab.click("Undo")
+  skip_to_end(tab)
+  expect follows(chalk(tab), peak) and spots(tab) == [] and tab.address() == peak_link
+  expect tab.is_checked("Keep drawing")
+
+  tab.click("Keep drawing")
+  stroke(tab, [(500, 90)])
+  expect tab.count(css(".cushion.bumped")) == 1
+}
+
+test "a sample or any link turns Keep drawing off, and Clear, Undo and Redo leave it on" {
+  tab = open_tab(peak_link)
+  expect not tab.is_checked("Keep drawing")
+  tab.click("Keep drawing")
+  for button in ["Clear", "Undo", "Redo", "Undo"] {
+    tab.click(button)
+    expect tab.is_checked("Keep drawing")
+  }
+
+  // Two of these links are to the figure that's on the table, and the last is to none.
+  way = each("Star", "/#AMgBkAH0AGQDIAGQ", peak_link, "/#3.AMgB")
+  if way == "Star" { tab.click(way) } else { tab.visit(way) }
+  expect not tab.is_checked("Keep drawing")
+}
+
+test "only the panel can bump while Keep drawing is on, and a stroke restores the cushion" {
+  advice = "While Keep drawing is on, only this panel can bump a cushion."
+  tab = open_tab("/")
+  tab.click("Star")
+  point_at(tab, (500, 42))
+  expect not tab.is_visible(advice) and tab.count(css(".can-grab")) == 1
+
+  tab.click("Keep drawing")
+  point_at(tab, (500, 42))
+  expect tab.is_visible(advice) and tab.count(css(".can-grab")) == 0
+  tab.type("Bumped cushion", "Cushion 2")
+  expect tab.count(css(".cushion.bumped")) == 1
+
+  trace_out(tab, [(500, 42), (700, 60)])
+  expect tab.is_disabled("Restore") and call(tab)[0] == "Shot complete"
+  expect chalk_lines(tab).map(line => line.size) == [6, 2]
+}
+
+test "a finger that's on a cushion when Keep drawing comes on doesn't bump it" {
+  tab = open_tab(peak_link)
+  tab.finger_down(table_top, 500, 90)
+  tab.press_in("Keep drawing", "space")
+  tab.finger_move(table_top, 500, each(90.0, 120.0))
+  tab.finger_up()
+  expect tab.is_checked("Keep drawing") and tab.is_disabled("Restore")
+}
+
+test "Keep drawing is near the table on a phone, and the table stays put when it's switched" {
+  tab = open_tab("/")
+  tab.resize(each(320, 360, 390, 1000, 1280), 740)
+  (table_box, switch) = (tab.bounding_box(table_top), tab.bounding_box("Keep drawing"))
+  expect 0.0 < switch.y - (table_box.y + table_box.height) < 80.0
+  tab.press_in("Keep drawing", "space")
+  expect tab.is_checked("Keep drawing") and tab.bounding_box(table_top) == table_box
+  expect not tab.overflows_horizontally(css("html"))
+}
