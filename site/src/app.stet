@@ -41,6 +41,7 @@ view Page() {
         <Transport/>
         if game.plan is some(plan) and game.shot is some(shot) {
           <Beads shot={shot} cushion_count={plan.cushions.size}/>
+          if game.drawing.figure.count() > 1 { <BadgeKey/> }
         }
       </div>
       <aside>
@@ -48,7 +49,6 @@ view Page() {
         <Gallery/>
         if game.plan is some(plan) {
           if not plan.cushions.is_empty() { <Bumper cushion_count={plan.cushions.size}/> }
-          if game.drawing.figure.count() > 1 { <BadgeKey/> }
           <Changes plan={plan}/>
         }
       </aside>

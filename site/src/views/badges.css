@@ -8,6 +8,6 @@
   .on-cloth .job { scale: 1.6 }
 }
 
-.legend { display: grid; gap: 0.25rem; margin: 0; padding: 0; list-style: none }
-.legend li { display: flex; align-items: center; gap: 0.6rem; margin: 0 }
+.legend { display: flex; flex-wrap: wrap; justify-content: center; gap: 0.25rem 1rem; margin: 0; padding: 0; list-style: none }
+.legend li { display: flex; align-items: center; gap: 0.2rem; margin: 0; color: var(--muted-foreground) }
 .legend svg { width: 2rem }

@@ -26,17 +26,14 @@ view Shape(job: Job) {
 }
 
 pub view BadgeKey() {
-  <section class="of-figure">
-    <h2>"Between strokes"</h2>
-    <ul class="legend">
-      <Meaning text="Wipes the ball clean"><Shape job={:wipes}/></Meaning>
-      <Meaning text="Chalks the ball"><Shape job={:chalks}/></Meaning>
-      <Meaning text="Dabs a spot, and wipes the ball"><Shape job={:dabs}/></Meaning>
-      <Meaning text="Where the ball rolled clean">
-        <Track points={[Vector(-12, 0), Vector(13, 0)]}/>
-      </Meaning>
-    </ul>
-  </section>
+  <ul class="legend of-figure" aria-label="Key to the cushions' badges and the track">
+    <Meaning text="Wipes the ball clean"><Shape job={:wipes}/></Meaning>
+    <Meaning text="Chalks the ball"><Shape job={:chalks}/></Meaning>
+    <Meaning text="Dabs a spot, and wipes the ball"><Shape job={:dabs}/></Meaning>
+    <Meaning text="Where the ball rolled clean">
+      <Track points={[Vector(-12, 0), Vector(13, 0)]}/>
+    </Meaning>
+  </ul>
 }
 
 // The children are the symbol that's explained.

@@ -44,3 +44,11 @@ test "Chalk only puts the badges away with their cushions" {
   tab.click("Chalk only")
   expect tab.count(css(".put-away .job")) == 4
 }
+
+test "both keys are in a laptop's window, and fit a phone's" {
+  tab = open_finished(figure_of(dotted + posts))
+  tab.resize(1280, 720)
+  for box in tab.bounding_boxes(css(".legend, .key")) { expect box.y + box.height < 720.0 }
+  tab.resize(320, 740)
+  expect tab.count(css(".legend, .key")) == 2 and not tab.overflows_horizontally(css("html"))
+}
