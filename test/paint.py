@@ -1,5 +1,5 @@
 #!/usr/bin/env python3
-"""Checks that the built site really paints the chalk, the cushions and the marks.
+"""Checks that the built site really paints the chalk, the cushions, their badges and the marks.
 
 A page test reads markup and layout, so it would miss a style that left a mark without color, or
 covered it up. This looks at Chromium's pixels instead.
@@ -25,6 +25,10 @@ CROWDED = [(60, 535), (60, 300), (60, 100)] + [(150 + 8 * i, 400 - 300 * (i % 2)
 ONE_SHORTENED = [(500, 175), (40, 175), (300, 200), (40, 225), (500, 225), (500, 500)]
 ONE_SHIFTED = [(40, 300), (300, 400), (40, 425), (500, 425)]
 
+# A link adds this to the x of a corner that begins a new stroke.
+LIFT = 0x8000
+DOTTED = [(400, 250), (400, 400), (LIFT + 400, 180), (LIFT + 650, 250), (650, 400)]
+
 # For each figure: what should be seen, where on the cloth, and in what color.
 CASES = [
     (CROWDED, [
@@ -37,6 +41,12 @@ CASES = [
         ("an amber cushion", (507.4, 217.6), "e9b44c"),
     ]),
     (ONE_SHIFTED, [("an orange cushion", (310.4, 401.4), "ee8b3e")]),
+    (DOTTED, [
+        ("a spot of chalk", (400, 180), "f6f8f2"),
+        ("a black badge", (400, 425), "101412"),
+        ("a lime badge", (385.7, 161.3), "c8f05a"),
+        ("a blue badge", (664.3, 231.3), "4f9be0"),
+    ]),
 ]
 
 

@@ -1,5 +1,8 @@
 import test_tabs { BrowserTab, css, open_tab, wait }
-import ./player { call, chalk, follows, points_in, skip_to_end, star, stroke, trace_out }
+import ./player {
+  all_follow, call, chalk, chalk_lines, dotted, follows, jobs, points_in, skip_to_end, spots, star,
+  stroke, trace_out,
+}
 import ./rules/vector { Vector }
 
 with test_tabs
@@ -87,16 +90,16 @@ test "a link that has lost its last corner isn't taken for a shorter figure" {
 }
 
 // Opens each cut of a link that leaves something after the "#", and then the whole of it.
-fn expect_whole_or_nothing(code: Str, whole: [Vector]) {
+fn expect_whole_or_nothing(code: Str, whole: [List<Vector>]) {
   friend = open_tab("/", browser: "friend")
   skip_to_end(friend)
-  signature = chalk(friend)
+  signature = chalk_lines(friend)
   for size in 1..=code.size {
     friend.visit("/#{code[..size]}")
     is_cut = size < code.size
     expect friend.is_visible(unreadable) == is_cut
     skip_to_end(friend)
-    expect chalk(friend) == if is_cut { signature[..] } else { whole }
+    expect chalk_lines(friend) == if is_cut { signature[..] } else { whole }
 
     // Each cut has to earn a warning of its own.
     wait(1m)
@@ -108,7 +111,7 @@ test "wherever a copied link is cut, the page warns and shows its own figure" {
   set_time_limit(120s)
   tab = open_tab(old_link)
   skip_to_end(tab)
-  expect_whole_or_nothing(copy_code(tab), chalk(tab))
+  expect_whole_or_nothing(copy_code(tab), [chalk(tab)])
 }
 
 test "wherever the address is cut, the page warns and shows its own figure" {
@@ -116,7 +119,53 @@ test "wherever the address is cut, the page warns and shows its own figure" {
   tab = open_tab(old_link)
   tab.click("Hello")
   skip_to_end(tab)
-  expect_whole_or_nothing(code_in(tab.address()), chalk(tab))
+  expect_whole_or_nothing(code_in(tab.address()), [chalk(tab)])
+}
+
+fn tab_with_dotted() -> BrowserTab {
+  tab = open_tab("/")
+  tab.click("Clear")
+  tab.click("Keep drawing")
+  for places in dotted { trace_out(tab, places) }
+  tab
+}
+
+test "a link opens with all its strokes and dots, or not at all" {
+  set_time_limit(120s)
+  tab = tab_with_dotted()
+  code = copy_code(tab)
+  expect_whole_or_nothing(code, chalk_lines(tab))
+
+  friend = open_tab("/#{code}", browser: "another friend")
+  skip_to_end(friend)
+  expect all_follow(chalk_lines(friend), [dotted[0], dotted[2]])
+    and follows(spots(friend), dotted[1])
+  expect jobs(friend) == ["wipes", "dabs", "chalks"]
+  for i in 1..=3 {
+    body = ".cushion:nth-child({i}) .body"
+    expect points_in(friend, body, "d") == points_in(tab, body, "d")
+  }
+}
+
+test "Undo and Redo keep the strokes apart, on the table and in the address" {
+  tab = tab_with_dotted()
+  address = tab.address()
+  for _ in 0..2 { tab.click("Undo") }
+  skip_to_end(tab)
+  expect all_follow(chalk_lines(tab), dotted[..1]) and spots(tab) == []
+  expect tab.address() == "/#2.AZAA-gGQAZA"
+
+  for _ in 0..2 { tab.click("Redo") }
+  skip_to_end(tab)
+  expect all_follow(chalk_lines(tab), [dotted[0], dotted[2]]) and follows(spots(tab), dotted[1])
+  expect tab.address() == address
+}
+
+test "a link to the same corners in other strokes is another figure" {
+  tab = open_tab("/#3.AMgBkAH0AGQDIAGQ")
+  tab.visit("/#3.AMgBkIH0AGQDIAGQ")
+  skip_to_end(tab)
+  expect follows(chalk(tab), [(500, 100), (800, 400)]) and follows(spots(tab), [(200, 400)])
 }
 
 test "a link that was sent before links had a count still opens" {

@@ -1,9 +1,11 @@
 // Keep drawing, and the figures that it's for.
 import test_tabs { BrowserTab, css, open_tab, wait }
 import ../player {
-  all_follow, call, centers_of, chalk, chalk_lines, dotted, follows, jobs, point_at, points_in,
-  posts, skip_to_end, spots, stroke, table_top, trace_out, tracks,
+  all_follow, begin_stroke, call, centers_of, chalk, chalk_lines, dotted, follows, jobs,
+  open_finished, point_at, points_in, posts, skip_to_end, spots, stroke, table_top, trace_out,
+  tracks,
 }
+import ../rules/figures { broken_up, tangle }
 import ../rules/vector { Vector }
 
 with test_tabs
@@ -89,6 +91,7 @@ test "in a knot of strokes, each is a line, a spot or just crosses, by the corne
 
   expect chalk_lines(tab) == left.filter(corners => corners.size == 2)
   expect spots(tab) == left.filter(corners => corners.size == 1).map(dot => dot[0])
+  for size in 0..=2 { expect left.any(corners => corners.size == size) }
 }
 
 test "a link turns Keep drawing off, and while it's on a tap on a cushion is a dot" {
@@ -143,6 +146,19 @@ test "only the panel can bump while Keep drawing is on, and a stroke restores th
   trace_out(tab, [(500, 42), (700, 60)])
   expect tab.is_disabled("Restore") and call(tab)[0] == "Shot complete"
   expect chalk_lines(tab).map(line => line.size) == [6, 2]
+}
+
+test "a figure that has all its 2,000 points takes no more strokes, and the page says why" {
+  set_time_limit(120s)
+  tab = open_finished(broken_up(tangle(1, 2000, 150), 1))
+  address = tab.address()
+  tab.click("Keep drawing")
+  begin_stroke(tab, peak)
+  expect call(tab)[0] == "Out of chalk"
+  tab.pointer_up()
+  skip_to_end(tab)
+  expect tab.address() == address and call(tab)[0] == "Shot complete"
+  expect tab.count(css(".cushion")) == 100
 }
 
 test "a finger that's on a cushion when Keep drawing comes on doesn't bump it" {
