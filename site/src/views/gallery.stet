@@ -16,7 +16,11 @@ pub view Gallery() {
 view Thumbnail(sample: Sample) {
   live scribble = sample.scribble()
 
-  <button class="plain" aria-label={sample.label} on.click={game.set_out_sample(Drawing.of(@scribble))}>
+  <button
+    class="plain"
+    aria-label={sample.label}
+    on.click={game.set_out_sample(Drawing.of(@scribble))}
+  >
     <svg viewBox="0 -20 1000 580" aria-hidden="true">
       <polyline points={listed(@scribble.points)}/>
     </svg>

@@ -27,7 +27,8 @@ pub view Mishap(plan: Plan, shot: Shot, bumped: Int) {
     <circle class="wrong-contact" cx={at.x} cy={at.y} r="15"/>
   }
   for index, cushion in plan.cushions if @named.has(index) key index {
-    // The tag goes behind the cushion, away from the ball's line, and behind its badge if it has one.
+    // The tag goes behind the cushion, away from the ball's line, and behind its badge if it has
+    // one.
     setback = if plan.jobs.cushions[index] is :plain { 19.0 } else { 36.0 }
     at = cushion.anchor + cushion.along.perpendicular() * setback
     <g class="tag" class.bumped={index == bumped} transform="translate({at.x} {at.y})">

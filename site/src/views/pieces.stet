@@ -8,7 +8,14 @@ import ../rules/vector { Vector }
 import ./badges { Badge }
 
 // `turn` says when it's set out, from zero for the first cushion to one for the last.
-pub view CushionPiece(spine: Segment, fit: Fit, job: Job, turn: F64, is_bumped: Bool, is_hit: Bool) {
+pub view CushionPiece(
+  spine: Segment,
+  fit: Fit,
+  job: Job,
+  turn: F64,
+  is_bumped: Bool,
+  is_hit: Bool,
+) {
   live outline = "M {spine.from.x.to_fixed(1)} {spine.from.y.to_fixed(1)} L {spine.to.x.to_fixed(1)} {spine.to.y.to_fixed(1)}"
 
   <g
