@@ -16,15 +16,25 @@ pub fn encode(figure: Strokes) -> Text {
 
 fn encode_corners(figure: Strokes) -> Text {
   claim result.size == (figure.points.size * 16 + 2) / 3
+  claim codec.from_base64_exact(result, codec.base64_url_safe) is some(packed)
+    and has_lifts_of(figure, packed)
 
   var bytes = List<u8>()
   for i, corner in figure.points {
+    invariant bytes.size == 4 * i
+    invariant every done in 1..i { figure.lifts_before(done) == (bytes[4 * done] >= 128) }
+
     x = corner.x.to_int_clamped(0, lift - 1)
     bytes.put_be16(u16(if figure.lifts_before(i) { x + lift } else { x }))
     bytes.put_be16(u16(corner.y.to_int_clamped(0, 65_535)))
   }
 
   codec.base64_url(bytes)
+}
+
+spec fn has_lifts_of(figure: Strokes, bytes: [u8]) -> Bool {
+  bytes.size == 4 * figure.points.size
+    and every i in 1..figure.points.size { figure.lifts_before(i) == (bytes[4 * i] >= 128) }
 }
 
 // This is none unless the text is a figure that could have been drawn on this table.
@@ -41,7 +51,10 @@ pub fn decode(text: Str) -> Strokes? {
 
 fn decode_corners(text: Str) -> Strokes? {
   claim if result is some(figure) {
-    figure.points.size >= 1 and figure.points.size * 16 <= text.size * 3
+    figure.points.size >= 1
+      and figure.points.size * 16 <= text.size * 3
+      and codec.from_base64_exact(text, codec.base64_url_safe) is some(packed)
+      and has_lifts_of(figure, packed)
   }
 
   bytes = try codec.from_base64_exact(text, codec.base64_url_safe)
@@ -49,6 +62,9 @@ fn decode_corners(text: Str) -> Strokes? {
 
   var figure = Strokes()
   for at in 0..bytes.size by 4 {
+    invariant 4 * figure.points.size == at
+    invariant every i in 1..figure.points.size { figure.lifts_before(i) == (bytes[4 * i] >= 128) }
+
     x = Int(try bytes.be16(at))
     is_apart = at > 0 and x >= lift
     corner = Vector(F64(if is_apart { x - lift } else { x }), F64(try bytes.be16(at + 2)))
@@ -70,4 +86,18 @@ pub proof fn a_cut_link_is_refused(figure: Strokes, left: Str) {
   // corners for the count.
   count = signed_decimal(figure.points.size)
   if left.size > count.size { prove left == count + ['.'] + left.bytes[count.size + 1..] }
+}
+
+// A whole link that opens has every corner, with the hand lifted before just the same ones.
+pub proof fn a_link_keeps_its_strokes(figure: Strokes) {
+  require figure.points.size <= most_points
+  claim if decode(encode(figure)) is some(opened) {
+    opened.points.size == figure.points.size
+      and every i in 0..figure.points.size { opened.lifts_before(i) == figure.lifts_before(i) }
+  }
+
+  count = signed_decimal(figure.points.size)
+  if not figure.is_empty() {
+    prove encode(figure).cut('.') == (count, some(encode_corners(figure)))
+  }
 }

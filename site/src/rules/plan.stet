@@ -61,15 +61,27 @@ fn strokes_left(corners: [Corner]) -> List<Int> {
 
 // With nothing bumped, a run has chalk exactly when both its ends are from the same stroke.
 pub proof fn chalk_follows_strokes(plan: Plan) {
-  spec shot = roll(plan.setup)
-  spec trail = Trail.of(shot, plan.jobs, shot.rest.rolled)
   spec left = plan.corners.filter(corner => corner.placed is not none)
   claim left.size == plan.route.size
-    and every i, corner in left { identical(corner.placed, some(plan.route[i])) }
-
-  claim trail.is_chalked.size == left.size - 1 and every run, is_chalked in trail.is_chalked {
-    is_chalked == (left[run].stroke == left[run + 1].stroke)
+  claim every i, corner in left { identical(corner.placed, some(plan.route[i])) }
+  claim if roll(plan.setup) returns shot {
+    if Trail.of(shot, plan.jobs, shot.rest.rolled) returns trail {
+      trail.is_chalked.size == left.size - 1 and every run, is_chalked in trail.is_chalked {
+        is_chalked == (left[run].stroke == left[run + 1].stroke)
+      }
+    }
   }
+
+  route_has_those_left(plan.corners)
+}
+
+proof fn route_has_those_left(corners: [Corner]) {
+  spec left = corners.filter(corner => corner.placed is not none)
+  spec route = corners.filter_map(corner => corner.placed)
+  claim left.size == route.size
+  claim every i, corner in left { identical(corner.placed, some(route[i])) }
+
+  if corners.size > 0 { route_has_those_left(corners[..corners.size - 1]) }
 }
 
 spec fn finished_path(setup: Setup) -> [Vector] {

@@ -5,7 +5,12 @@ import ./shot { Shot }
 import ./vector { Vector }
 
 // `is_chalked` has a place for each run of the path. The ball rolled clean where that's false.
-pub data Trail { path: List<Vector>, is_chalked: List<Bool>, spots: List<Vector> }
+pub type Trail {
+  pub readonly path: List<Vector>,
+  pub readonly is_chalked: List<Bool>,
+  pub readonly spots: List<Vector>,
+}
+  claim @is_chalked.size == @path.size - 1
 
 // The trail by the time that the ball has rolled this far.
 pub fn Trail.of(shot: Shot, jobs: Jobs, rolled: F64) -> Trail {
@@ -43,9 +48,18 @@ pub fn Trail.of(shot: Shot, jobs: Jobs, rolled: F64) -> Trail {
     any point in result.path { identical(point, spot) }
   }
 
+  path = shot.path(rolled)
   var is_chalked: List<Bool> = [not jobs.starts_on_dot], spots = List<Vector>()
   if jobs.starts_on_dot { spots.push(shot.start.at) }
   for i, contact in shot.contacts_by(rolled) {
+    invariant identical(
+      spots,
+      spot_if(jobs.starts_on_dot, shot.start.at) + dabs_among(made[..i], jobs),
+    )
+    invariant every spot in spots {
+      any point in path { identical(point, spot) }
+    }
+
     job = jobs.of(contact.obstacle)
     is_chalked.push(if job is :plain { is_chalked[i] } else { job is :chalks })
     if job is :dabs { spots.push(contact.ball.at) }
@@ -53,7 +67,7 @@ pub fn Trail.of(shot: Shot, jobs: Jobs, rolled: F64) -> Trail {
 
   is_at_rest = rolled >= shot.rest.rolled and not shot.is_pocketed()
   if jobs.ends_on_dot and is_at_rest { spots.push(shot.rest.at) }
-  Trail { path: shot.path(rolled), is_chalked, spots }
+  Trail { path, is_chalked, spots }
 }
 
 spec fn spot_if(is_there: Bool, at: Vector) -> [Vector] {
@@ -69,12 +83,30 @@ pub fn Trail.chalk(self) -> List<List<Vector>> { @lines(true) }
 pub fn Trail.track(self) -> List<List<Vector>> { @lines(false) }
 
 fn Trail.lines(self, has_chalk: Bool) -> List<List<Vector>> {
+  // They have just the runs of that kind, so no line jumps a gap or cuts a corner.
+  claim identical(runs_in(result), runs_where(self, has_chalk, @is_chalked.size))
+
   var lines = List<List<Vector>>()
   for run, is_chalked in @is_chalked {
+    invariant identical(runs_in(lines), runs_where(self, has_chalk, run))
+    invariant if run > 0 and @is_chalked[run - 1] == has_chalk {
+      lines.size > 0 and identical(lines[lines.size - 1].last(), some(@path[run]))
+    }
+
     if is_chalked != has_chalk { continue }
     if run == 0 or @is_chalked[run - 1] != has_chalk { lines.push([@path[run]]) }
     lines[lines.size - 1].push(@path[run + 1])
   }
 
   lines
+}
+
+spec fn runs_in(lines: [List<Vector>]) -> [(Vector, Vector)] {
+  lines.flat_map(line => range_list(1, line.size).map(i => (line[i - 1], line[i])))
+}
+
+spec fn runs_where(trail: Trail, has_chalk: Bool, count: Int) -> [(Vector, Vector)] {
+  range_list(0, count)
+    .filter(run => trail.is_chalked[run] == has_chalk)
+    .map(run => (trail.path[run], trail.path[run + 1]))
 }
