@@ -24,8 +24,9 @@ one has only been tried in Chromium.
   if a bump bent the line but spoiled no contact, or "Not complete" in pink.
 - **Read the table.** A blue ring is where a corner was drawn before it had to move, and a pink
   cross is a corner that was dropped. Orange cushions were shifted, and violet ones shortened. The
-  beads under the table are what the ball has touched, in order. A badge behind a cushion says that
-  it wipes, chalks or dabs the ball, and a dotted track is where the ball rolled clean.
+  beads under the table are what the ball has touched, in order. A cushion with a black triangle
+  wipes the ball, one with a blue square chalks it, and one with a lime diamond dabs a spot. A dotted
+  track is where the ball rolled clean.
 - **Copy link** gives an address that holds the figure, without any bump. A reload keeps it too,
   though an empty table comes back with the page's own signature. A link that's been cut short gets
   a warning, and that signature.
@@ -42,7 +43,7 @@ that return, and don't show that planning ends or never panics. They stop in two
   right is only tested, against slow models in collision.tests, segment.tests and route.tests.
 - **At the page.** That it passes the rules the right things, and draws their answers, is only
   tested. The page tests read the chalk, the cushions and the marks back, and test/paint.py checks
-  that one of each is really painted in its color.
+  that one of each, a spot and each badge are really painted in their colors.
 
 **The chalk line comes from the ball's actual bounces.** The code that rolls the ball is given the
 cushions, the ball and how hard it's hit, and never sees the drawing.
@@ -50,7 +51,7 @@ cushions, the ball and how hard it's hit, and never sees the drawing.
   over, and is named for the thing that was met. None is out of the ball's range or comes after a
   pocket, and none is left off the end unless the ball drops or gets wedged. Every pocket reaches
   inside the rails.
-- Proved: at any moment, the line is the ball's start, then just the contacts that it has made so
+- Proved: at any moment, the ball's path is its start, then just the contacts that it has made so
   far, in order, and then the place where it is.
 - Only tested: how far ahead a cushion, a rail or a pocket is, and the angle at which the ball
   leaves. That there are six pockets, and where. That the cushions on the page are the ones that
@@ -60,9 +61,19 @@ cushions, the ball and how hard it's hit, and never sees the drawing.
 cushion at a stroke's last remaining corner wipes the ball, and the one at its first chalks it. A
 stroke with only one is a dot, whose cushion dabs a spot and sends the ball on clean. A dot at either
 end of the route is a spot where the ball starts, or comes to rest on the cloth.
+- Proved: that rule for every run of every plan, whichever corners were dropped. Each corner of a
+  plan is from the stroke that it was drawn in.
+- Only tested: that with nothing bumped the spots are just the dots, and that a badge names its
+  cushion's job.
 
 **Chalk and spots lie only where the ball really went, and the chalk goes on or off only where it
 hits a cushion.** A cushion does its job whenever it's hit, in turn or not.
+- Proved: at any moment and after any bump, each run of the ball's path is chalked or clean as the
+  cushions that it has hit say, and a rail or a pocket changes nothing. The lines of one kind have
+  just the runs of that kind. Every spot is on the path: one for each dab so far, and one for a dot
+  at either end. The last waits until the ball stops, and a pocketed ball leaves none there.
+- Only tested: that the page draws the chalked lines as chalk and the others as track, and keeps them
+  up with the ball and the slider.
 
 **A shot is complete only if it hits every cushion in the planned order, with no extra contacts.**
 - Proved: the judge says "complete" exactly then, so never after a rail, a pocket or a second touch.
@@ -72,10 +83,11 @@ hits a cushion.** A cushion does its job whenever it's hit, in turn or not.
 - Only tested: that the check never fails, that the ball is never inside a cushion, that the call and
   the beads agree with the chalk, and that nothing is called until the ball stops.
 
-**The page says "Shot complete" only when the chalk follows the planned line, to within 8 units.** A
+**The page says "Shot complete" only when the ball follows the planned line, to within 8 units.** A
 complete shot is crooked if a bounce, or the place where the ball stops, is further than that from
-where it would be with nothing bumped. The limit allows a millionth of a unit for rounding.
-- Proved: a complete shot is called crooked exactly when its chalk doesn't follow the planned route,
+where it would be with nothing bumped, chalk or no chalk. The limit allows a millionth of a unit for
+rounding.
+- Proved: a complete shot is called crooked exactly when its path doesn't follow the planned route,
   point for point, to within that limit. A shot with nothing bumped is never crooked, and being
   crooked doesn't change whether a shot is complete.
 - Only tested: that the route is the unbumped shot to within that millionth, since the planner checks
@@ -85,11 +97,12 @@ where it would be with nothing bumped. The limit allows a millionth of a unit fo
 - Proved: a plan accounts for every corner of the figure. It calls a corner kept only if the route
   has it exactly where it was drawn, and dropped only if the route leaves it out. The ball starts
   along the route's first run, and is given the route's length to roll.
-- Checked for every figure: the planner panics unless the finished chalk has the route's points and
+- Checked for every figure: the planner panics unless the ball's path has the route's points and
   no others, each to within 0.01 units. It's proved that no plan gets past that check, and so that
-  every kept corner is on the chalk until something is bumped.
+  every kept corner is on that path until something is bumped.
 - Only tested: every mark and the counts, on figures of up to some 1,800 corners. How far a corner
-  moves, that it couldn't simply be put back, and that there are at most 100 cushions.
+  moves, that it couldn't simply be put back, that there are at most 100 cushions, and that dots
+  and the ends of strokes are dropped last.
 
 **A cushion that would block the route is shortened or shifted.** Each starts as a stub, 8 long.
 - Proved: a cushion keeps its stub's place and angle, and is at most 40 long. If it grows at all,
@@ -104,10 +117,10 @@ where it would be with nothing bumped. The limit allows a millionth of a unit fo
 - Only tested: where that new place is, that it's clear of the ball, and that a bump is always of a
   cushion that's on the table.
 
-**A scribble is reduced to straight runs.**
-- Proved: the corners are points of the scribble, in the order drawn, and include both ends. Each
+**A stroke is reduced to straight runs.**
+- Proved: the corners are points of the stroke, in the order drawn, and include both ends. Each
   point between two corners is within 8 units of the run that joins them. The cloth is 1000 by 540.
-- Proved: a scribble keeps every point that it's given, rounded and brought onto the cloth, unless
+- Proved: a stroke keeps every point that it's given, rounded and brought onto the cloth, unless
   that's under 4 units from the last or there are already 2,000.
 - Only tested: that no corner is left that a run could do without, and that a line that's gone
   over several times keeps its turns.
@@ -115,15 +128,21 @@ where it would be with nothing bumped. The limit allows a millionth of a unit fo
 **A new stroke leaves the earlier corners as they were.** It's reduced by itself. If it begins within
 8 units of where the last one ended, it continues that one, and if it never gets more than 8 units
 from where it began, it's a dot.
+- Proved: the earlier corners and their strokes don't change, even a link's, and the new corners join
+  the last stroke exactly when they began that near. While the chalk lasts, a stroke that's apart is
+  a dot or is reduced alone, by that rule. A figure never has more than 2,000 points or corners.
+- Only tested: which corners a continuing stroke adds, and where a stroke is cut off when the chalk
+  runs out. That a press joins the figure just when it should, with Keep drawing on or off.
 
 **A link that the page writes opens with all its strokes and dots, or not at all.** It begins with
 how many corners it has, as in `#3.AMgBkAH0AGQDIAGQ`. An older link has no count. It still opens, as
 one stroke, and the address bar then shows it with a count.
-- Proved: however much is cut from the end of a link, what's left isn't read as a figure.
-- Only tested: that a whole link holds its figure exactly, that the address and Copy link both give
-  such a link, and that the page warns of one that it can't read.
+- Proved: however much is cut from the end of a link, what's left isn't read as a figure. If a whole
+  link opens, it has as many corners as the figure, divided into the same strokes and dots.
+- Only tested: that a whole link does open, with each corner exactly in its place. That the address
+  and Copy link both give such a link, and that the page warns of one that it can't read.
 
-**Undo and then Redo gives back the very drawing,** with its scribble, cushions, marks and address,
+**Undo and then Redo gives back the very drawing,** with its strokes, cushions, marks and address,
 and with nothing bumped. If the page's own signature stood in for a missing or unreadable link, it
 comes back with a link of its own.
 - Only tested, against a plain list of the tables that have been seen.
@@ -136,8 +155,13 @@ comes back with a link of its own.
   no room, a corner moves by up to 36 units, and failing that one is dropped. Corners also move in
   to 30 units from the rails.
 - There are at most 100 cushions. Past that, the slightest corners are dropped, and marked. Dots and
-  the ends of strokes go last, except in a figure of one stroke, whose shot has to stay as it was
-  before there were strokes.
+  the ends of strokes go last, and also outlast other corners that they clash with. A figure of one
+  stroke is the exception, since its shot has to stay as it was before there were strokes.
+- A stroke that continues the last one sets off from that one's last corner, as it was drawn. So a
+  tap within 8 units of that corner adds nothing, and a line can go on from a dot.
+- After a bump, the last dot's spot is wherever the ball stops. The amber dashes show the whole
+  planned route, with the runs that have no chalk.
+- Any link that's opened turns Keep drawing off, even one that can't be read.
 - A figure's strokes have at most 2,000 points in all, and the page says when the chalk has run out.
 - The ball is hit just hard enough to finish the figure, and has no spin. One that's wedged stops
   after 200 contacts more than there are cushions.
@@ -151,20 +175,22 @@ comes back with a link of its own.
 - A reload keeps only the figure on the table. Its scribble, any bump, and what could be undone or
   redone are lost.
 - A stroke that the system cancels is forgotten, as a resting palm should be. So is a first stroke
-  that stays within 20 pixels.
+  that stays within 20 pixels, so a figure can't be begun with a tap.
 - A bumped cushion may overlap another, or overhang a rail or a pocket. The ball bounces properly off
   what's drawn.
+- In a tight knot, a badge may overlap another cushion.
 - Planning may hold the page for a few seconds on the densest figures. A dense scrawl took up to a
-  second, and a link packed with 2,000 corners about three.
+  second, and a link packed with 2,000 corners three to five. Each new stroke plans the whole figure.
 - Drawing needs a pointer. The keyboard can pick a sample, and do everything else.
 
 ## The code
 
 | In site/src | |
 |-|-|
-| rules/scribble, reduction | From a hand's points to a figure's corners |
+| rules/scribble, reduction, strokes, drawing | From a hand's points to a figure's corners |
 | rules/route, routing, cushion, fitting, plan | From corners to cushions |
 | rules/collision, shot, verdict, outcome, bump | The ball, the judge, the call and the bump |
+| rules/jobs, trail | Which cushions wipe, chalk and dab, and what the ball leaves |
 | rules/link | A figure as the text of a link |
 | game, hand, playback, sharing, sound | The page's state |
 | views/ | The table and the panel, each with its own styles |
