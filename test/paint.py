@@ -127,7 +127,7 @@ def main():
     missing = []
     for figure, sights in CASES:
         code = base64.urlsafe_b64encode(b"".join(struct.pack(">HH", *corner) for corner in figure))
-        address = f"http://127.0.0.1:{server.server_port}/#{code.decode().rstrip('=')}"
+        address = f"http://127.0.0.1:{server.server_port}/#{len(figure)}.{code.decode().rstrip('=')}"
         rows = photograph(chromium, address)
         missing += [what for what, place, color in sights if not is_painted(rows, place, color)]
 
