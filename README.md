@@ -17,6 +17,9 @@ one has only been tried in Chromium.
   figure, with the chalk lifted. One that begins later starts a new one.
 - **Keep drawing** lets you take your time. While it's on, every press on the cloth adds a stroke,
   even on a cushion, and only the panel can bump. A sample or a link turns it off.
+- **Fill the table** enlarges a small figure without its being drawn again, and sets out its cushions
+  afresh. It's disabled if the scribble is already 900 wide or 440 high, or is a single point. It
+  leaves Keep drawing as it was, and with that off, the next stroke starts a new figure.
 - **Bump** a cushion by tapping or dragging it, or with the list and the sliders in the panel.
   **Restore** puts it back and replays the shot. Bumping a second cushion restores the first. A new
   figure starts with nothing bumped, even if a tap or a drag is still being held.
@@ -30,8 +33,8 @@ one has only been tried in Chromium.
 - **Copy link** gives an address that holds the figure, without any bump. A reload keeps it too,
   though an empty table comes back with the page's own signature. A link that's been cut short gets
   a warning, and that signature.
-- **Undo** goes back a figure or a stroke, up to 50 times, and undoes **Clear** too. **Redo** takes
-  back each Undo in turn, until a stroke, a sample, Clear or a link changes the figure.
+- **Undo** goes back a figure or a stroke, up to 50 times, and undoes **Clear** and **Fill the table**
+  too. **Redo** takes back each Undo in turn, until anything else changes the figure.
 - **Chalk only** hides the cushions, the marks and the track, and **Sound** plays a note for each
   contact as the ball rolls. Stray contacts in the same frame share one knock.
 
@@ -133,6 +136,12 @@ from where it began, it's a dot.
   a dot or is reduced alone, by that rule. A figure never has more than 2,000 points or corners.
 - Only tested: which corners a continuing stroke adds, and where a stroke is cut off when the chalk
   runs out. That a press joins the figure just when it should, with Keep drawing on or off.
+
+**Filling the table keeps every stroke and dot, apart and in order, and the figure's proportions.**
+The smallest upright box around the scribble is centered on (500,270), and enlarged equally both ways
+until it's 900 wide or 440 high. The corners and the scribble go with it, each point to the nearest
+whole unit, with halves rounded up. It never shrinks a figure, and Undo gives back the small one
+exactly as it was.
 
 **A link that the page writes opens with all its strokes and dots, or not at all.** It begins with
 how many corners it has, as in `#3.AMgBkAH0AGQDIAGQ`. An older link has no count. It still opens, as
