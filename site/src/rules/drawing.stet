@@ -1,4 +1,5 @@
 // All that's been drawn, a stroke at a time.
+import ./enlargement { Enlargement }
 import ./reduction { reduce }
 import ./scribble { Scribble, most_points }
 import ./strokes { Strokes }
@@ -61,6 +62,16 @@ pub fn Drawing.plus(self, stroke: Scribble) -> Drawing {
   }
 
   Drawing { scribble: @sketch(stroke), figure }
+}
+
+// The drawing as it would be if it filled the table, or none if it can't be enlarged. Nothing is
+// reduced or joined again, so it has the same corners in the same strokes.
+pub fn Drawing.enlarged(self) -> Drawing? {
+  enlargement = try Enlargement.to_fill(@scribble.points)
+  Drawing {
+    scribble: @scribble.moved(point => enlargement.apply(point)),
+    figure: @figure.moved(point => enlargement.apply(point)),
+  }
 }
 
 fn Drawing.end_continued_by(self, stroke: Scribble) -> Vector? {

@@ -1,4 +1,4 @@
-import ./figures { points, tangle }
+import ./figures { points, strokes_of, tangle }
 import ./link
 
 fn by_hand(places: [(Int, Int)]) -> Scribble { Scribble.through(points(places)) }
@@ -68,4 +68,50 @@ test "any strokes have the same ends in the scribble and the figure, and come ba
   ends = drawing.figure.lines().map(line => (line.first(), line.last()))
   expect drawing.scribble.lines().map(line => (line.first(), line.last())) == ends
   expect link.decode(link.encode(drawing.figure)) == drawing.figure
+}
+
+fn enlarge(small: Drawing) -> Drawing { small.enlarged() else panic("it can't be enlarged") }
+
+test "the box is the scribble's, and a wobble that's enlarged doesn't become a corner" {
+  large = enlarge(Drawing.of(by_hand([(100, 100), (150, 106), (200, 100)])))
+  expect large.scribble.lines() == [points([(50, 243), (500, 297), (950, 243)])]
+  expect large.figure.lines() == [points([(50, 243), (950, 243)])]
+}
+
+test "strokes that touch stay apart when they're enlarged, and a dot counts toward the box" {
+  small = strokes_of([
+    points([(100, 150), (100, 200)]),
+    points([(100, 200), (200, 200), (200, 200)]),
+    points([(100, 90)]),
+  ])
+
+  expect enlarge(Drawing.through(small)).figure.lines() == [
+    points([(300, 290), (300, 490)]),
+    points([(300, 490), (700, 490), (700, 490)]),
+    points([(300, 50)]),
+  ]
+}
+
+test "enlarging uses no chalk, and the last stroke goes on from its new end" {
+  small = Strokes.one(List.filled(1998, Vector(200, 100)) + [Vector(200, 210)])
+  full = enlarge(Drawing.through(small)).plus(by_hand([(503, 490), (600, 300), (700, 400)]))
+  expect full.figure.count() == 1 and full.scribble.points.size == 2000
+  expect full.figure.points[1997..] == points([(500, 50), (500, 490), (600, 300)])
+}
+
+test "any small drawing keeps its strokes when it's enlarged, and comes back from a link" (
+  strokes: List<(u32, PointCount, Stride)>,
+) {
+  var small = Drawing.of(by_hand([(10, 10), (30, 20)]))
+  for (seed, size, stride) in strokes {
+    hand = tangle(seed, size, F64(stride) * 20.0).map(point => point / 5.0)
+    small = small.plus(Scribble.through(hand))
+  }
+
+  large = enlarge(small)
+  expect large.figure.numbers == small.figure.numbers
+  expect large.scribble.numbers == small.scribble.numbers
+  expect large.figure.points.all(corner => large.scribble.points.has(corner))
+  expect link.decode(link.encode(large.figure)) == large.figure
+  expect large.enlarged() is none
 }

@@ -30,6 +30,11 @@ pub fn Strokes.extend(edit self, points: [Vector], is_apart: Bool = true) {
   @numbers.grow_by(points.size, number)
 }
 
+// The same strokes, with each point in a new place.
+pub fn Strokes.moved(self, place: fn(Vector) -> Vector) -> Strokes {
+  Strokes { points: @points.map(place), numbers: @numbers }
+}
+
 // Each stroke's points.
 pub fn Strokes.lines(self) -> List<List<Vector>> {
   var lines = List.filled(@count(), List<Vector>())
