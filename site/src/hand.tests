@@ -4,7 +4,15 @@ import ./player { all_follow, begin_stroke, chalk_lines, point_at, skip_to_end, 
 with test_tabs
 
 // Something that can happen in the middle of a stroke without the hand having let go.
-type Disturbance = second_press | other_finger | sample | clear | undo | undo_and_redo | replay
+type Disturbance =
+  | second_press
+  | other_finger
+  | sample
+  | clear
+  | fill
+  | undo
+  | undo_and_redo
+  | replay
 
 fn disturb(tab: BrowserTab, disturbance: Disturbance) {
   match disturbance {
@@ -15,6 +23,7 @@ fn disturb(tab: BrowserTab, disturbance: Disturbance) {
     }
     :sample => tab.press_in("Star", "enter")
     :clear => tab.press_in("Clear", "enter")
+    :fill => tab.press_in("Fill the table", "enter")
     :undo => tab.press_in("Undo", "enter")
     :undo_and_redo => {
       tab.press_in("Undo", "enter")

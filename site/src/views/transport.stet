@@ -41,10 +41,16 @@ pub view Transport() {
         <Icon name={icons.redo_2}/>
         "Redo"
       </button>
-      <button class="ghost" disabled={game.drawing.figure.is_empty()} on.click={game.clear()}>
-        <Icon name={icons.eraser}/>
-        "Clear"
-      </button>
+      <div class="pair">
+        <button class="ghost" disabled={game.drawing.figure.is_empty()} on.click={game.clear()}>
+          <Icon name={icons.eraser}/>
+          "Clear"
+        </button>
+        <button class="ghost" disabled={not game.can_fill} on.click={game.fill_table()}>
+          <Icon name={icons.maximize_2}/>
+          "Fill the table"
+        </button>
+      </div>
       <button class="ghost" disabled={game.plan is none} on.click={sharing.copy_link()}>
         <Icon name={icons.link}/>
         "Copy link"

@@ -1,0 +1,151 @@
+// Fill the table, from the button to the chalk and the address.
+import test_tabs { BrowserTab, css, open_tab }
+import ./player {
+  all_follow, call, chalk, chalk_lines, follows, jobs, lines_in, open_finished, skip_to_end, spots,
+  stroke, trace_out,
+}
+import ./rules/figures { broken_up, points, tangle }
+
+with test_tabs
+
+const fill = "Fill the table"
+
+const small_link = "/#3.AGQAyACWAGQAyADI"
+const large_link = "/#3.ARgB6gH0ADIC0AHq"
+const small_peak = [(100, 200), (150, 100), (200, 200)]
+const large_peak = [(280, 490), (500, 50), (720, 490)]
+
+fn play_after(tab: BrowserTab, button: Str) {
+  tab.click(button)
+  expect call(tab)[0] == "Lining up"
+  skip_to_end(tab)
+  expect call(tab)[0] == "Shot complete"
+}
+
+test "a small peak fills the table, in one step for Undo and Redo" {
+  tab = open_tab(small_link)
+  play_after(tab, fill)
+  expect chalk(tab) == points(large_peak) and tab.address() == large_link and tab.is_disabled(fill)
+  tab.click("Copy link")
+  expect tab.copied() is some(copied) and copied.ends_with(large_link)
+
+  play_after(tab, "Undo")
+  expect chalk(tab) == points(small_peak) and tab.address() == small_link
+  expect not tab.is_disabled(fill) and tab.is_disabled("Undo")
+
+  play_after(tab, "Redo")
+  expect chalk(tab) == points(large_peak) and tab.address() == large_link and tab.is_disabled(fill)
+}
+
+test "a wide figure goes by its width" {
+  tab = open_tab("/#3.AGQAZABnAIIAqgBk")
+  play_after(tab, fill)
+  expect chalk(tab) == points([(50, 77), (89, 463), (950, 77)])
+}
+
+test "an upright goes by its height" {
+  tab = open_tab("/#2.AMgAZADIANI")
+  play_after(tab, fill)
+  expect chalk(tab) == points([(500, 50), (500, 490)]) and tab.count(css(".cushion")) == 0
+}
+
+test "strokes and dots stay apart, and Keep drawing adds to the large figure" {
+  tab = open_tab("/")
+  tab.click("Clear")
+  tab.click("Keep drawing")
+  trace_out(tab, [(100, 150), (100, 200)])
+  trace_out(tab, [(100, 90)])
+  trace_out(tab, [(200, 150), (200, 200)])
+
+  play_after(tab, fill)
+  uprights = [points([(300, 290), (300, 490)]), points([(700, 290), (700, 490)])]
+  expect chalk_lines(tab) == uprights and spots(tab) == points([(300, 50)])
+  expect jobs(tab) == ["wipes", "dabs", "chalks"] and tab.is_checked("Keep drawing")
+
+  trace_out(tab, [(850, 150)])
+  expect chalk_lines(tab) == uprights and spots(tab) == points([(300, 50), (850, 150)])
+}
+
+test "corners that were moved or dropped get another chance" {
+  tab = open_tab("/#7.AGQAZABsAIwAdABkAHwAjACEAGQAjACMAJQAZA")
+  expect tab.count(css(".cushion")) == 4
+  expect tab.count(css(".play .moved")) == 1 and tab.count(css(".play .dropped")) == 1
+
+  play_after(tab, fill)
+  expect tab.count(css(".cushion")) == 5 and tab.count(css(".marks > *")) == 0
+  expect chalk(tab)
+    == points([(236, 50), (324, 490), (412, 50), (500, 490), (588, 50), (676, 490), (764, 50)])
+}
+
+test "the large figure starts with nothing bumped, and with Chalk only off" {
+  tab = open_tab(small_link)
+  tab.type("Bumped cushion", "Cushion 1")
+  tab.click("Chalk only")
+  expect tab.count(css(".cushion.bumped")) == 1 and tab.is_checked("Chalk only")
+
+  play_after(tab, fill)
+  expect tab.count(css(".cushion.bumped")) == 0 and not tab.is_checked("Chalk only")
+  expect chalk(tab) == points(large_peak)
+}
+
+test "with Keep drawing off, a stroke that's begun at once starts a new figure" {
+  tab = open_tab(small_link)
+
+  // A figure that's just been drawn was still taking strokes when it was enlarged.
+  if each(true, false) { stroke(tab, [(600, 100), (650, 200), (700, 100)]) }
+  tab.click(fill)
+  expect call(tab) == ["Lining up", "1 cushion, and one ball."]
+  trace_out(tab, small_peak)
+  expect all_follow(chalk_lines(tab), [small_peak]) and not tab.is_checked("Keep drawing")
+}
+
+test "there's nothing to enlarge on an empty table, in a wide figure or in a single point" {
+  tab = open_tab(small_link)
+  expect not tab.is_disabled(fill)
+  way = each("Clear", "/#3.ACgAZAH0ASwDwABk", "/#2.ASwBLAEsASw")
+  if way == "Clear" { tab.click(way) } else { tab.visit(way) }
+  expect tab.is_disabled(fill)
+}
+
+test "a sample's scribble is enlarged with its corners, and Undo brings both back" {
+  tab = open_tab("/")
+  play_after(tab, "Hello")
+  small = (lines_in(tab, ".scribble"), chalk(tab), tab.address())
+
+  play_after(tab, fill)
+  scribble = lines_in(tab, ".scribble")[0]
+  expect scribble.size == small.0[0].size and scribble.size > 3 * chalk(tab).size
+  across = scribble.map(point => point.x)
+  expect across.min() == 50.0 and across.max() == 950.0
+  expect chalk(tab).first() == scribble.first() and chalk(tab).last() == scribble.last()
+
+  play_after(tab, "Undo")
+  expect (lines_in(tab, ".scribble"), chalk(tab), tab.address()) == small
+}
+
+test "a figure of 2,000 corners fills the table, with all its strokes" {
+  set_time_limit(120s)
+  small = broken_up(tangle(1, 2000, 150).map(point => point / 2.0), 1)
+  tab = open_finished(small)
+  play_after(tab, fill)
+  expect tab.address().starts_with("/#2000.") and tab.count(css(".scribble")) == small.count()
+  expect tab.count(css(".cushion")) == 100 and tab.is_disabled(fill)
+}
+
+test "the keyboard reaches Fill the table from Clear, and goes on from it" {
+  tab = open_tab(small_link)
+  tab.focus("Clear")
+  tab.press("tab")
+  tab.press(each("enter", "space"))
+  expect tab.address() == large_link
+  tab.press("tab")
+  expect tab.is_focused("Copy link")
+}
+
+test "Fill the table is beside Clear, on a phone too" {
+  tab = open_tab(small_link)
+  tab.resize(each(320, 360, 390, 1280), 740)
+  (clear, button) = (tab.bounding_box("Clear"), tab.bounding_box(fill))
+  expect button.y == clear.y and (button.x - clear.x).is_near(clear.width, 1.0)
+  expect not tab.overflows_horizontally(css("html"))
+}
