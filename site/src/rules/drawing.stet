@@ -67,6 +67,20 @@ pub fn Drawing.plus(self, stroke: Scribble) -> Drawing {
 // The drawing as it would be if it filled the table, or none if it can't be enlarged. Nothing is
 // reduced or joined again, so it has the same corners in the same strokes.
 pub fn Drawing.enlarged(self) -> Drawing? {
+  spec filling = Enlargement.to_fill(@scribble.points)
+  claim (result is none) == (filling is none)
+
+  // Every point is still there, in its own stroke and in order.
+  claim if result is some(large) {
+    large.figure.numbers == @figure.numbers and large.scribble.numbers == @scribble.numbers
+  }
+
+  // The corners and the scribble are enlarged together.
+  claim if result is some(large) and filling is some(it) {
+    identical(large.figure.points, @figure.points.map(point => it.apply(point)))
+      and identical(large.scribble.points, @scribble.points.map(point => it.apply(point)))
+  }
+
   enlargement = try Enlargement.to_fill(@scribble.points)
   Drawing {
     scribble: @scribble.moved(point => enlargement.apply(point)),

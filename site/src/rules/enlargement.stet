@@ -17,9 +17,19 @@ fn Span.length(self) -> Int { @high - @low }
 
 // The spans are the sides of the small figure's box, and a length of `from` becomes one of `to`.
 pub type Enlargement { across: Span, down: Span, from: Int, to: Int }
+  // It never shrinks a figure.
+  claim 0 < @from < @to
+  // The box ends up 900 wide or 440 high, and no more than that the other way.
+  claim @across.length() * @to <= 900 * @from and @down.length() * @to <= 440 * @from
+  claim @across.length() * @to == 900 * @from or @down.length() * @to == 440 * @from
 
 // This is none if there are no points, or they're all in one place, or they already fill the table.
 pub fn Enlargement.to_fill(points: [Vector]) -> Enlargement? {
+  spec xs = points.map(point => whole(point.x))
+  spec ys = points.map(point => whole(point.y))
+  claim (result is none) == (extent(xs) >= 900 or extent(ys) >= 440 or extent(xs) + extent(ys) == 0)
+  claim if result is some(it) { it.across.fits(xs) and it.down.fits(ys) }
+
   across = try Span.of(points.map(point => whole(point.x)))
   down = try Span.of(points.map(point => whole(point.y)))
   (width, height) = (across.length(), down.length())
@@ -32,7 +42,18 @@ pub fn Enlargement.to_fill(points: [Vector]) -> Enlargement? {
   }
 }
 
+spec fn extent(places: [Int]) -> Int { (places.max() else 0) - (places.min() else 0) }
+
+spec fn Span.fits(self, places: [Int]) -> Bool { places.min() == @low and places.max() == @high }
+
 pub fn Enlargement.apply(self, point: Vector) -> Vector {
+  claim identical(result.x, F64(500 + @offset(whole(point.x), @across)))
+  claim identical(result.y, F64(270 + @offset(whole(point.y), @down)))
+
+  // No point of the box is sent near a rail, let alone off the cloth.
+  claim if @across.low <= whole(point.x) <= @across.high { 50.0 <= result.x <= 950.0 }
+  claim if @down.low <= whole(point.y) <= @down.high { 50.0 <= result.y <= 490.0 }
+
   x = middle_x + @offset(whole(point.x), @across)
   y = middle_y + @offset(whole(point.y), @down)
   Vector(F64(x), F64(y))
@@ -40,7 +61,20 @@ pub fn Enlargement.apply(self, point: Vector) -> Vector {
 
 // How far a place ends up from the middle of its span. That can be on a half, so all is doubled.
 fn Enlargement.offset(self, place: Int, span: Span) -> Int {
+  // It's (place - middle) * to / from, to the nearest whole unit, with halves rounded up.
+  claim (2 * result - 1) * @from
+    <= (2 * place - span.low - span.high) * @to
+    < (2 * result + 1) * @from
+
   ((2 * place - span.low - span.high) * @to + @from).floor_div(2 * @from)
+}
+
+// Across the table or down it, every gap grows by the same factor, to within a unit. None closes.
+pub proof fn gaps_grow_alike(it: Enlargement, span: Span, low: Int, high: Int) {
+  require low <= high
+  claim if it.offset(low, span) returns first and it.offset(high, span) returns last {
+    ((last - first) * it.from - (high - low) * it.to).abs() < it.from and last - first >= high - low
+  }
 }
 
 fn whole(place: F64) -> Int {
