@@ -12,6 +12,10 @@ const widest_join = 8.0
 pub type Drawing { pub readonly scribble: Strokes, pub readonly figure: Strokes }
   // The limit is for all the strokes together, so a figure is never too long for its link.
   claim @figure.points.size <= @scribble.points.size <= 2000
+  // A box around the scribble is around the corners too.
+  claim every corner in @figure.points {
+    any point in @scribble.points { identical(corner, point) }
+  }
 
 pub fn Drawing.new() -> Drawing { Drawing { scribble: Strokes(), figure: Strokes() } }
 
@@ -81,10 +85,15 @@ pub fn Drawing.enlarged(self) -> Drawing? {
       and identical(large.scribble.points, @scribble.points.map(point => it.apply(point)))
   }
 
+  // No corner is sent near a rail, let alone off the cloth, where a link couldn't hold it.
+  claim if result is some(large) {
+    every corner in large.figure.points { 50.0 <= corner.x <= 950.0 and 50.0 <= corner.y <= 490.0 }
+  }
+
   enlargement = try Enlargement.to_fill(@scribble.points)
   Drawing {
-    scribble: @scribble.moved(point => enlargement.apply(point)),
-    figure: @figure.moved(point => enlargement.apply(point)),
+    scribble: @scribble.moved_to(@scribble.points.map(point => enlargement.apply(point))),
+    figure: @figure.moved_to(@figure.points.map(point => enlargement.apply(point))),
   }
 }
 

@@ -29,6 +29,9 @@ pub fn Enlargement.to_fill(points: [Vector]) -> Enlargement? {
   spec ys = points.map(point => whole(point.y))
   claim (result is none) == (extent(xs) >= 900 or extent(ys) >= 440 or extent(xs) + extent(ys) == 0)
   claim if result is some(it) { it.across.fits(xs) and it.down.fits(ys) }
+  claim if result is some(it) {
+    every point in points { it.encloses(point) }
+  }
 
   across = try Span.of(points.map(point => whole(point.x)))
   down = try Span.of(points.map(point => whole(point.y)))
@@ -46,14 +49,19 @@ spec fn extent(places: [Int]) -> Int { (places.max() else 0) - (places.min() els
 
 spec fn Span.fits(self, places: [Int]) -> Bool { places.min() == @low and places.max() == @high }
 
+spec fn Enlargement.encloses(self, point: Vector) -> Bool {
+  @across.low <= whole(point.x) <= @across.high and @down.low <= whole(point.y) <= @down.high
+}
+
 pub fn Enlargement.apply(self, point: Vector) -> Vector {
   claim identical(result.x, F64(500 + @offset(whole(point.x), @across)))
   claim identical(result.y, F64(270 + @offset(whole(point.y), @down)))
 
   // No point of the box is sent near a rail, let alone off the cloth.
-  claim if @across.low <= whole(point.x) <= @across.high { 50.0 <= result.x <= 950.0 }
-  claim if @down.low <= whole(point.y) <= @down.high { 50.0 <= result.y <= 490.0 }
+  claim if @encloses(point) { 50.0 <= result.x <= 950.0 and 50.0 <= result.y <= 490.0 }
 
+  proof stays_within(self, whole(point.x), @across, 450)
+  proof stays_within(self, whole(point.y), @down, 220)
   x = middle_x + @offset(whole(point.x), @across)
   y = middle_y + @offset(whole(point.y), @down)
   Vector(F64(x), F64(y))
@@ -67,6 +75,13 @@ fn Enlargement.offset(self, place: Int, span: Span) -> Int {
     < (2 * result + 1) * @from
 
   ((2 * place - span.low - span.high) * @to + @from).floor_div(2 * @from)
+}
+
+proof fn stays_within(it: Enlargement, place: Int, span: Span, reach: Int) {
+  require (span.high - span.low) * it.to <= 2 * reach * it.from
+  claim if span.low <= place <= span.high and it.offset(place, span) returns offset {
+    -reach <= offset <= reach
+  }
 }
 
 // Across the table or down it, every gap grows by the same factor, to within a unit. None closes.

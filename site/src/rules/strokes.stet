@@ -31,8 +31,10 @@ pub fn Strokes.extend(edit self, points: [Vector], is_apart: Bool = true) {
 }
 
 // The same strokes, with each point in a new place.
-pub fn Strokes.moved(self, place: fn(Vector) -> Vector) -> Strokes {
-  Strokes { points: @points.map(place), numbers: @numbers }
+pub fn Strokes.moved_to(self, places: [Vector]) -> Strokes {
+  require places.size == @points.size
+
+  Strokes { points: places, numbers: @numbers }
 }
 
 // Each stroke's points.
