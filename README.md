@@ -142,6 +142,14 @@ The smallest upright box around the scribble is centered on (500,270), and enlar
 until it's 900 wide or 440 high. The corners and the scribble go with it, each point to the nearest
 whole unit, with halves rounded up. It never shrinks a figure, and Undo gives back the small one
 exactly as it was.
+- Proved: every corner and every point of the scribble goes to just that place, and stays in its own
+  stroke and in order. None is added or lost. Across the table and down it, every gap grows by the
+  same factor, to within a unit, and none gets smaller. No corner ends up under 50 units from a rail.
+- Proved: a figure is refused exactly when its box is already that large, is a single point or is
+  empty.
+- Only tested: that points are whole numbers on the cloth, which those proofs take them for. That the
+  button is disabled just then, that it's one step for Undo and Redo, and that Undo gives back the
+  small figure with its scribble and its address.
 
 **A link that the page writes opens with all its strokes and dots, or not at all.** It begins with
 how many corners it has, as in `#3.AMgBkAH0AGQDIAGQ`. An older link has no count. It still opens, as
@@ -170,6 +178,10 @@ comes back with a link of its own.
   tap within 8 units of that corner adds nothing, and a line can go on from a dot.
 - After a bump, the last dot's spot is wherever the ball stops. The amber dashes show the whole
   planned route, with the runs that have no chalk.
+- Filling the table doesn't reduce the scribble again. A wobble that was smoothed away gets no corner,
+  even if it's now more than 8 units from the chalk.
+- If the table is filled while a stroke is still held, the stroke joins the figure that was there at
+  the press, as it does after Clear or Undo. Undo then gives the large one.
 - Any link that's opened turns Keep drawing off, even one that can't be read.
 - A figure's strokes have at most 2,000 points in all, and the page says when the chalk has run out.
 - The ball is hit just hard enough to finish the figure, and has no spin. One that's wedged stops
@@ -182,7 +194,8 @@ comes back with a link of its own.
 - A cut in an older link, which has no count, can't always be seen. If it falls between two corners,
   the link opens as a shorter figure, with no warning.
 - A reload keeps only the figure on the table. Its scribble, any bump, and what could be undone or
-  redone are lost.
+  redone are lost. Its corners may have a smaller box than the scribble had, so a figure that filled
+  the table can sometimes be enlarged a little more after a reload, or from its link.
 - A stroke that the system cancels is forgotten, as a resting palm should be. So is a first stroke
   that stays within 20 pixels, so a figure can't be begun with a tap.
 - A bumped cushion may overlap another, or overhang a rail or a pocket. The ball bounces properly off
@@ -197,6 +210,7 @@ comes back with a link of its own.
 | In site/src | |
 |-|-|
 | rules/scribble, reduction, strokes, drawing | From a hand's points to a figure's corners |
+| rules/enlargement | Where each point goes when the table is filled |
 | rules/route, routing, cushion, fitting, plan | From corners to cushions |
 | rules/collision, shot, verdict, outcome, bump | The ball, the judge, the call and the bump |
 | rules/jobs, trail | Which cushions wipe, chalk and dab, and what the ball leaves |
