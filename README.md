@@ -41,9 +41,14 @@ one has only been tried in Chromium.
 ## Its rules
 
 The rules are in site/src/rules, which has no vars or views. The proofs cover that code, for calls
-that return, and don't show that planning ends or never panics. They stop in two other places:
+that return, and don't show that planning ends or never panics. They stop in three other places:
 - **At the geometry.** They take a distance or an angle as the code works it out. That those are
   right is only tested, against slow models in collision.tests, segment.tests and route.tests.
+- **At the choice of corners to move or drop.** What's proved of reducing a stroke, adding one and
+  filling the table is about the corners as they were drawn or enlarged. The planner then sets out
+  the whole figure afresh, and may move or drop any of them, even one that it kept before. The page
+  marks a dropped corner, but the chalk may lose a dot, or have a spot in place of a line. Nothing
+  proves that a corner had to go, and sometimes it didn't have to (see REVIEWS.md).
 - **At the page.** That it passes the rules the right things, and draws their answers, is only
   tested. The page tests read the chalk, the cushions and the marks back, and test/paint.py checks
   that one of each, a spot and each badge are really painted in their colors.
@@ -82,7 +87,7 @@ hits a cushion.** A cushion does its job whenever it's hit, in turn or not.
 - Proved: the judge says "complete" exactly then, so never after a rail, a pocket or a second touch.
   Otherwise it names the first thing that went wrong.
 - Checked for every figure: the planner rolls the ball, and panics unless the shot is complete. It's
-  proved that no plan gets past that check, and that only a figure with no run is refused.
+  proved that no plan skips that check, and that only a figure of under two corners is refused.
 - Only tested: that the check never fails, that the ball is never inside a cushion, that the call and
   the beads agree with the chalk, and that nothing is called until the ball stops.
 
@@ -101,11 +106,11 @@ rounding.
   has it exactly where it was drawn, and dropped only if the route leaves it out. The ball starts
   along the route's first run, and is given the route's length to roll.
 - Checked for every figure: the planner panics unless the ball's path has the route's points and
-  no others, each to within 0.01 units. It's proved that no plan gets past that check, and so that
-  every kept corner is on that path until something is bumped.
+  no others, each to within 0.01 units. It's proved that no plan skips that check, so every kept
+  corner is on that path until something is bumped.
 - Only tested: every mark and the counts, on figures of up to some 1,800 corners. How far a corner
-  moves, that it couldn't simply be put back, that there are at most 100 cushions, and that dots
-  and the ends of strokes are dropped last.
+  moves, that it couldn't be put back with the others left where they are, that there are at most
+  100 cushions, and that dots and the ends of strokes are dropped last.
 
 **A cushion that would block the route is shortened or shifted.** Each starts as a stub, 8 long.
 - Proved: a cushion keeps its stub's place and angle, and is at most 40 long. If it grows at all,
@@ -122,18 +127,19 @@ rounding.
 
 **A stroke is reduced to straight runs.**
 - Proved: the corners are points of the stroke, in the order drawn, and include both ends. Each
-  point between two corners is within 8 units of the run that joins them. The cloth is 1000 by 540.
+  point between two corners is within 8 units of the run that joins them, on a cloth of 1000 by 540.
+  Filling the table enlarges that gap with the figure.
 - Proved: a stroke keeps every point that it's given, rounded and brought onto the cloth, unless
   that's under 4 units from the last or there are already 2,000.
 - Only tested: that no corner is left that a run could do without, and that a line that's gone
   over several times keeps its turns.
 
-**A new stroke leaves the earlier corners as they were.** It's reduced by itself. If it begins within
-8 units of where the last one ended, it continues that one, and if it never gets more than 8 units
-from where it began, it's a dot.
-- Proved: the earlier corners and their strokes don't change, even a link's, and the new corners join
-  the last stroke exactly when they began that near. While the chalk lasts, a stroke that's apart is
-  a dot or is reduced alone, by that rule. A figure never has more than 2,000 points or corners.
+**A new stroke leaves the earlier corners as they were, unless they now have to move or be dropped.**
+It's reduced by itself. If it begins within 8 units of where the last one ended, it continues that
+one, and if it never gets more than 8 units from where it began, it's a dot.
+- Proved: the earlier corners, as drawn, and their strokes don't change, even a link's. The new stroke
+  continues the last one exactly when it began that near. Otherwise it's a dot or is reduced alone,
+  as long as it fits in the figure's 2,000 points. A figure never has more points or corners.
 - Only tested: which corners a continuing stroke adds, and where a stroke is cut off when the chalk
   runs out. That a press joins the figure just when it should, with Keep drawing on or off.
 
@@ -144,12 +150,14 @@ whole unit, with halves rounded up. It never shrinks a figure, and Undo gives ba
 exactly as it was.
 - Proved: every corner and every point of the scribble goes to just that place, and stays in its own
   stroke and in order. None is added or lost. Across the table and down it, every gap grows by the
-  same factor, to within a unit, and none gets smaller. No corner ends up under 50 units from a rail.
+  same factor, to within a unit, and none gets smaller. No corner is put under 50 units from a rail.
 - Proved: a figure is refused exactly when its box is already that large, is a single point or is
   empty.
 - Only tested: that points are whole numbers on the cloth, which those proofs take them for. That the
-  button is disabled just then, that it's one step for Undo and Redo, and that Undo gives back the
-  small figure with its scribble and its address.
+  button is disabled just when a figure is refused, that it's one step for Undo and Redo, and that
+  Undo gives back the small figure with its scribble and its address.
+- Not always true: that the chalk still shows every stroke and dot. The planner can drop a corner of
+  the large figure that it kept in the small one.
 
 **A link that the page writes opens with all its strokes and dots, or not at all.** It begins with
 how many corners it has, as in `#3.AMgBkAH0AGQDIAGQ`. An older link has no count. It still opens, as
