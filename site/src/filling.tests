@@ -1,10 +1,11 @@
 // Fill the table, from the button to the chalk and the address.
 import test_tabs { BrowserTab, css, open_tab }
 import ./player {
-  all_follow, call, chalk, chalk_lines, follows, jobs, lines_in, open_finished, skip_to_end, spots,
-  stroke, trace_out,
+  all_follow, call, chalk, chalk_lines, follows, jobs, lines_in, skip_to_end, spots, stroke,
+  trace_out,
 }
 import ./rules/figures { broken_up, points, tangle }
+import ./rules/link
 
 with test_tabs
 
@@ -124,9 +125,12 @@ test "a sample's scribble is enlarged with its corners, and Undo brings both bac
 }
 
 test "a figure of 2,000 corners fills the table, with all its strokes" {
-  set_time_limit(120s)
+  set_time_limit(240s)
   small = broken_up(tangle(1, 2000, 150).map(point => point / 2.0), 1)
-  tab = open_finished(small)
+
+  // Reduced motion would move this test to Chromium, where a page has 30 seconds to load, whatever
+  // the test's limit. On a busy machine, a test build takes longer than that to plan this knot.
+  tab = open_tab("/#{link.encode(small)}")
   play_after(tab, fill)
   expect tab.address().starts_with("/#2000.") and tab.count(css(".scribble")) == small.count()
   expect tab.count(css(".cushion")) == 100 and tab.is_disabled(fill)
