@@ -210,7 +210,7 @@ comes back with a link of its own.
   what's drawn.
 - In a tight knot, a badge may overlap another cushion.
 - Planning may hold the page for a few seconds on the densest figures. A dense scrawl took up to a
-  second, and a link packed with 2,000 corners three to five. Each new stroke plans the whole figure.
+  second, and a link packed with 2,000 corners two to seven. Each new stroke plans the whole figure.
 - Drawing needs a pointer. The keyboard can pick a sample, and do everything else.
 
 ## The code

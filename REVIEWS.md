@@ -56,6 +56,9 @@ strokes and dots, 530 lost a line or a dot when filled. None of 3,000 jittered c
 - Nine links of 2,000 corners, among them one point, dots, hatching and knots. Each gave a complete
   shot. Opening or filling one took up to 7 seconds on a busy machine. One run of the driving script
   stalled at the fourth link, which then opened in 4 seconds in two further runs.
+- The knot of 2,000 corners in filling.tests. The built site opens it in 5.5 seconds on an idle
+  machine, and a test build in 13. On a busy one, that test ran past Chromium's 30 seconds for a
+  load and failed the gate, so it now runs in the simulated browser. The planner is unchanged.
 - In tests that aren't committed: 2,500 filled figures, each of which read back from its link and
   couldn't be filled again. 3,000 figures crowded against the rails and pockets, with ten random
   bumps each. The planner never panicked, and no bounce was off the cloth or inside a cushion.
