@@ -64,3 +64,74 @@ strokes and dots, 530 lost a line or a dot when filled. None of 3,000 jittered c
   bumps each. The planner never panicked, and no bounce was off the cloth or inside a cushion.
 
 Sound, and browsers other than Chromium, weren't tried.
+
+## 2027-01-09, a second review
+
+This one looked at timing and input, on the built site in Chromium, with pointer events sent at a
+hand's pace and without waiting for the page. It found three more bugs. The one above is still open.
+
+### Bug: a stroke that's drawn while the page is planning loses its shape, with no mark
+
+Press Clear and turn Keep drawing on. Shade five patches, each a zigzag of 40 runs that's 80 wide and
+60 high, beginning at (100,100), (250,100) and so on to (700,100). A fifth of a second after the last
+one, draw a V through (700,300), (760,480) and (820,300), taking 0.4 seconds.
+- Right: a V, or a ring or a cross at (760,480). SPEC.md says that corners that had to move or be
+  dropped are shown. README.md allows planning to hold the page, but not to change what's drawn. The
+  same V comes out whole if it's begun three seconds later.
+- Seen: a level line from (700,300) to (820,300), and "Shot complete". The V's point has no mark, and
+  isn't in the scribble or the link, so nothing brings it back. That was so in five runs of five,
+  three with a mouse and two with a finger. A circle of radius 60 in place of the V became a dot.
+- Chromium passed the page all 24 of the V's positions, though as one coalesced event.
+
+The page was held for about 0.7 seconds. Three such patches, of 100 runs in all, held it for about
+half a second, and a like V came out lopsided in four runs of eight, with Keep drawing on or off.
+Handwriting is enough on a slow device. After four words like Hello at a quarter of its size, with the
+processor slowed four times, the V was a line in three runs of three. There it lost its tip even after
+a wait of three seconds, in two runs of two. At full speed it was whole.
+
+### Bug: a cut link that's opened in a background tab shows no warning
+
+Open `#3.AMgBkAH0AGQDI` in a new tab behind the present one, as a Ctrl-click does, and go to that tab
+ten seconds later.
+- Right: the warning that the figure couldn't be read. README.md says that a link that's been cut
+  short gets one, and the ticket about cut links says that it "must show when it's been cut".
+- Seen: Hello plays from its start and is called "Shot complete", with no warning. The warning came
+  and went while the tab was hidden. A friend would take Hello for the figure that was sent. That was
+  so in three runs of three, and the same link in a tab in front does warn.
+
+### Bug: a palm that's canceled between two strokes makes the second replace the first
+
+Press Clear, with Keep drawing off, and draw (250,150) to (250,400). Touch the cloth at (800,450), and
+have the system cancel that touch, as it does a palm's. Then draw (450,150) to (450,400), beginning
+0.4 seconds after the first stroke ended.
+- Right: both posts, as there are without the touch. README.md says that a canceled stroke "is
+  forgotten, as a resting palm should be", and that a stroke that begins within a second and a half
+  joins the figure.
+- Seen: the page jumps from "Lining up" to "Shot complete" with no strike, and the second post starts
+  a new figure. Undo gives the first post alone. It's the same with a pen and with a finger.
+
+### For the owner to decide
+
+- **A hand that rests on the cloth shuts out the pen.** Hold a finger at (900,480), draw a stroke with
+  a pen, and lift both. The stroke is ignored. With Keep drawing on, the figure also gains a dot where
+  the finger was. A test expects that a second finger doesn't join in, but a pen may deserve better.
+- **The samples can hardly be seen in a light high-contrast theme.** With forced colors, their buttons
+  are near-white lines on white, and have no words. The table itself looks as usual.
+
+### What else was tried, and held
+
+- Sound, through Chromium's own audio, by the notes that were started and not by ear: a whole shot, a
+  bumped one, and a replay begun midway.
+- Twenty odd addresses, among them bad percent signs, trailing punctuation, a query, 2,001 corners
+  and 200,000 characters. Each opened its figure or gave the warning.
+- Every notch of the progress slider by the keyboard, a right click in the middle of a stroke, and
+  seven windows from 320 to 2,560 pixels wide, none of which the cue made scroll sideways.
+- 1,200 random strokes, drags, buttons, links, Backs and Forwards, some in the middle of a stroke.
+  The cushions, crosses, beads and call agreed with the address. After some 50 changes in a few
+  seconds the address lags by up to half a second, and it always caught up.
+- In tests that aren't committed: 12,000 figures on small grids, full of shared and lined-up corners,
+  with 90,000 bumps. Each read back from its link and was complete, and no ball went through a
+  cushion or a rail. 2,000 lines that were gone over several times kept their turns.
+
+A tap on a button just after a quick swipe on the cloth can be ignored, but Chromium does that on a
+bare page too. Touch, the pen and the slow processor were emulated. No other browser was tried.
