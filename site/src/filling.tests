@@ -1,4 +1,5 @@
 // Fill the table, from the button to the chalk and the address.
+import math { tau }
 import test_tabs { BrowserTab, css, open_tab }
 import ./player {
   all_follow, call, chalk, chalk_lines, follows, jobs, lines_in, skip_to_end, spots, stroke,
@@ -6,6 +7,8 @@ import ./player {
 }
 import ./rules/figures { broken_up, points, tangle }
 import ./rules/link
+import ./rules/segment { runs_through }
+import ./rules/vector { Vector }
 
 with test_tabs
 
@@ -122,6 +125,63 @@ test "a sample's scribble is enlarged with its corners, and Undo brings both bac
 
   play_after(tab, "Undo")
   expect (lines_in(tab, ".scribble"), chalk(tab), tab.address()) == small
+}
+
+fn drawn_alone(places: [(Int, Int)]) -> BrowserTab {
+  tab = open_tab("/")
+  tab.click("Clear")
+  trace_out(tab, places)
+  tab
+}
+
+test "an arch that was too low for a corner goes through its peak once it fills the table" {
+  (flat_link, arch_link) = ("/#2.AZABLAH0ASw", "/#3.ADIBLgH0AO8DtgEu")
+  (low_arch, arch) = ([(400, 300), (450, 293), (500, 300)], [(50, 302), (500, 239), (950, 302)])
+  tab = drawn_alone(low_arch)
+  expect chalk(tab) == points([(400, 300), (500, 300)]) and tab.address() == flat_link
+
+  play_after(tab, fill)
+  expect chalk(tab) == points(arch) and tab.address() == arch_link
+  expect tab.count(css(".cushion")) == 1 and tab.count(css(".marks > *")) == 0
+
+  play_after(tab, "Undo")
+  expect chalk(tab) == points([(400, 300), (500, 300)]) and tab.address() == flat_link
+  expect lines_in(tab, ".scribble") == [points(low_arch)]
+  play_after(tab, "Redo")
+  expect chalk(tab) == points(arch) and tab.address() == arch_link
+
+  // A link has only the corners.
+  friend = open_tab(flat_link, browser: "friend")
+  play_after(friend, fill)
+  expect chalk(friend) == points([(50, 270), (950, 270)])
+}
+
+test "a peak that ends up exactly 8 units from its run gets no corner" {
+  tab = drawn_alone([(200, 300), (425, 296), (650, 300)])
+  play_after(tab, fill)
+  expect lines_in(tab, ".scribble") == [points([(50, 274), (500, 266), (950, 274)])]
+  expect chalk(tab) == points([(50, 274), (950, 274)])
+}
+
+fn corners_in(address: Str) -> List<Vector> {
+  link.decode(address["/#".size..])?.points else panic("{address} holds no figure")
+}
+
+test "a small circle keeps its corners when it fills the table, and gets more between them" {
+  tab = drawn_alone(List.filled_by(37, i => {
+    (x, y) = (30.0 * (tau * F64(i) / 36.0).cos(), 30.0 * (tau * F64(i) / 36.0).sin())
+    (500 + x.round().to_int_clamped(), 270 + y.round().to_int_clamped())
+  }))
+
+  (small_scribble, small) = (lines_in(tab, ".scribble")[0], corners_in(tab.address()))
+  play_after(tab, fill)
+  (scribble, large) = (lines_in(tab, ".scribble")[0], corners_in(tab.address()))
+  enlarged = small.map(corner => scribble[small_scribble.find(corner) else panic("it's not drawn")])
+  expect small.size == 8 and large.size > 8
+  expect large.filter(corner => enlarged.has(corner)) == enlarged
+  for point in scribble {
+    expect runs_through(large).any(run => run.distance_to(point) <= 8.0)
+  }
 }
 
 test "a figure of 2,000 corners fills the table, with all its strokes" {
