@@ -1,6 +1,6 @@
 // All that's been drawn, a stroke at a time.
 import ./enlargement { Enlargement }
-import ./reduction { reduce }
+import ./reduction { are_corners, corner_indexes, corners_after, stays_close }
 import ./scribble { Scribble, most_points }
 import ./strokes { Strokes }
 import ./vector { Vector }
@@ -8,8 +8,16 @@ import ./vector { Vector }
 // A stroke that begins this close to where the last one ended continues it.
 const widest_join = 8.0
 
-// `figure` has the ends of each of the scribble's strokes, and the corners between them.
-pub type Drawing { pub readonly scribble: Strokes, pub readonly figure: Strokes }
+// `figure` has the ends of each of the scribble's strokes, and the corners between them. `kept` has
+// each one's index in the scribble.
+pub type Drawing { pub readonly scribble: Strokes, pub readonly figure: Strokes, kept: List<Int> }
+  claim are_corners(@scribble.points, @kept) and @scribble.has_ends_among(@kept)
+  claim @kept.size == @figure.points.size and every i, index in @kept {
+    identical(@figure.points[i], @scribble.points[index])
+      and @figure.numbers[i] == @scribble.numbers[index]
+  }
+  // However a drawing was made, every point of its scribble is within 8 units of its run.
+  claim stays_close(@scribble.points, @kept)
   // The limit is for all the strokes together, so a figure is never too long for its link.
   claim @figure.points.size <= @scribble.points.size <= 2000
   // A box around the scribble is around the corners too.
@@ -17,7 +25,7 @@ pub type Drawing { pub readonly scribble: Strokes, pub readonly figure: Strokes 
     any point in @scribble.points { identical(corner, point) }
   }
 
-pub fn Drawing.new() -> Drawing { Drawing { scribble: Strokes(), figure: Strokes() } }
+pub fn Drawing.new() -> Drawing { Drawing { scribble: Strokes(), figure: Strokes(), kept: [] } }
 
 pub fn Drawing.of(stroke: Scribble) -> Drawing { Drawing().plus(stroke) }
 
@@ -25,7 +33,7 @@ pub fn Drawing.of(stroke: Scribble) -> Drawing { Drawing().plus(stroke) }
 pub fn Drawing.through(figure: Strokes) -> Drawing {
   require figure.points.size <= most_points
 
-  Drawing { scribble: figure, figure }
+  Drawing { scribble: figure, figure, kept: List.filled_by(figure.points.size, i => i) }
 }
 
 // The scribble as it would be with one more stroke. This is quick, so it can follow the hand.
@@ -54,18 +62,25 @@ pub fn Drawing.plus(self, stroke: Scribble) -> Drawing {
   claim if not is_continued and 0 < stroke.points.size <= 2000 - @scribble.points.size {
     identical(
       result.figure.points[earlier..],
-      if stroke.is_dot { stroke.points[..1] } else { reduce(stroke.points)[..] },
+      if stroke.is_dot {
+        stroke.points[..1]
+      } else {
+        corner_indexes(stroke.points).map(i => stroke.points[i])[..]
+      },
     )
   }
 
-  var figure = @figure
-  if @end_continued_by(stroke) is some(end) {
-    figure.extend(reduce([end] + @new_points(stroke))[1..], is_apart: false)
+  scribble = @sketch(stroke)
+  (first_new, last) = (@scribble.points.size, scribble.points.size - 1)
+  if last < first_new { return self }
+
+  kept = if @end_continued_by(stroke) is none {
+    @kept + [first_new] + corners_after(scribble.points, first_new, last)
   } else {
-    figure.extend(reduce(@new_points(stroke)))
+    @kept + corners_after(scribble.points, first_new - 1, last)
   }
 
-  Drawing { scribble: @sketch(stroke), figure }
+  Drawing { scribble, figure: scribble.only(kept), kept }
 }
 
 // The drawing as it would be if it filled the table, or none if it can't be enlarged. Nothing is
@@ -94,6 +109,7 @@ pub fn Drawing.enlarged(self) -> Drawing? {
   Drawing {
     scribble: @scribble.moved_to(@scribble.points.map(point => enlargement.apply(point))),
     figure: @figure.moved_to(@figure.points.map(point => enlargement.apply(point))),
+    kept: @kept,
   }
 }
 

@@ -1,6 +1,7 @@
 // Figures that several files' tests share.
 import random
 import ./cloth
+import ./reduction { corner_indexes }
 import ./strokes { Strokes }
 import ./vector { Vector }
 
@@ -11,6 +12,8 @@ pub const pocket_centers = [
 ]
 
 pub fn points(pairs: [(Int, Int)]) -> List<Vector> { pairs.map(((x, y)) => Vector(F64(x), F64(y))) }
+
+pub fn reduce(scribble: [Vector]) -> List<Vector> { corner_indexes(scribble).map(i => scribble[i]) }
 
 pub fn star() -> List<Vector> {
   points([(300, 450), (450, 50), (600, 450), (230, 200), (670, 200), (300, 450)])

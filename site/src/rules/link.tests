@@ -1,5 +1,4 @@
-import ./figures { broken_up, points, strokes_of, tangle }
-import ./reduction { reduce }
+import ./figures { broken_up, points, reduce, strokes_of, tangle }
 import ./scribble { Scribble }
 
 type CornerCount = Int where 1 <= it <= 2000

@@ -5,42 +5,41 @@ import ./vector { Vector }
 // No run strays further than this from the part of the scribble that it stands for.
 pub const tolerance = 8.0
 
-// The scribble's two ends, and the corners between them.
-pub fn reduce(scribble: [Vector]) -> List<Vector> {
-  // The corners are points of the scribble, in the order drawn, and they include both ends.
-  spec kept = corner_indexes(scribble)
-  claim result.size == kept.size
-  claim every i, index in kept {
-    0 <= index < scribble.size and identical(result[i], scribble[index])
+// The corners are points of the scribble, in the order drawn, and they include both ends.
+pub spec fn are_corners(scribble: [Vector], kept: [Int]) -> Bool {
+  (every index in kept { 0 <= index < scribble.size })
+    and (every i in 1..kept.size { kept[i - 1] < kept[i] })
+    and (scribble.size == 0 or (kept.first() == 0 and kept.last() == scribble.size - 1))
+}
+
+// Each point between two corners is close to the run that joins them.
+pub spec fn stays_close(scribble: [Vector], kept: [Int]) -> Bool {
+  every i in 1..kept.size { is_close(scribble, kept[i - 1], kept[i]) }
+}
+
+spec fn is_close(scribble: [Vector], from: Int, to: Int) -> Bool {
+  0 <= from < to < scribble.size and every between in from + 1..to {
+    Segment(scribble[from], scribble[to]).distance_to(scribble[between]) <= 8.0
   }
+}
 
-  claim identical(result.first(), scribble.first()) and identical(result.last(), scribble.last())
+// So no part of what was drawn is lost.
+pub proof fn nothing_is_lost(scribble: [Vector], kept: [Int]) {
+  require are_corners(scribble, kept), stays_close(scribble, kept)
 
-  // Each point between two corners is close to the run that joins them.
-  claim every i in 1..result.size {
-    every between in kept[i - 1] + 1..kept[i] {
-      Segment(result[i - 1], result[i]).distance_to(scribble[between]) <= 8.0
-    }
-  }
-
-  // So no part of what was drawn is lost.
-  claim every point in scribble { is_covered(result, point) }
-
-  indexes = corner_indexes(scribble)
-  corners = indexes.map(i => scribble[i])
+  spec corners = kept.map(i => scribble[i])
+  claim every point in scribble { is_covered(corners, point) }
 
   // A point is either the next corner, or on the way to it.
   prove every at in 0..scribble.size { is_covered(corners, scribble[at]) } by {
-    if indexes.find_where(index => index >= at) is some(next) {
-      prove if indexes[next] == at {
+    if kept.find_where(index => index >= at) is some(next) {
+      prove if kept[next] == at {
         identical(corners[next], scribble[at])
       } else {
         next > 0 and Segment(corners[next - 1], corners[next]).distance_to(scribble[at]) <= 8.0
       }
     }
   }
-
-  corners
 }
 
 spec fn is_covered(corners: [Vector], point: Vector) -> Bool {
@@ -49,11 +48,22 @@ spec fn is_covered(corners: [Vector], point: Vector) -> Bool {
   }
 }
 
+// The indexes of the corners that come after `from`, when the stretch from there to `to` is reduced
+// by itself.
+pub fn corners_after(scribble: [Vector], from: Int, to: Int) -> List<Int> {
+  require 0 <= from <= to < scribble.size
+  claim every index in result { from < index <= to }
+  claim (result.last() else from) == to
+  claim every i, index in result {
+    is_close(scribble, if i == 0 { from } else { result[i - 1] }, index)
+  }
+
+  corner_indexes(scribble[from..to + 1])[1..].map(index => from + index)
+}
+
 // Takes out the point that matters least, again and again, until every one that's left matters.
-fn corner_indexes(scribble: [Vector]) -> List<Int> {
-  claim if scribble.size > 0 { result.first() == 0 and result.last() == scribble.size - 1 }
-  claim every i in 1..result.size { result[i - 1] < result[i] }
-  claim every i in 1..result.size { can_join(scribble, result[i - 1], result[i]) }
+pub fn corner_indexes(scribble: [Vector]) -> List<Int> {
+  claim are_corners(scribble, result) and stays_close(scribble, result)
 
   var kept = List.filled_by(scribble.size, i => i)
   var costs = List.filled_by(kept.size, i => removal_cost(scribble, kept, i))
@@ -71,6 +81,8 @@ fn corner_indexes(scribble: [Vector]) -> List<Int> {
 
 // Whether one straight run can stand for the scribble from one index to another.
 fn can_join(scribble: [Vector], from: Int, to: Int) -> Bool {
+  claim result == is_close(scribble, from, to)
+
   if not (0 <= from < to < scribble.size) { return false }
   run = Segment(scribble[from], scribble[to])
   scribble[from + 1..to].all(point => run.distance_to(point) <= tolerance)

@@ -1,4 +1,5 @@
 import random
+import ./figures { reduce }
 import ./segment { runs_through }
 
 // Follows the runs between some corners in steps of five, wobbling by up to two each way.

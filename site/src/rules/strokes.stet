@@ -37,6 +37,22 @@ pub fn Strokes.moved_to(self, places: [Vector]) -> Strokes {
   Strokes { points: places, numbers: @numbers }
 }
 
+// Whether some indexes pass over only the insides of strokes, so that they have each one's ends.
+pub spec fn Strokes.has_ends_among(self, indexes: [Int]) -> Bool {
+  every i in 1..indexes.size {
+    0 <= indexes[i - 1] < indexes[i] < @numbers.size and every between in indexes[i - 1] + 1..indexes[i] {
+      @numbers[indexes[i - 1]] == @numbers[between] and @numbers[between] == @numbers[indexes[i]]
+    }
+  }
+}
+
+// The same strokes, with just some of their points.
+pub fn Strokes.only(self, indexes: [Int]) -> Strokes {
+  proved require @has_ends_among(indexes) and (indexes.is_empty() or indexes[0] == 0)
+
+  Strokes { points: indexes.map(i => @points[i]), numbers: indexes.map(i => @numbers[i]) }
+}
+
 // Each stroke's points.
 pub fn Strokes.lines(self) -> List<List<Vector>> {
   var lines = List.filled(@count(), List<Vector>())
