@@ -125,10 +125,11 @@ rounding.
 - Only tested: where that new place is, that it's clear of the ball, and that a bump is always of a
   cushion that's on the table.
 
-**A stroke is reduced to straight runs.**
-- Proved: the corners are points of the stroke, in the order drawn, and include both ends. Each
-  point between two corners is within 8 units of the run that joins them, on a cloth of 1000 by 540.
-  Filling the table enlarges that gap with the figure.
+**Every point of the scribble is within 8 units of its run,** on a cloth of 1000 by 540, whether or
+not the table has been filled.
+- Proved, of every drawing: the corners are points of the scribble, in the order drawn, and include
+  both ends of each stroke. Each point between two corners is within 8 units of the run that joins
+  them.
 - Proved: a stroke keeps every point that it's given, rounded and brought onto the cloth, unless
   that's under 4 units from the last or there are already 2,000.
 - Only tested: that no corner is left that a run could do without, and that a line that's gone
@@ -146,11 +147,13 @@ one, and if it never gets more than 8 units from where it began, it's a dot.
 **Filling the table keeps every stroke and dot, apart and in order, and the figure's proportions.**
 The smallest upright box around the scribble is centered on (500,270), and enlarged equally both ways
 until it's 900 wide or 440 high. The corners and the scribble go with it, each point to the nearest
-whole unit, with halves rounded up. It never shrinks a figure, and Undo gives back the small one
-exactly as it was.
-- Proved: every corner and every point of the scribble goes to just that place, and stays in its own
-  stroke and in order. None is added or lost. Across the table and down it, every gap grows by the
-  same factor, to within a unit, and none gets smaller. No corner is put under 50 units from a rail.
+whole unit, with halves rounded up. Where the scribble is now more than 8 units from a run, that
+stretch of it is reduced by itself, and so gains corners. Filling never shrinks a figure, and Undo
+gives back the small one exactly as it was.
+- Proved: every point of the scribble goes to just that place, and stays in its own stroke and in
+  order. None is added or lost. Each corner is still a corner, and no run gains one unless the
+  scribble strays from it. Across the table and down it, every gap grows by the same factor, to
+  within a unit, and none gets smaller. No corner is put under 50 units from a rail.
 - Proved: a figure is refused exactly when its box is already that large, is a single point or is
   empty.
 - Only tested: that points are whole numbers on the cloth, which those proofs take them for. That the
@@ -186,8 +189,6 @@ comes back with a link of its own.
   tap within 8 units of that corner adds nothing, and a line can go on from a dot.
 - After a bump, the last dot's spot is wherever the ball stops. The amber dashes show the whole
   planned route, with the runs that have no chalk.
-- Filling the table doesn't reduce the scribble again. A wobble that was smoothed away gets no corner,
-  even if it's now more than 8 units from the chalk.
 - If the table is filled while a stroke is still held, the stroke joins the figure that was there at
   the press, as it does after Clear or Undo. Undo then gives the large one.
 - Any link that's opened turns Keep drawing off, even one that can't be read.

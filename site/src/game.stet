@@ -30,8 +30,7 @@ var is_first_take = false
 pub live can_undo = @history.can_undo()
 pub live can_redo = @history.can_redo()
 
-live enlarged = @drawing.enlarged()
-pub live can_fill = @enlarged is not none
+pub live can_fill = @drawing.can_be_enlarged()
 
 // Without Keep drawing, another stroke joins the figure only until the ball is struck. After that,
 // it starts a new one.
@@ -80,7 +79,7 @@ pub fn set_out_sample(sample: Drawing) {
 pub fn clear() { set_out(Drawing()) }
 
 pub fn fill_table() {
-  if @enlarged is some(large) { set_out(large) }
+  if @drawing.enlarged() is some(large) { set_out(large) }
 }
 
 pub fn undo_drawing() {

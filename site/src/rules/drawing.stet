@@ -1,6 +1,8 @@
 // All that's been drawn, a stroke at a time.
 import ./enlargement { Enlargement }
-import ./reduction { are_corners, corner_indexes, corners_after, stays_close }
+import ./reduction {
+  are_corners, corner_indexes, corners_after, is_on_stray_run, refine, stays_close,
+}
 import ./scribble { Scribble, most_points }
 import ./strokes { Strokes }
 import ./vector { Vector }
@@ -83,21 +85,24 @@ pub fn Drawing.plus(self, stroke: Scribble) -> Drawing {
   Drawing { scribble, figure: scribble.only(kept), kept }
 }
 
-// The drawing as it would be if it filled the table, or none if it can't be enlarged. Nothing is
-// reduced or joined again, so it has the same corners in the same strokes.
+pub fn Drawing.can_be_enlarged(self) -> Bool { Enlargement.to_fill(@scribble.points) is not none }
+
+// The drawing as it would be if it filled the table, or none if it can't be enlarged.
 pub fn Drawing.enlarged(self) -> Drawing? {
   spec filling = Enlargement.to_fill(@scribble.points)
   claim (result is none) == (filling is none)
 
-  // Every point is still there, in its own stroke and in order.
-  claim if result is some(large) {
-    large.figure.numbers == @figure.numbers and large.scribble.numbers == @scribble.numbers
+  // Every point of the scribble is enlarged, and is still in its own stroke and in order.
+  claim if result is some(large) and filling is some(it) {
+    identical(large.scribble.points, @scribble.points.map(point => it.apply(point)))
+      and large.scribble.numbers == @scribble.numbers
   }
 
-  // The corners and the scribble are enlarged together.
-  claim if result is some(large) and filling is some(it) {
-    identical(large.figure.points, @figure.points.map(point => it.apply(point)))
-      and identical(large.scribble.points, @scribble.points.map(point => it.apply(point)))
+  // Each corner is still one, and a run only gains corners if the scribble now strays from it.
+  claim if result is some(large) {
+    (every index in @kept { large.kept.has(index) }) and every index in large.kept {
+      @kept.has(index) or is_on_stray_run(large.scribble.points, @kept, index)
+    }
   }
 
   // No corner is sent near a rail, let alone off the cloth, where a link couldn't hold it.
@@ -106,11 +111,9 @@ pub fn Drawing.enlarged(self) -> Drawing? {
   }
 
   enlargement = try Enlargement.to_fill(@scribble.points)
-  Drawing {
-    scribble: @scribble.moved_to(@scribble.points.map(point => enlargement.apply(point))),
-    figure: @figure.moved_to(@figure.points.map(point => enlargement.apply(point))),
-    kept: @kept,
-  }
+  scribble = @scribble.moved_to(@scribble.points.map(point => enlargement.apply(point)))
+  kept = refine(scribble.points, @kept)
+  Drawing { scribble, figure: scribble.only(kept), kept }
 }
 
 fn Drawing.end_continued_by(self, stroke: Scribble) -> Vector? {

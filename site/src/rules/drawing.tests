@@ -72,10 +72,18 @@ test "any strokes have the same ends in the scribble and the figure, and come ba
 
 fn enlarge(small: Drawing) -> Drawing { small.enlarged() else panic("it can't be enlarged") }
 
-test "the box is the scribble's, and a wobble that's enlarged doesn't become a corner" {
+test "the box is the scribble's, and a wobble that's enlarged becomes a corner" {
   large = enlarge(Drawing.of(by_hand([(100, 100), (150, 106), (200, 100)])))
   expect large.scribble.lines() == [points([(50, 243), (500, 297), (950, 243)])]
-  expect large.figure.lines() == [points([(50, 243), (950, 243)])]
+  expect large.figure.lines() == [points([(50, 243), (500, 297), (950, 243)])]
+}
+
+test "only a run that the enlarged scribble strays from gains corners, even if it's drawn twice" {
+  there = [(100, 100), (150, 100), (200, 100)]
+  back = [(200, 100), (150, 104), (100, 100)]
+  large = enlarge(Drawing.of(by_hand(there)).plus(by_hand(back)).plus(by_hand(there)))
+  expect large.figure.lines()
+    == [points([(50, 252), (950, 252), (500, 288), (50, 252), (950, 252)])]
 }
 
 test "strokes that touch stay apart when they're enlarged, and a dot counts toward the box" {
@@ -109,7 +117,8 @@ test "any small drawing keeps its strokes when it's enlarged, and comes back fro
   }
 
   large = enlarge(small)
-  expect large.figure.numbers == small.figure.numbers
+  expect large.figure.lines().map(line => line.size == 1)
+    == small.figure.lines().map(line => line.size == 1)
   expect large.scribble.numbers == small.scribble.numbers
   expect large.figure.points.all(corner => large.scribble.points.has(corner))
   expect link.decode(link.encode(large.figure)) == large.figure

@@ -48,12 +48,43 @@ spec fn is_covered(corners: [Vector], point: Vector) -> Bool {
   }
 }
 
+// The same corners, with more wherever the scribble strays from a run.
+pub fn refine(scribble: [Vector], kept: [Int]) -> List<Int> {
+  proved require are_corners(scribble, kept)
+  claim are_corners(scribble, result)
+    and stays_close(scribble, result)
+    and result.size <= scribble.size
+  claim every index in kept { result.has(index) }
+  claim every index in result { kept.has(index) or is_on_stray_run(scribble, kept, index) }
+
+  var refined = List<Int>()
+  for i, to in kept {
+    invariant refined.last() == kept[..i].last() and refined.first() == kept[..i].first()
+    invariant every index in kept[..i] { refined.has(index) }
+    invariant refined.size <= (refined.last() else -1) + 1
+
+    if i == 0 or can_join(scribble, kept[i - 1], to) {
+      refined.push(to)
+    } else {
+      refined.extend(corners_after(scribble, kept[i - 1], to))
+    }
+  }
+
+  refined
+}
+
+pub spec fn is_on_stray_run(scribble: [Vector], kept: [Int], index: Int) -> Bool {
+  any i in 1..kept.size {
+    kept[i - 1] < index < kept[i] and not is_close(scribble, kept[i - 1], kept[i])
+  }
+}
+
 // The indexes of the corners that come after `from`, when the stretch from there to `to` is reduced
 // by itself.
 pub fn corners_after(scribble: [Vector], from: Int, to: Int) -> List<Int> {
   require 0 <= from <= to < scribble.size
   claim every index in result { from < index <= to }
-  claim (result.last() else from) == to
+  claim (result.last() else from) == to and result.size <= to - from
   claim every i, index in result {
     is_close(scribble, if i == 0 { from } else { result[i - 1] }, index)
   }

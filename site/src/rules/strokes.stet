@@ -40,9 +40,10 @@ pub fn Strokes.moved_to(self, places: [Vector]) -> Strokes {
 // Whether some indexes pass over only the insides of strokes, so that they have each one's ends.
 pub spec fn Strokes.has_ends_among(self, indexes: [Int]) -> Bool {
   every i in 1..indexes.size {
-    0 <= indexes[i - 1] < indexes[i] < @numbers.size and every between in indexes[i - 1] + 1..indexes[i] {
-      @numbers[indexes[i - 1]] == @numbers[between] and @numbers[between] == @numbers[indexes[i]]
-    }
+    0 <= indexes[i - 1] < indexes[i] < @numbers.size
+      and every between in indexes[i - 1] + 1..indexes[i] {
+        @numbers[indexes[i - 1]] == @numbers[between] and @numbers[between] == @numbers[indexes[i]]
+      }
   }
 }
 
