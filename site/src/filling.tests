@@ -2,12 +2,13 @@
 import math { tau }
 import test_tabs { BrowserTab, css, open_tab }
 import ./player {
-  all_follow, call, chalk, chalk_lines, follows, jobs, lines_in, skip_to_end, spots, stroke,
-  trace_out,
+  all_follow, call, chalk, chalk_lines, follows, jobs, lines_in, points_in, skip_to_end, spots,
+  stroke, trace_out,
 }
 import ./rules/figures { broken_up, points, tangle }
 import ./rules/link
 import ./rules/segment { runs_through }
+import ./rules/strokes { Strokes }
 import ./rules/vector { Vector }
 
 with test_tabs
@@ -163,8 +164,8 @@ test "a peak that ends up exactly 8 units from its run gets no corner" {
   expect chalk(tab) == points([(50, 274), (950, 274)])
 }
 
-fn corners_in(address: Str) -> List<Vector> {
-  link.decode(address["/#".size..])?.points else panic("{address} holds no figure")
+fn figure_in(address: Str) -> Strokes {
+  link.decode(address["/#".size..]) else panic("{address} holds no figure")
 }
 
 test "a small circle keeps its corners when it fills the table, and gets more between them" {
@@ -173,15 +174,54 @@ test "a small circle keeps its corners when it fills the table, and gets more be
     (500 + x.round().to_int_clamped(), 270 + y.round().to_int_clamped())
   }))
 
-  (small_scribble, small) = (lines_in(tab, ".scribble")[0], corners_in(tab.address()))
+  (small_scribble, small) = (lines_in(tab, ".scribble")[0], figure_in(tab.address()).points)
   play_after(tab, fill)
-  (scribble, large) = (lines_in(tab, ".scribble")[0], corners_in(tab.address()))
+  (scribble, large) = (lines_in(tab, ".scribble")[0], figure_in(tab.address()).points)
   enlarged = small.map(corner => scribble[small_scribble.find(corner) else panic("it's not drawn")])
   expect small.size == 8 and large.size > 8
   expect large.filter(corner => enlarged.has(corner)) == enlarged
   for point in scribble {
     expect runs_through(large).any(run => run.distance_to(point) <= 8.0)
   }
+}
+
+// The ways to a large figure: by filling the table, by the link that that gives, or by hand.
+type Way = filled | opened | drawn
+
+fn reach(way: Way, small_address: Str, large_address: Str) -> BrowserTab {
+  tab = open_tab(if way is :opened { large_address } else { small_address })
+  if way is :filled { tab.click(fill) }
+  if way is :drawn {
+    tab.click("Clear")
+    for line in figure_in(large_address).lines() {
+      stroke(tab, line.map(at => (at.x.to_int_clamped(), at.y.to_int_clamped())))
+    }
+  }
+
+  skip_to_end(tab)
+  expect tab.address() == large_address and call(tab)[0] == "Shot complete"
+  tab
+}
+
+test "three lines are still three lines when two corners have to move for them" {
+  large = "/#6.ATcAgAFOAT2AMgGcAlMAr4DvAVUDtgFt"
+  tab = reach(each(Way.all), "/#6.ASIAeAEsAMiAtADwAZoAjIEEANICMADc", large)
+  expect chalk_lines(tab).map(line => line.size) == [2, 2, 2] and spots(tab) == []
+  expect tab.count(css(".play .dropped")) == 0
+
+  (ends, drawn) = (chalk_lines(tab).flat_map(line => line), figure_in(large).points)
+  moved = drawn.filter(corner => not ends.has(corner))
+  rings = List.filled_by(tab.count(css(".play .moved")), i => {
+    points_in(tab, ".marks .moved:nth-of-type({i + 1}) path", "d")[0]
+  })
+
+  expect rings == moved and moved.size == 2
+}
+
+test "a dot is still there when it and another corner have to move for it" {
+  tab = reach(each(Way.all), "/#5.ATYAggIwAIKB4ACMgWgAlgEsAJY", "/#5.AFUA6wO2AOuCoQEOgQIBMQAyATE")
+  expect chalk_lines(tab).size == 2 and tab.count(css(".play .dropped")) == 0
+  expect spots(tab) is [spot] and spot.distance_to(Vector(673, 270)) <= 36.0
 }
 
 test "a figure of 2,000 corners fills the table, with all its strokes" {
