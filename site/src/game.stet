@@ -4,6 +4,7 @@ import extra/undo
 import ./playback
 import ./rules/bump { Bump, shoot }
 import ./rules/drawing { Drawing }
+import ./rules/layout { Layout }
 import ./rules/link
 import ./rules/plan { Plan }
 import ./rules/segment { Segment }
@@ -12,7 +13,8 @@ import ./rules/shot { Shot }
 // How far a tap twists a cushion, in degrees.
 const knock_twist = 6
 
-pub var drawing = Drawing()
+var layout = Layout.of(Drawing())
+pub live drawing = @layout.drawing
 pub var bump: Bump? = none
 
 // Hides all but the chalk and the ball, for admiring the line. A new figure or a bump brings
@@ -22,7 +24,7 @@ pub var is_chalk_only = false
 // While this is on, every press on the cloth adds a stroke, and only the panel can bump.
 pub var keeps_drawing = false
 
-var history = undo.History<Drawing>.new(max_steps: 50)
+var history = undo.History<Layout>.new(max_steps: 50)
 
 // Whether the shot that's playing is the first of a figure that's just been drawn by hand.
 var is_first_take = false
@@ -40,7 +42,7 @@ pub live takes_more_strokes = if @keeps_drawing {
   @is_first_take and playback.phase == :lining_up
 }
 
-pub live plan: Plan? = Plan.of(@drawing.figure)
+pub live plan: Plan? = @layout.plan
 pub live shot: Shot? = @plan.map(it => shoot(it, @bump))
 
 // The cushions as they stand, with the bump.
@@ -61,50 +63,54 @@ pub fn replay() {
   if @shot is some(shot) { playback.play(shot.rest.rolled) } else { playback.finish() }
 }
 
-fn set_out(next: Drawing) {
+fn lay_out(next: Drawing) -> Layout {
+  if next == @drawing { @layout } else { Layout.of(next) }
+}
+
+fn set_out(next: Layout) {
   show(next)
   update_address()
 }
 
 pub fn draw(next: Drawing) {
-  set_out(next)
+  set_out(lay_out(next))
   @is_first_take = true
 }
 
 pub fn set_out_sample(sample: Drawing) {
   @keeps_drawing = false
-  set_out(sample)
+  set_out(lay_out(sample))
 }
 
-pub fn clear() { set_out(Drawing()) }
+pub fn clear() { set_out(lay_out(Drawing())) }
 
 pub fn fill_table() {
-  if @drawing.enlarged() is some(large) { set_out(large) }
+  if @layout.filled() is some(large) { set_out(large) }
 }
 
 pub fn undo_drawing() {
-  if not @history.undo(edit @drawing) { return }
+  if not @history.undo(edit @layout) { return }
   restore()
   update_address()
 }
 
 pub fn redo_drawing() {
-  if not @history.redo(edit @drawing) { return }
+  if not @history.redo(edit @layout) { return }
   restore()
   update_address()
 }
 
 // Sets out a figure that came with the address, and so plays without being asked for.
 pub fn open(arrived: Drawing) {
-  show(arrived)
+  show(lay_out(arrived))
   if Window.matches_media("(prefers-reduced-motion: reduce)") { playback.finish() }
 }
 
 pub fn update_address() { router.replace("#{link.encode(@drawing.figure)}") }
 
-fn show(next: Drawing) {
-  if next != @drawing and not @drawing.figure.is_empty() { @history.record(@drawing) }
-  @drawing = next
+fn show(next: Layout) {
+  if next.drawing != @drawing and not @drawing.figure.is_empty() { @history.record(@layout) }
+  @layout = next
   restore()
 }
 

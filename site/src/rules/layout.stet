@@ -1,0 +1,34 @@
+// A drawing, together with the plan for its figure. Planning is slow, so it's done once for each.
+import ./drawing { Drawing }
+import ./plan { Plan }
+
+pub type Layout { pub readonly drawing: Drawing, pub readonly plan: Plan? }
+  claim identical(@plan, Plan.of(@drawing.figure))
+
+pub fn Layout.of(take drawing: Drawing) -> Layout {
+  plan = Plan.of(drawing.figure)
+  Layout { drawing, plan }
+}
+
+// The layout as it would be if it filled the table, or none if the drawing can't be enlarged.
+pub fn Layout.filled(self) -> Layout? {
+  claim if result is some(large) { identical(some(large.drawing), @drawing.enlarged()) }
+
+  // Every line of chalk is still a line, and every spot is still at least a spot.
+  claim if result is some(large) { keeps_marks(self, large) }
+
+  Layout.of(try @drawing.enlarged())
+}
+
+spec fn keeps_marks(small: Layout, large: Layout) -> Bool {
+  every stroke in 0..small.drawing.figure.count() {
+    (if small.corners_left(stroke) >= 2 { large.corners_left(stroke) >= 2 })
+      and (if small.corners_left(stroke) == 1 { large.corners_left(stroke) >= 1 })
+  }
+}
+
+// With nothing bumped, two or more corners of a stroke make a line, and one makes a spot.
+fn Layout.corners_left(self, stroke: Int) -> Int {
+  plan = @plan else return 0
+  plan.corners.count(corner => corner.stroke == stroke and corner.placed is not none)
+}
