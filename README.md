@@ -19,7 +19,8 @@ one has only been tried in Chromium.
   even on a cushion, and only the panel can bump. A sample or a link turns it off.
 - **Fill the table** enlarges a small figure without its being drawn again, and sets out its cushions
   afresh. It's disabled if the scribble is already 900 wide or 440 high, or is a single point. It
-  leaves Keep drawing as it was, and with that off, the next stroke starts a new figure.
+  leaves Keep drawing as it was, and with that off, the next stroke starts a new figure. If the
+  chalk would lose a line or a dot, it says so and changes nothing.
 - **Bump** a cushion by tapping or dragging it, or with the list and the sliders in the panel.
   **Restore** puts it back and replays the shot. Bumping a second cushion restores the first. A new
   figure starts with nothing bumped, even if a tap or a drag is still being held.
@@ -159,8 +160,14 @@ gives back the small one exactly as it was.
 - Only tested: that points are whole numbers on the cloth, which those proofs take them for. That the
   button is disabled just when a figure is refused, that it's one step for Undo and Redo, and that
   Undo gives back the small figure with its scribble and its address.
-- Not always true: that the chalk still shows every stroke and dot. The planner can drop a corner of
-  the large figure that it kept in the small one.
+
+**Filling the table never loses a line or a dot that the chalk showed** with nothing bumped. The large
+figure is planned first, and is refused if it would.
+- Proved: a stroke that has two or more corners left in the small figure's plan has at least two in
+  the large one's, and a stroke that has one left has at least one. A figure that can be enlarged is
+  refused for no other reason.
+- Only tested: that the ball then leaves as many lines and spots. That a refusal leaves the table,
+  its address, Undo and Redo alone.
 
 **A link that the page writes opens with all its strokes and dots, or not at all.** It begins with
 how many corners it has, as in `#3.AMgBkAH0AGQDIAGQ`. An older link has no count. It still opens, as
@@ -221,6 +228,7 @@ comes back with a link of its own.
 | rules/scribble, reduction, strokes, drawing | From a hand's points to a figure's corners |
 | rules/enlargement | Where each point goes when the table is filled |
 | rules/route, routing, cushion, fitting, plan | From corners to cushions |
+| rules/layout | A drawing with its plan, and whether it may fill the table |
 | rules/collision, shot, verdict, outcome, bump | The ball, the judge, the call and the bump |
 | rules/jobs, trail | Which cushions wipe, chalk and dab, and what the ball leaves |
 | rules/link | A figure as the text of a link |

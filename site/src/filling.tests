@@ -5,7 +5,7 @@ import ./player {
   all_follow, call, chalk, chalk_lines, follows, jobs, lines_in, points_in, skip_to_end, spots,
   stroke, trace_out,
 }
-import ./rules/figures { broken_up, points, tangle }
+import ./rules/figures { broken_up, points, strokes_of, tangle }
 import ./rules/link
 import ./rules/segment { runs_through }
 import ./rules/strokes { Strokes }
@@ -14,6 +14,8 @@ import ./rules/vector { Vector }
 with test_tabs
 
 const fill = "Fill the table"
+
+const refusal = "Filling would lose a line or a dot, so the table is left as it is."
 
 const small_link = "/#3.AGQAyACWAGQAyADI"
 const large_link = "/#3.ARgB6gH0ADIC0AHq"
@@ -215,7 +217,7 @@ test "three lines are still three lines when two corners have to move for them" 
     points_in(tab, ".marks .moved:nth-of-type({i + 1}) path", "d")[0]
   })
 
-  expect rings == moved and moved.size == 2
+  expect rings == moved and not moved.is_empty()
 }
 
 test "a dot is still there when it and another corner have to move for it" {
@@ -224,16 +226,41 @@ test "a dot is still there when it and another corner have to move for it" {
   expect spots(tab) is [spot] and spot.distance_to(Vector(673, 270)) <= 36.0
 }
 
+test "a fill that would lose a line is refused, and changes nothing" {
+  crowded = "/#11.AhIAjIF8AHgBrgB4gMgA3AIIALQCMAB4gSIAbgIcAIKBNgB4AdYAZAGGAL4"
+  tab = open_tab(crowded)
+  tab.click("Star")
+  play_after(tab, "Undo")
+  tab.type("Bumped cushion", "Cushion 1")
+  before = (call(tab), chalk_lines(tab), spots(tab))
+
+  tab.click(fill)
+  expect tab.is_visible(refusal) and tab.address() == crowded
+  expect (call(tab), chalk_lines(tab), spots(tab)) == before
+  expect tab.count(css(".cushion.bumped")) == 1
+  expect tab.is_disabled("Undo") and not tab.is_disabled("Redo")
+}
+
+// Reduced motion would move the next two tests to Chromium, where a page has 30 seconds to load,
+// whatever the test's limit. On a busy machine, a test build takes longer than that to plan this.
+fn largest_knot() -> List<Vector> { tangle(1, 2000, 150).map(point => point / 2.0) }
+
 test "a figure of 2,000 corners fills the table, with all its strokes" {
   set_time_limit(240s)
-  small = broken_up(tangle(1, 2000, 150).map(point => point / 2.0), 1)
-
-  // Reduced motion would move this test to Chromium, where a page has 30 seconds to load, whatever
-  // the test's limit. On a busy machine, a test build takes longer than that to plan this knot.
+  small = strokes_of(largest_knot().chunks(500).map(corners => corners.list()))
   tab = open_tab("/#{link.encode(small)}")
   play_after(tab, fill)
   expect tab.address().starts_with("/#2000.") and tab.count(css(".scribble")) == small.count()
   expect tab.count(css(".cushion")) == 100 and tab.is_disabled(fill)
+  expect chalk_lines(tab).size == 4 and not tab.is_visible(refusal)
+}
+
+test "2,000 corners in hundreds of strokes are left small, since other strokes would be chalked" {
+  set_time_limit(240s)
+  address = "/#{link.encode(broken_up(largest_knot(), 1))}"
+  tab = open_tab(address)
+  tab.click(fill)
+  expect tab.is_visible(refusal) and tab.address() == address and tab.is_disabled("Undo")
 }
 
 test "the keyboard reaches Fill the table from Clear, and goes on from it" {

@@ -1,6 +1,7 @@
 // The figure that's on the table, and all that follows from it.
 import router
 import extra/undo
+import widgets/toasts
 import ./playback
 import ./rules/bump { Bump, shoot }
 import ./rules/drawing { Drawing }
@@ -85,7 +86,15 @@ pub fn set_out_sample(sample: Drawing) {
 pub fn clear() { set_out(lay_out(Drawing())) }
 
 pub fn fill_table() {
-  if @layout.filled() is some(large) { set_out(large) }
+  if not @can_fill { return }
+  if @layout.filled() is some(large) {
+    set_out(large)
+  } else {
+    toasts.show(
+      "Filling would lose a line or a dot, so the table is left as it is.",
+      kind: :warning,
+    )
+  }
 }
 
 pub fn undo_drawing() {

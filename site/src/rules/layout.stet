@@ -10,14 +10,25 @@ pub fn Layout.of(take drawing: Drawing) -> Layout {
   Layout { drawing, plan }
 }
 
-// The layout as it would be if it filled the table, or none if the drawing can't be enlarged.
+// The layout as it would be if it filled the table. This is none if the drawing can't be enlarged,
+// or if the chalk would lose a line or a dot.
 pub fn Layout.filled(self) -> Layout? {
   claim if result is some(large) { identical(some(large.drawing), @drawing.enlarged()) }
 
   // Every line of chalk is still a line, and every spot is still at least a spot.
   claim if result is some(large) { keeps_marks(self, large) }
 
-  Layout.of(try @drawing.enlarged())
+  // It's refused for no other reason.
+  claim if result is none and @drawing.enlarged() is some(enlarged) {
+    not keeps_marks(self, Layout.of(enlarged))
+  }
+
+  large = Layout.of(try @drawing.enlarged())
+  loses_a_mark = any stroke in 0..@drawing.figure.count() {
+    large.corners_left(stroke) < min(@corners_left(stroke), 2)
+  }
+
+  if loses_a_mark { none } else { large }
 }
 
 spec fn keeps_marks(small: Layout, large: Layout) -> Bool {
