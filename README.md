@@ -49,7 +49,7 @@ that return, and don't show that planning ends or never panics. They stop in thr
   filling the table is about the corners as they were drawn or enlarged. The planner then sets out
   the whole figure afresh, and may move or drop any of them, even one that it kept before. The page
   marks a dropped corner, but the chalk may lose a dot, or have a spot in place of a line. Nothing
-  proves that a corner had to go, and sometimes it didn't have to (see REVIEWS.md).
+  proves that a corner had to go, and sometimes it didn't have to (see Limits).
 - **At the page.** That it passes the rules the right things, and draws their answers, is only
   tested. The page tests read the chalk, the cushions and the marks back, and test/paint.py checks
   that one of each, a spot and each badge are really painted in their colors.
@@ -111,7 +111,8 @@ rounding.
   corner is on that path until something is bumped.
 - Only tested: every mark and the counts, on figures of up to some 1,800 corners. How far a corner
   moves, that it couldn't be put back with the others left where they are, that there are at most
-  100 cushions, and that dots and the ends of strokes are dropped last.
+  100 cushions, and that dots and the ends of strokes are dropped last. That saving a line or a dot
+  drops no other corner, and changes no figure that lost neither.
 
 **A cushion that would block the route is shortened or shifted.** Each starts as a stub, 8 long.
 - Proved: a cushion keeps its stub's place and angle, and is at most 40 long. If it grows at all,
@@ -192,6 +193,8 @@ comes back with a link of its own.
 - There are at most 100 cushions. Past that, the slightest corners are dropped, and marked. Dots and
   the ends of strokes go last, and also outlast other corners that they clash with. A figure of one
   stroke is the exception, since its shot has to stay as it was before there were strokes.
+- If a stroke has still lost its line or its dot, the planner tries moving a dropped corner and one
+  other together. A figure that loses neither is planned without that, as it always was.
 - A stroke that continues the last one sets off from that one's last corner, as it was drawn. So a
   tap within 8 units of that corner adds nothing, and a line can go on from a dot.
 - After a bump, the last dot's spot is wherever the ball stops. The amber dashes show the whole
@@ -216,6 +219,10 @@ comes back with a link of its own.
   that stays within 20 pixels, so a figure can't be begun with a tap.
 - A bumped cushion may overlap another, or overhang a rail or a pocket. The ball bounces properly off
   what's drawn.
+- The search for room for a line or a dot isn't perfect. It moves two corners at a time, gives up
+  after a fixed amount of work, and skips a figure that has all 100 cushions or over 30 dropped
+  corners. So a crowded figure can lose one that there was room for, and **Fill the table** refuses
+  a figure whose chalk would lose a line or a dot in that way, or in any other.
 - In a tight knot, a badge may overlap another cushion.
 - Planning may hold the page for a few seconds on the densest figures. A dense scrawl took up to a
   second, and a link packed with 2,000 corners two to seven. Each new stroke plans the whole figure.

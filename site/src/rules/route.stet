@@ -56,6 +56,13 @@ pub fn Route.clashes_around(self, index: Int, enough: Int = Int.max_value()) -> 
   @clashes(max(index - 1, 0), min(index + 1, @stops.size - 1), enough).size
 }
 
+// The other stops that are suspects in every one of those clashes, and so might mend them all.
+pub fn Route.in_way_of(self, index: Int) -> List<Int> {
+  clashes = @clashes(max(index - 1, 0), min(index + 1, @stops.size - 1), Int.max_value())
+  first = clashes.first() else return []
+  first.suspects.filter(stop => stop != index and clashes.all(clash => clash.suspects.has(stop)))
+}
+
 // The clashes of the stops from `first` to `last`, and of the runs between them, each listed once.
 fn Route.clashes(self, first: Int, last: Int, enough: Int) -> List<Clash> {
   var found = List<Clash>()

@@ -19,6 +19,12 @@ fn ring(radius: F64) -> List<Vector> {
   List.filled_by(12, i => Vector((tau * F64(i) / 12.0).cos(), (tau * F64(i) / 12.0).sin()) * radius)
 }
 
+// The search for room for a lost line or dot is kept too short to notice. A try takes longer the
+// more stops there are, so it's tries times stops that are limited. Whatever it saves, each dropped
+// corner is then tried again, so it's left out where there are many of those.
+const most_work = 150_000
+const most_dropped = 30
+
 // Where each corner of the figure ends up, or none if it's dropped.
 pub fn place_corners(figure: Strokes) -> List<Vector?> {
   claim result.size == figure.points.size
@@ -31,14 +37,10 @@ pub fn place_corners(figure: Strokes) -> List<Vector?> {
   // Each pass leaves fewer clashes or fewer stops, so this ends.
   while route.first_clash() is some(clash) { mend(edit route, clash, figure) }
 
-  // Mending one clash can take away the reason for an earlier change. The spared corners have first
-  // call on any cushions that are left.
-  corners = List.filled_by(figure.points.size, i => i)
-  spared = corners.filter(corner => is_spared(figure, corner))
-  others = corners.filter(corner => not is_spared(figure, corner))
-  while take_back_changes(edit route, figure, spared)
-    or take_back_changes(edit route, figure, others) {}
+  take_back_all_changes(edit route, figure)
+  if save_marks(edit route, figure) { take_back_all_changes(edit route, figure) }
 
+  corners = List.filled_by(figure.points.size, i => i)
   corners.map(corner => route.stops.first_where(it => it.corner == corner)?.at)
 }
 
@@ -109,6 +111,16 @@ fn least_missed(route: Route, indexes: [Int], figure: Strokes) -> Int {
   }) else panic("there's no stop to choose from")
 }
 
+// Mending one clash can take away the reason for an earlier change. The spared corners have first
+// call on any cushions that are left.
+fn take_back_all_changes(edit route: Route, figure: Strokes) {
+  corners = List.filled_by(figure.points.size, i => i)
+  spared = corners.filter(corner => is_spared(figure, corner))
+  others = corners.filter(corner => not is_spared(figure, corner))
+  while take_back_changes(edit route, figure, spared)
+    or take_back_changes(edit route, figure, others) {}
+}
+
 // Of some corners, puts back each dropped one that now has room, and brings each moved one as near
 // home as it can go. Returns whether anything changed.
 fn take_back_changes(edit route: Route, figure: Strokes, corners: [Int]) -> Bool {
@@ -144,5 +156,53 @@ fn settle(edit route: Route, index: Int, places: [Vector]) -> Bool {
     if route.clashes_around(index, enough: 1) == 0 { return true }
   }
 
+  false
+}
+
+// Where a stroke has lost its line or its dot, puts back any corner that a second one can make way
+// for, and returns whether it did. Other figures are left alone, so their links keep their
+// cushions.
+fn save_marks(edit route: Route, figure: Strokes) -> Bool {
+  if not (0 < figure.points.size - route.stops.size <= most_dropped) { return false }
+
+  var has_changed = false, tries_left = most_work / route.stops.size
+  for corner, stroke in figure.numbers {
+    is_dropped = route.stops.all(stop => stop.corner != corner)
+    is_lost = route.stops.count(stop => figure.numbers[stop.corner] == stroke) < 2
+    if is_dropped and is_lost and route.stops.size < most_cushions + 2 {
+      if squeeze_in(edit route, figure, corner, edit tries_left) { has_changed = true }
+    }
+  }
+
+  has_changed
+}
+
+// Puts back a dropped corner, as near home as it can go with one other stop moved out of its way.
+// If there's no such place, the route is left as it was.
+fn squeeze_in(edit route: Route, figure: Strokes, corner: Int, edit tries_left: Int) -> Bool {
+  index = route.stops.partition_point(stop => stop.corner < corner)
+  route.insert(index, corner, figure.points[corner])
+  for place in places_for(figure.points[corner]) {
+    if tries_left <= 0 { break }
+    tries_left -= 1
+    route.move(index, place)
+    if route.clashes_around(index, enough: 1) == 0 { return true }
+
+    for other in route.in_way_of(index) {
+      current = copy route.stops[other].at
+      for to in places_for(figure.points[route.stops[other].corner]) {
+        tries_left -= 1
+        route.move(other, to)
+        if route.clashes_around(index, enough: 1) == 0
+            and route.clashes_around(other, enough: 1) == 0 {
+          return true
+        }
+      }
+
+      route.move(other, current)
+    }
+  }
+
+  route.remove(index)
   false
 }

@@ -134,3 +134,28 @@ test "in a crowded scrawl, an end or a dot is only dropped if it has no room" {
     expect Route.through(restored.filter_map(place => place)).first_clash() is not none
   }
 }
+
+// What the planner does before it looks for lines and dots to save.
+fn without_saving(figure: Strokes) -> List<Vector?> {
+  var route = Route.through(figure.points.map(within_margin))
+  while route.first_clash() is some(clash) { mend(edit route, clash, figure) }
+  take_back_all_changes(edit route, figure)
+  List.filled_by(figure.points.size, i => route.stops.first_where(it => it.corner == i)?.at)
+}
+
+test "saving lines and dots drops nothing more, and leaves alone a figure that lost none" (
+  seed: u32,
+  size: FewCorners,
+  stride: Stride,
+) {
+  figure = broken_up(tangle(seed, size, F64(stride) / 10.0), seed)
+  (before, after) = (without_saving(figure), place_corners(figure))
+  for i, place in before { expect place is none or after[i] is not none }
+
+  var left = List.filled(figure.count(), 0)
+  for i, place in before {
+    if place is not none { left[figure.numbers[i]] += 1 }
+  }
+
+  if every i, line in figure.lines() { left[i] >= min(line.size, 2) } { expect after == before }
+}

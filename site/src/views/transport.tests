@@ -74,7 +74,7 @@ test "of two dashes in line, a corner moves so that the ball can turn" {
 // This reads only the page, and knows nothing of the plan.
 test "in a knot of strokes, each is a line, a spot or just crosses, by the corners that it has left" {
   knot: List<List<(Int, Int)>> =
-    List.filled_by(10, i => [(450 + 10 * i, 220), (550 - 10 * i, 320)].list())
+    List.filled_by(11, i => [(450 + 10 * i, 220), (550 - 10 * i, 320)].list())
   tab = tab_with(knot)
   expect call(tab)[0] == "Shot complete"
   crosses = centers_of(tab, ".play .dropped")
