@@ -1,4 +1,4 @@
-import test_tabs { BrowserTab, css, open_tab, wait }
+import test_tabs { BrowserTab, css, open_blank_tab, open_tab, wait }
 import ./player {
   all_follow, call, chalk, chalk_lines, dotted, follows, jobs, points_in, skip_to_end, spots, star,
   stroke, trace_out,
@@ -53,6 +53,24 @@ test "a damaged link says so, and the page still works" {
   expect tab.is_visible(unreadable)
   skip_to_end(tab)
   expect call(tab)[0] == "Shot complete"
+}
+
+fn open_behind(address: Str) -> BrowserTab {
+  tab = open_blank_tab()
+  tab.set_frame_rate(2)
+  tab.hide()
+  tab.visit(address)
+  tab
+}
+
+test "a cut link that's opened behind another tab warns when it's seen, and a whole one doesn't" {
+  is_cut = each(true, false)
+  tab = open_behind(if is_cut { "/#3.AMgBkAH0AGQDI" } else { "/#3.AMgBkAH0AGQDIAGQ" })
+  wait(10s)
+  tab.show()
+  expect tab.is_visible(unreadable) == is_cut
+  wait(4s)
+  expect tab.is_visible(unreadable) == is_cut
 }
 
 test "there's no link to an empty table" {
