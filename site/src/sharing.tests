@@ -73,6 +73,31 @@ test "a cut link that's opened behind another tab warns when it's seen, and a wh
   expect tab.is_visible(unreadable) == is_cut
 }
 
+type CutSize = Int where 0 <= it <= 17
+type Milliseconds = Int where 0 <= it <= 20_000
+type Arrivals = List<(CutSize, Milliseconds)> where 1 <= it.size <= 3
+
+// Each arrival is a link with some of its end cut off, and how long the tab then stays hidden.
+test "whenever a tab is first seen, it warns for five seconds just if its link is cut" (
+  arrivals: Arrivals,
+) {
+  set_time_limit(120s)
+  whole = "/#3.AMgBkAH0AGQDIAGQ"
+  tab = open_behind("/")
+  for (cut, hidden_for) in arrivals {
+    tab.visit(whole[..whole.size - cut])
+    wait(Duration.from_ms(hidden_for))
+  }
+
+  tab.show()
+  is_cut = arrivals[arrivals.size - 1].0 > 0
+  expect tab.is_visible(unreadable) == is_cut
+  wait(5s)
+  expect tab.is_visible(unreadable) == is_cut
+  wait(1m)
+  expect not tab.is_visible(unreadable)
+}
+
 test "there's no link to an empty table" {
   tab = open_tab("/")
   tab.click("Clear")
