@@ -33,7 +33,7 @@ one has only been tried in Chromium.
   track is where the ball rolled clean.
 - **Copy link** gives an address that holds the figure, without any bump. A reload keeps it too,
   though an empty table comes back with the page's own signature. A link that's been cut short gets
-  a warning, and that signature.
+  that signature, and a warning that stays for six seconds from when its tab is first seen.
 - **Undo** goes back a figure or a stroke, up to 50 times, and undoes **Clear** and **Fill the table**
   too. **Redo** takes back each Undo in turn, until anything else changes the figure.
 - **Chalk only** hides the cushions, the marks and the track, and **Sound** plays a note for each
@@ -176,7 +176,8 @@ one stroke, and the address bar then shows it with a count.
 - Proved: however much is cut from the end of a link, what's left isn't read as a figure. If a whole
   link opens, it has as many corners as the figure, divided into the same strokes and dots.
 - Only tested: that a whole link does open, with each corner exactly in its place. That the address
-  and Copy link both give such a link, and that the page warns of one that it can't read.
+  and Copy link both give such a link, and that the page warns of one that it can't read, even
+  in a tab that was opened behind another.
 
 **Undo and then Redo gives back the very drawing,** with its strokes, cushions, marks and address,
 and with nothing bumped. If the page's own signature stood in for a missing or unreadable link, it

@@ -1,11 +1,15 @@
 // Links to a figure, coming in and going out. The address holds the figure after its "#".
 import browser
 import router
+import tab
 import widgets/toasts
 import ./game
 import ./rules/drawing { Drawing }
 import ./rules/link
 import ./samples { Sample }
+
+// The warning has to be seen for five seconds, and the page may take a moment to paint it.
+const warning_time = 6s
 
 var has_opened = false
 
@@ -25,7 +29,13 @@ task open_address {
   } else {
     game.open(Drawing.of(Sample.hello.scribble()))
     if not router.fragment().is_empty() {
-      toasts.show("That link's figure couldn't be read, so here's one of ours.", kind: :warning)
+      // A toast's time runs out even in a tab that's hidden.
+      await until tab.visible
+      toasts.show(
+        "That link's figure couldn't be read, so here's one of ours.",
+        kind: :warning,
+        duration: warning_time,
+      )
     }
   }
 }
