@@ -5,15 +5,14 @@ A page test reads markup and layout, so it would miss a style that left a mark w
 covered it up. This looks at Chromium's pixels instead.
 """
 import base64
-import http.server
 import os
-import shutil
 import struct
 import subprocess
 import sys
 import tempfile
-import threading
 import zlib
+
+from chromium import find_chromium, serve_site
 
 # The rubber around the cloth is the only thing of its color, so it shows where the table is.
 RUBBER = bytes.fromhex("0d5540")
@@ -48,14 +47,6 @@ CASES = [
         ("a blue badge", (664.3, 231.3), "4f9be0"),
     ]),
 ]
-
-
-class Site(http.server.SimpleHTTPRequestHandler):
-    def __init__(self, *args):
-        super().__init__(*args, directory=os.environ["SITE"])
-
-    def log_message(self, *_):
-        pass
 
 
 def photograph(chromium, address):
@@ -116,18 +107,11 @@ def is_painted(rows, place, color):
 
 
 def main():
-    names = [os.environ.get("CHROME"), os.environ.get("CHROME_PATH"), "chromium", "google-chrome"]
-    chromium = next((name for name in names if name and shutil.which(name)), None)
-    if chromium is None:
-        sys.exit("Chromium wasn't found. Put it on PATH, or set CHROME_PATH.")
-
-    server = http.server.ThreadingHTTPServer(("127.0.0.1", 0), Site)
-    threading.Thread(target=server.serve_forever, daemon=True).start()
-
+    chromium, site = find_chromium(), serve_site()
     missing = []
     for figure, sights in CASES:
         code = base64.urlsafe_b64encode(b"".join(struct.pack(">HH", *corner) for corner in figure))
-        address = f"http://127.0.0.1:{server.server_port}/#{len(figure)}.{code.decode().rstrip('=')}"
+        address = f"{site}#{len(figure)}.{code.decode().rstrip('=')}"
         rows = photograph(chromium, address)
         missing += [what for what, place, color in sights if not is_painted(rows, place, color)]
 

@@ -1,0 +1,84 @@
+#!/usr/bin/env python3
+"""Checks that what's drawn doesn't depend on how busy the page is.
+
+A page test waits for the page after each step. A hand doesn't, so this sends its events on time.
+"""
+import base64
+import struct
+import time
+
+from chromium import Tab, serve_site
+
+LIFT = 0x8000
+
+
+def open_cleared(tab, site, keeps_drawing):
+    tab.call("Page.navigate", url="about:blank")
+    tab.call("Page.navigate", url=site)
+    while not tab.evaluate("!!document.querySelector('.cushion')"):
+        time.sleep(0.05)
+
+    press(tab, "Clear")
+    if keeps_drawing:
+        press(tab, "Keep drawing")
+
+
+def press(tab, label):
+    tab.evaluate(f"""[...document.querySelectorAll('button, label')]
+        .find(control => control.textContent.trim() == '{label}').click()""")
+
+
+def draw(tab, pointer, strokes):
+    """Each stroke is a pause, the time between its points, and the points. Times are in seconds."""
+    left, top, scale = tab.evaluate("""(table => [table.e, table.f, table.a])
+        (document.querySelector('svg.play').getScreenCTM())""")
+    due = time.time()
+    for pause, pace, points in strokes:
+        due += pause
+        steps = [("down", points[0]), *[("move", point) for point in points[1:]], ("up", points[-1])]
+        for step, (x, y) in steps:
+            due += pace if step == "move" else 0
+            time.sleep(max(due - time.time(), 0))
+            send_step(tab, pointer, step, {"x": left + x * scale, "y": top + y * scale}, due)
+    tab.catch_up()
+
+
+def send_step(tab, pointer, step, place, when):
+    if pointer == "finger":
+        kind = {"down": "touchStart", "move": "touchMove", "up": "touchEnd"}[step]
+        tab.send("Input.dispatchTouchEvent", type=kind, touchPoints=[place], timestamp=when)
+    else:
+        kind = {"down": "mousePressed", "move": "mouseMoved", "up": "mouseReleased"}[step]
+        tab.send("Input.dispatchMouseEvent", type=kind, pointerType=pointer, button="left",
+                 buttons=int(step != "up"), clickCount=int(step != "move"), timestamp=when, **place)
+
+
+def corners_in_address(tab):
+    code = tab.evaluate("location.hash").split(".")[1]
+    return list(struct.iter_unpack(">HH", base64.urlsafe_b64decode(code + "==")))
+
+
+def check_v_after_shading(tab, site):
+    patches = [(0.1, 0.03, [(x + 2 * i, 100 + 60 * (i % 2)) for i in range(41)])
+               for x in range(100, 701, 150)]
+    v = (0.1, 0.4 / 24, [(700 + 5 * i, 480 - 15 * abs(i - 12)) for i in range(25)])
+
+    open_cleared(tab, site, keeps_drawing=True)
+    for patch in patches:
+        draw(tab, "mouse", [patch])
+    draw(tab, "mouse", [v])
+    unhurried = corners_in_address(tab)
+
+    press(tab, "Undo")
+    press(tab, "Undo")
+    tab.call("Emulation.setCPUThrottlingRate", rate=4)
+    draw(tab, "mouse", [patches[-1], v])
+    tab.call("Emulation.setCPUThrottlingRate", rate=1)
+    hurried = corners_in_address(tab)
+    assert hurried[-3:] == [(LIFT + 700, 300), (760, 480), (820, 300)], f"The V is {hurried[-3:]}."
+    assert hurried == unhurried, "The figure isn't the one that waiting gives."
+
+
+with Tab() as tab:
+    site = serve_site()
+    check_v_after_shading(tab, site)
