@@ -4,11 +4,13 @@
 A page test waits for the page after each step. A hand doesn't, so this sends its events on time.
 """
 import base64
+import random
 import struct
 import time
 
 from chromium import Tab, serve_site
 
+# A link adds this to the x of a corner that begins a new stroke.
 LIFT = 0x8000
 
 
@@ -79,6 +81,38 @@ def check_v_after_shading(tab, site):
     assert hurried == unhurried, "The figure isn't the one that waiting gives."
 
 
+def hold_page(tab, spells):
+    """Each spell is how many seconds from now the page is held, and for how long."""
+    for start, length in spells:
+        tab.evaluate(f"""setTimeout(() => {{
+            for (const end = performance.now() + {1000 * length}; performance.now() < end;);
+        }}, {1000 * start})""")
+
+
+def check_any_strokes(tab, site, pointer, spells, rng):
+    """However the page is held, the scribble is every point since the last pause of over 1.5 seconds."""
+    pauses = [0.1] + rng.sample([rng.uniform(0.1, 1.4), rng.uniform(1.6, 1.9)], 2)
+    strokes = [(pause, 0.015, [(80 + 300 * i + 25 * step, rng.randint(60, 480)) for step in range(8)])
+               for i, pause in enumerate(pauses)]
+    first = max(i for i, pause in enumerate(pauses) if pause > 1.5)
+    drawn = [points for _, _, points in strokes[first:]]
+
+    open_cleared(tab, site, keeps_drawing=False)
+    hold_page(tab, spells)
+    draw(tab, pointer, strokes)
+    scribble = tab.evaluate("""[...document.querySelectorAll('.scribble')]
+        .map(line => [...line.points].map(point => [point.x, point.y]))""")
+    seen = [list(map(tuple, line)) for line in scribble]
+    assert seen == drawn, f"A {pointer} drew {drawn} after pauses of {pauses}, and got {seen}."
+
+
 with Tab() as tab:
     site = serve_site()
     check_v_after_shading(tab, site)
+
+    rng = random.Random(1)
+    for pointer in ["mouse", "pen", "finger"]:
+        throughout = [(0.05, 4)]
+        now_and_then = [(start + rng.uniform(0, 0.2), rng.uniform(0.3, 0.8)) for start in range(4)]
+        for spells in [throughout, now_and_then]:
+            check_any_strokes(tab, site, pointer, spells, rng)
