@@ -227,6 +227,8 @@ comes back with a link of its own.
 - In a tight knot, a badge may overlap another cushion.
 - Planning may hold the page for a few seconds on the densest figures. A dense scrawl took up to a
   second, and a link packed with 2,000 corners two to seven. Each new stroke plans the whole figure.
+- A stroke that's drawn meanwhile shows once the page is free. It keeps its shape only if the browser
+  lists the moves that the page missed, which takes https or localhost.
 - Drawing needs a pointer. The keyboard can pick a sample, and do everything else.
 
 ## The code

@@ -1,4 +1,5 @@
 // The table, with whatever is on it.
+import browser
 import ../game
 import ../hand
 import ../playback
@@ -20,6 +21,19 @@ fn touch_of(event: PointerEvent) -> hand.Touch {
   hand.Touch { id: event.id, at, pixel }
 }
 
+// A busy page gets one event for all the moves that it missed. A browser that doesn't list them, as
+// on a site without https, gives only the last.
+fn touches_of(event: PointerEvent) -> List<hand.Touch> {
+  moves = match browser.event_of(event.handle)?.as<browser.PointerEvent>() {
+    some(all) if all.supports("getCoalescedEvents") => all.get_coalesced_events()
+    else => []
+  }
+
+  if moves.is_empty() { return [touch_of(event)] }
+  (left, top) = (event.client_x - event.x, event.client_y - event.y)
+  moves.map(move => touch_of(PointerEvent { ..event, x: move.client_x - left, y: move.client_y - top }))
+}
+
 // On a Mac, a click with Ctrl held opens a menu, and its release is never reported.
 fn is_main_button(event: PointerEvent) -> Bool { event.button == 0 and not event.ctrl }
 
@@ -33,7 +47,7 @@ pub view PoolTable() {
       role="img"
       aria-label="The pool table"
       on.pointerdown={if is_main_button(event) { hand.press(touch_of(event)) }}
-      on.pointermove={hand.move(touch_of(event))}
+      on.pointermove={for touch in touches_of(event) { hand.move(touch) }}
       on.pointerup={hand.release(event.id)}
       on.pointercancel={hand.cancel(event.id)}
     >
