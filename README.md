@@ -6,7 +6,7 @@ one has only been tried in Chromium.
 
     stet run --watch       # serves it at http://127.0.0.1:8080, and needs Node 22.15 or later
     stet test              # runs the tests, many of them in Chromium
-    stet test --scripts    # also checks the built site's pixels, and needs Python 3.10 or later
+    stet test --scripts    # also checks the built site's pixels and timing, and needs Python 3.10
     stet prove             # proves the claims
     stet release           # writes the site to site/dist
 
@@ -136,6 +136,10 @@ not the table has been filled.
   that's under 4 units from the last or there are already 2,000.
 - Only tested: that no corner is left that a run could do without, and that a line that's gone
   over several times keeps its turns.
+
+**What's drawn doesn't depend on how busy the page is.** The page reads every move that it missed,
+and counts the second and a half by when the hand let go and pressed. Planning uses up that time.
+- Only tested: test/busy.py draws with a mouse, a pen and a finger while the page is held up.
 
 **A new stroke leaves the earlier corners as they were, unless they now have to move or be dropped.**
 It's reduced by itself. If it begins within 8 units of where the last one ended, it continues that

@@ -35,13 +35,8 @@ pub live can_redo = @history.can_redo()
 
 pub live can_fill = @drawing.can_be_enlarged()
 
-// Without Keep drawing, another stroke joins the figure only until the ball is struck. After that,
-// it starts a new one.
-pub live takes_more_strokes = if @keeps_drawing {
-  not @drawing.figure.is_empty()
-} else {
-  @is_first_take and playback.phase == :lining_up
-}
+// Whether a stroke that began just now would join the figure, though Keep drawing is off.
+pub live invites_more = not @keeps_drawing and @is_first_take and playback.phase == :lining_up
 
 pub live plan: Plan? = @layout.plan
 pub live shot: Shot? = @plan.map(it => shoot(it, @bump))
@@ -59,9 +54,23 @@ pub live contacts_made = @shot?.contacts_by(@rolled).size else 0
 pub fn set_chalk_only(is_on: Bool) { @is_chalk_only = is_on }
 pub fn set_keeps_drawing(is_on: Bool) { @keeps_drawing = is_on }
 
+// Without Keep drawing, another stroke joins the figure only until the ball is struck. After that,
+// it starts a new one.
+pub fn takes_stroke_at(time: F64) -> Bool {
+  if @keeps_drawing {
+    not @drawing.figure.is_empty()
+  } else {
+    @is_first_take and playback.is_before_strike(time)
+  }
+}
+
 pub fn replay() {
   @is_first_take = false
-  if @shot is some(shot) { playback.play(shot.rest.rolled) } else { playback.finish() }
+  play(playback.time_now())
+}
+
+fn play(since: F64) {
+  if @shot is some(shot) { playback.play(shot.rest.rolled, since) } else { playback.finish() }
 }
 
 fn lay_out(next: Drawing) -> Layout {
@@ -73,8 +82,10 @@ fn set_out(next: Layout) {
   update_address()
 }
 
-pub fn draw(next: Drawing) {
+// The cue's time runs from when the hand let go, however long the figure takes to plan.
+pub fn draw(next: Drawing, let_go_at: F64) {
   set_out(lay_out(next))
+  play(let_go_at)
   @is_first_take = true
 }
 

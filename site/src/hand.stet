@@ -17,8 +17,9 @@ const least_push = 6.0
 const least_stroke = 20.0
 
 // One pointer's place on the cloth. `id` tells a finger from any other that's on the screen, and
-// `pixel` is how much of the cloth one pixel covers.
-pub data Touch { id: Int, at: Vector, pixel: F64 }
+// `pixel` is how much of the cloth one pixel covers. `time` is when the hand did it, which may be
+// well before the page hears.
+pub data Touch { id: Int, at: Vector, pixel: F64, time: F64 }
 
 // What a press turns into once it moves. `onto` is the drawing that a stroke will join, and
 // `grabbed` is the cushion's bump, each as it was at the press.
@@ -45,7 +46,7 @@ pub fn press(touch: Touch) {
   if @gesture is some(held) and (held.start.id != touch.id or held.has_begun) { return }
 
   // While a figure takes more strokes, even a tap is one, so that dotting an i bumps nothing.
-  has_begun = copy game.takes_more_strokes
+  has_begun = game.takes_stroke_at(touch.time)
   @gesture = Gesture {
     start: touch,
     intent: intent_at(touch),
@@ -59,7 +60,7 @@ pub fn press(touch: Touch) {
 
 fn intent_at(touch: Touch) -> Intent {
   stroke = Scribble.through([touch.at])
-  if game.takes_more_strokes { return :draw(stroke, game.drawing) }
+  if game.takes_stroke_at(touch.time) { return :draw(stroke, game.drawing) }
 
   index = cushion_under(touch, grab_distance) else return :draw(stroke, Drawing())
   :push(game.bump_of(index))
@@ -88,13 +89,13 @@ fn Gesture.follow(edit self, at: Vector) {
 // A key or another finger can replace the figure, and take away the cushion that's being held.
 fn Gesture.is_on_same_figure(self) -> Bool { @figure == game.drawing.figure }
 
-pub fn release(id: Int) {
+pub fn release(id: Int, time: F64) {
   held = end_gesture(id) else return
   if not held.has_begun {
     if not held.is_on_same_figure() { return }
     if cushion_under(held.start, tap_distance) is some(index) { game.knock_or_restore(index) }
   } else if held.intent is :draw(stroke, onto) {
-    game.draw(onto.plus(stroke))
+    game.draw(onto.plus(stroke), time)
   }
 }
 

@@ -1,7 +1,9 @@
 // The clock that a shot is watched by. The shot itself is worked out all at once.
+// Times are in milliseconds, on the clock that stamps the pointer's events.
+import browser
 
 // The cue draws back for this long. pieces.css animates it over the same time.
-const line_up_time = 1500ms
+const line_up_time = 1500.0
 
 pub type Phase = lining_up | rolling | still
 
@@ -16,20 +18,35 @@ pub var has_jumped = false
 // This changes each time the cue is lined up, so that its animation starts over.
 pub var takes = 0
 
+// When the cue's time began. It's none once the clock has been set by hand.
+var lined_up_at: F64? = none
+
+// How much of that time had already gone when the cue appeared, as it may have during planning.
+pub var head_start = 0.0
+
 pub live is_over = @progress >= 1.0
 
 // How much of its way the ball has come. It slows down as it goes.
 pub live share_rolled = 1.0 - (1.0 - @progress).pow(1.5)
 
-// Plays a shot that's `distance` long from the start.
-pub action play(distance: F64) {
+pub fn time_now() -> F64 { window.performance.now() }
+
+// This goes by the time and not the phase, since a busy page hears of a press long after it's made.
+pub fn is_before_strike(time: F64) -> Bool {
+  @lined_up_at is some(since) and time < since + line_up_time
+}
+
+// Plays a shot that's `distance` long from the start, with the cue's time counted from `since`.
+pub action play(distance: F64, since: F64) {
   restart if running
 
   @phase = :lining_up
   @progress = 0.0
   @has_jumped = false
   @takes += 1
-  await sleep(line_up_time)
+  @lined_up_at = since
+  @head_start = (time_now() - since).clamp(0.0, line_up_time)
+  await sleep(Duration.from_ms((line_up_time - @head_start).ceil().to_int_clamped()))
 
   @phase = :rolling
   duration_ms = min(800.0 + distance * 1.5, 14_000.0)
@@ -49,6 +66,7 @@ pub action play(distance: F64) {
 pub fn seek(share: F64) {
   play.stop()
   @phase = :still
+  @lined_up_at = none
   @progress = share.clamp(0.0, 1.0)
   @has_jumped = true
 }

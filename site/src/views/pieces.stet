@@ -47,10 +47,10 @@ pub view BallPiece(at: Vector, is_pocketed: Bool) {
 }
 
 // It's drawn pointing right, with its tip at the ball's center, and then turned to the ball's
-// heading.
-pub view Cue(ball: Ball) {
+// heading. It leaves out the first `head_start` milliseconds of its swing.
+pub view Cue(ball: Ball, head_start: F64) {
   <g transform="translate({ball.at.x} {ball.at.y}) rotate({ball.heading.y.atan2(ball.heading.x).to_degrees()})">
-    <g class="cue">
+    <g class="cue" style.animation-delay="{-head_start}ms">
       <path class="cue-shadow" d="M 0 3 L -400 12 v 12 L 0 7 z"/>
       <path class="shaft" d="M 0 -2.4 L -400 -6.5 v 13 L 0 2.4 z"/>
       <path class="butt" d="M -250 -5 L -400 -6.6 v 13.2 L -250 5 z"/>

@@ -18,7 +18,7 @@ import ./pieces { BallPiece, Cue, CushionPiece }
 fn touch_of(event: PointerEvent) -> hand.Touch {
   pixel = furniture.outer_width / event.width
   at = Vector(event.x, event.y) * pixel - Vector(furniture.rail, furniture.rail)
-  hand.Touch { id: event.id, at, pixel }
+  hand.Touch { id: event.id, at, pixel, time: event.time_stamp }
 }
 
 // A busy page gets one event for all the moves that it missed. A browser that doesn't list them, as
@@ -48,7 +48,7 @@ pub view PoolTable() {
       aria-label="The pool table"
       on.pointerdown={if is_main_button(event) { hand.press(touch_of(event)) }}
       on.pointermove={for touch in touches_of(event) { hand.move(touch) }}
-      on.pointerup={hand.release(event.id)}
+      on.pointerup={hand.release(event.id, event.time_stamp)}
       on.pointercancel={hand.cancel(event.id)}
     >
       <ChalkDust/>
@@ -102,7 +102,7 @@ view Arrangement(plan: Plan, shot: Shot) {
     at={shot.ball_at(game.rolled).at}
     is_pocketed={playback.is_over and shot.is_pocketed()}
   />
-  if playback.phase != :still { <Cue key={playback.takes} ball={shot.start}/> }
+  if playback.phase != :still { <Cue key={playback.takes} ball={shot.start} head_start={playback.head_start}/> }
 }
 
 view Cushions(plan: Plan, shot: Shot) {

@@ -48,7 +48,7 @@ view Commentary(shot: Shot, plan: Plan) {
       {wording.explanation(@verdict, plan.cushions.size)}
       if @outcome is :crooked { " The bump bent the line." }
     </Call>
-  } else if game.takes_more_strokes and not game.keeps_drawing {
+  } else if game.invites_more {
     <Call title="Lining up">"Not finished? Draw again now to add to it."</Call>
   } else if playback.phase == :lining_up {
     <Call title="Lining up">"{plan.cushions.size.with_noun("cushion")}, and one ball."</Call>
