@@ -1,5 +1,8 @@
-import test_tabs { BrowserTab, open_tab }
-import ./player { all_follow, begin_stroke, chalk_lines, point_at, skip_to_end, stroke, table_top }
+import test_tabs { BrowserTab, open_tab, wait }
+import ./player {
+  all_follow, begin_stroke, call, chalk, chalk_lines, point_at, posts, skip_to_end, spots, stroke,
+  table_top, trace_out,
+}
 
 with test_tabs
 
@@ -49,4 +52,37 @@ test "whatever happens during a stroke, all of it is played when the hand lets g
   var drawn: List<List<(Int, Int)>> = [[(100, 100), (300, 400), (500, 100), (700, 400)]]
   if is_joined { drawn.insert(0, [(50, 500), (200, 500)]) }
   expect all_follow(chalk_lines(tab), drawn)
+}
+
+fn after_first_post() -> BrowserTab {
+  tab = open_tab("/")
+  tab.set_frame_rate(10)
+  tab.click("Clear")
+  stroke(tab, posts[0])
+  tab
+}
+
+fn brush_with_palm(tab: BrowserTab) {
+  wait(100ms)
+  tab.finger_down(table_top, 800, 450)
+  tab.cancel_touch()
+}
+
+test "a palm that's canceled between two posts doesn't part them" {
+  tab = after_first_post()
+  brush_with_palm(tab)
+  wait(300ms)
+  trace_out(tab, posts[1])
+  expect all_follow(chalk_lines(tab), posts[..2]) and spots(tab) == []
+}
+
+test "after a canceled palm the ball is still struck, and a stroke then starts a new figure" {
+  tab = after_first_post()
+  brush_with_palm(tab)
+  wait(1300ms)
+  expect call(tab) == ["Lining up", "Not finished? Draw again now to add to it."]
+  wait(600ms)
+  expect call(tab)[0] == "Rolling" and 150.0 < chalk(tab)[1].y < 400.0
+  trace_out(tab, posts[1])
+  expect all_follow(chalk_lines(tab), posts[1..2])
 }
