@@ -86,3 +86,56 @@ test "after a canceled palm the ball is still struck, and a stroke then starts a
   trace_out(tab, posts[1])
   expect all_follow(chalk_lines(tab), posts[1..2])
 }
+
+type Act = palm_lands | palm_slides | palm_is_canceled | post_begins
+
+// Does each act at its time, which is in milliseconds after the first post.
+fn act_out(tab: BrowserTab, acts: [(Int, Act)]) {
+  var now = 0
+  for (time, act) in acts.sorted_by(it => it.0) {
+    wait(Duration.from_ms(time - replace(edit now, time)))
+    match act {
+      :palm_lands => tab.finger_down(table_top, 800, 450)
+      :palm_slides => tab.finger_move(table_top, 850, 400)
+      :palm_is_canceled => tab.cancel_touch()
+      :post_begins => begin_stroke(tab, posts[1])
+    }
+  }
+}
+
+// A touch that's canceled, before the strike, after it or across it.
+fn any_palm() -> List<(Int, Act)> {
+  (from, to) = each((100, 200), (100, 1000), (100, 1800), (1400, 1600), (1700, 1800))
+  var acts: List<(Int, Act)> = [(from, :palm_lands), (to, :palm_is_canceled)]
+  if each(false, true) { acts.insert(1, (from, :palm_slides)) }
+  acts
+}
+
+test "whenever a palm is canceled, a post joins just if it began within a second and a half" {
+  set_time_limit(120s)
+  tab = after_first_post()
+  begins = each(50, 400, 1450, 1550, 1900)
+  act_out(tab, any_palm() + [(begins, Act.post_begins)])
+  tab.pointer_up()
+  skip_to_end(tab)
+  expect all_follow(chalk_lines(tab), if begins < 1500 { posts[..2] } else { posts[1..2] })
+  expect spots(tab) == []
+}
+
+test "a palm that lands before the strike only holds it until it's canceled" {
+  set_time_limit(120s)
+  tab = after_first_post()
+  if each(false, true) { tab.press_in("Keep drawing", "space") }
+  palm = any_palm()
+  (landed, canceled) = (palm[0].0, palm[palm.size - 1].0)
+  if landed >= 1500 { return }
+
+  act_out(tab, palm)
+  if canceled < 1500 {
+    wait(Duration.from_ms(1450 - canceled))
+    expect call(tab)[0] == "Lining up"
+  }
+
+  wait(400ms)
+  expect call(tab)[0] == "Rolling" and 150.0 < chalk(tab)[1].y < 300.0
+}
