@@ -35,7 +35,8 @@ one has only been tried in Chromium.
   though an empty table comes back with the page's own signature. A link that's been cut short gets
   that signature, and a warning that stays for six seconds from when its tab is first seen.
 - **Undo** goes back a figure or a stroke, up to 50 times, and undoes **Clear** and **Fill the table**
-  too. **Redo** takes back each Undo in turn, until anything else changes the figure.
+  too. It skips a cleared table, so undoing the first stroke after Clear brings back the figure from
+  before. **Redo** takes back each Undo in turn, until anything else changes the figure.
 - **Chalk only** hides the cushions, the marks and the track, and **Sound** plays a note for each
   contact as the ball rolls. Stray contacts in the same frame share one knock.
 
@@ -141,6 +142,11 @@ not the table has been filled.
 and counts the second and a half by when the hand let go and pressed. Planning uses up that time.
 - Only tested: test/busy.py draws with a mouse, a pen and a finger while the page is held up.
 
+**A touch that the system cancels changes nothing that's drawn.** It neither shortens nor lengthens
+the time in which a stroke joins. The cue waits while such a touch is down, and then strikes. A stroke
+that began under a resting touch counts in full, if the touch is canceled before the stroke ends.
+- Only tested, with a palm before, across and after the strike and the next stroke.
+
 **A new stroke leaves the earlier corners as they were, unless they now have to move or be dropped.**
 It's reduced by itself. If it begins within 8 units of where the last one ended, it continues that
 one, and if it never gets more than 8 units from where it began, it's a dot.
@@ -222,6 +228,8 @@ comes back with a link of its own.
   the table can sometimes be enlarged a little more after a reload, or from its link.
 - A stroke that the system cancels is forgotten, as a resting palm should be. So is a first stroke
   that stays within 20 pixels, so a figure can't be begun with a tap.
+- A finger that rests on the cloth shuts out a pen, or any other pointer. A stroke that's made and
+  finished meanwhile is ignored, even if the finger is canceled afterward.
 - A bumped cushion may overlap another, or overhang a rail or a pocket. The ball bounces properly off
   what's drawn.
 - The search for room for a line or a dot isn't perfect. It moves two corners at a time, gives up
@@ -233,6 +241,7 @@ comes back with a link of its own.
   second, and a link packed with 2,000 corners two to seven. Each new stroke plans the whole figure.
 - A stroke that's drawn meanwhile shows once the page is free. It keeps its shape only if the browser
   lists the moves that the page missed, which takes https or localhost.
+- The samples are faint in a light high-contrast theme.
 - Drawing needs a pointer. The keyboard can pick a sample, and do everything else.
 
 ## The code

@@ -69,6 +69,10 @@ pub fn replay() {
   play(playback.time_now())
 }
 
+pub fn resume_held_shot() {
+  if playback.held_since is some(since) { play(since) }
+}
+
 fn play(since: F64) {
   if @shot is some(shot) { playback.play(shot.rest.rolled, since) } else { playback.finish() }
 }

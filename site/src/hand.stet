@@ -31,6 +31,9 @@ data Gesture { start: Touch, intent: Intent, bump_before: Bump?, figure: Strokes
 
 var gesture: Gesture? = none
 
+// What any other pointers that are down have done. They're shut out, unless the first is canceled.
+var shut_out: List<Touch> = []
+
 // Whether the pointer is resting on a cushion.
 pub var can_grab = false
 
@@ -41,9 +44,15 @@ pub live sketch: Strokes? = match @gesture {
 }
 
 pub fn press(touch: Touch) {
+  if @gesture is some(held) and held.start.id != touch.id {
+    @shut_out.retain(other => other.id != touch.id)
+    @shut_out.push(touch)
+    return
+  }
+
   // If a menu swallowed a release, the same pointer presses again. What it had begun carries on,
   // and ends when this press does.
-  if @gesture is some(held) and (held.start.id != touch.id or held.has_begun) { return }
+  if @gesture is some(held) and held.has_begun { return }
 
   // While a figure takes more strokes, even a tap is one, so that dotting an i bumps nothing.
   has_begun = game.takes_stroke_at(touch.time)
@@ -55,7 +64,16 @@ pub fn press(touch: Touch) {
     has_begun,
   }
 
-  if has_begun { playback.finish() }
+  if has_begun { hold_or_end_shot(touch) }
+}
+
+// A stroke that joins the figure may yet be canceled, so it doesn't skip a strike that's to come.
+fn hold_or_end_shot(press: Touch) {
+  if game.takes_stroke_at(press.time) and playback.is_before_strike(press.time) {
+    playback.hold()
+  } else {
+    playback.finish()
+  }
 }
 
 fn intent_at(touch: Touch) -> Intent {
@@ -68,11 +86,12 @@ fn intent_at(touch: Touch) -> Intent {
 
 pub fn move(touch: Touch) {
   if @gesture is none { @can_grab = cushion_under(touch, grab_distance) is not none }
+  if is_shut_out(touch.id) { @shut_out.push(touch) }
   if @gesture?.start.id != touch.id { return }
   if edit @gesture is some(held) { held.follow(touch.at) }
   if @gesture is some(held) and held.has_begun {
     match held.intent {
-      :draw(_, _) => playback.finish()
+      :draw(_, _) => hold_or_end_shot(held.start)
       :push(grabbed) => if held.is_on_same_figure() and not game.keeps_drawing {
         game.adjust(grabbed.pushed(touch.at - held.start.at))
       }
@@ -91,6 +110,7 @@ fn Gesture.is_on_same_figure(self) -> Bool { @figure == game.drawing.figure }
 
 pub fn release(id: Int, time: F64) {
   held = end_gesture(id) else return
+  @shut_out = []
   if not held.has_begun {
     if not held.is_on_same_figure() { return }
     if cushion_under(held.start, tap_distance) is some(index) { game.knock_or_restore(index) }
@@ -104,9 +124,19 @@ pub fn cancel(id: Int) {
   if held.has_begun and held.intent is :push(_) and held.is_on_same_figure() {
     game.adjust(held.bump_before)
   }
+
+  game.resume_held_shot()
+
+  // The other pointers go on as if this one had never come down.
+  for touch in replace(edit @shut_out, []) {
+    if @gesture?.start.id == touch.id or is_shut_out(touch.id) { move(touch) } else { press(touch) }
+  }
 }
 
+fn is_shut_out(id: Int) -> Bool { @shut_out.any(touch => touch.id == id) }
+
 fn end_gesture(id: Int) -> Gesture? {
+  @shut_out.retain(touch => touch.id != id)
   if @gesture?.start.id == id { @gesture.take() } else { none }
 }
 

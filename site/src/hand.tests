@@ -1,7 +1,7 @@
 import test_tabs { BrowserTab, open_tab, wait }
 import ./player {
-  all_follow, begin_stroke, call, chalk, chalk_lines, point_at, posts, skip_to_end, spots, stroke,
-  table_top, trace_out,
+  all_follow, begin_stroke, call, chalk, chalk_lines, follows, point_at, posts, skip_to_end, spots,
+  stroke, table_top, trace_out,
 }
 
 with test_tabs
@@ -55,7 +55,7 @@ test "whatever happens during a stroke, all of it is played when the hand lets g
 }
 
 fn after_first_post() -> BrowserTab {
-  tab = open_tab("/")
+  tab = open_tab("/#2.AMgAZADIANI")
   tab.set_frame_rate(10)
   tab.click("Clear")
   stroke(tab, posts[0])
@@ -138,4 +138,15 @@ test "a palm that lands before the strike only holds it until it's canceled" {
 
   wait(400ms)
   expect call(tab)[0] == "Rolling" and 150.0 < chalk(tab)[1].y < 300.0
+}
+
+test "a finger that rests on the cloth shuts out a stroke, if it's lifted and not canceled" {
+  tab = after_first_post()
+  tab.finger_down(table_top, 800, 450)
+  begin_stroke(tab, posts[1])
+  tab.finger_up()
+  point_at(tab, (600, 400))
+  tab.pointer_up()
+  skip_to_end(tab)
+  expect all_follow(chalk_lines(tab), posts[..1]) and follows(spots(tab), [(800, 450)])
 }

@@ -62,6 +62,15 @@ pub action play(distance: F64, since: F64) {
   @phase = :still
 }
 
+// Keeps the cue from striking until the shot is played again. Its time still runs.
+pub fn hold() {
+  play.stop()
+  @phase = :lining_up
+  @progress = 0.0
+}
+
+pub live held_since: F64? = if @phase == :lining_up and not play.running { @lined_up_at } else { none }
+
 // Stops the clock at some share of the shot's time.
 pub fn seek(share: F64) {
   play.stop()
