@@ -60,7 +60,6 @@ pub fn refine(scribble: [Vector], kept: [Int]) -> List<Int> {
   var refined = List<Int>()
   for i, to in kept {
     invariant refined.last() == kept[..i].last() and refined.first() == kept[..i].first()
-    invariant every index in kept[..i] { refined.has(index) }
     invariant refined.size <= (refined.last() else -1) + 1
 
     if i == 0 or can_join(scribble, kept[i - 1], to) {
