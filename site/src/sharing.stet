@@ -1,7 +1,6 @@
 // Links to a figure, coming in and going out. The address holds the figure after its "#".
 import browser
 import router
-import tab
 import widgets/toasts
 import ./game
 import ./rules/drawing { Drawing }
@@ -30,7 +29,7 @@ task open_address {
     game.open(Drawing.of(Sample.hello.scribble()))
     if not router.fragment().is_empty() {
       // A toast's time runs out even in a tab that's hidden.
-      await until tab.visible
+      while not Window.is_visible() { await Window.wait_for(["visibilitychange"]) }
       toasts.show(
         "That link's figure couldn't be read, so here's one of ours.",
         kind: :warning,
