@@ -90,7 +90,7 @@ def hold_page(tab, spells):
 
 
 def check_any_strokes(tab, site, pointer, spells, rng):
-    """However the page is held, the scribble is every point since the last pause of over 1.5 seconds."""
+    """The scribble is every point since the last long pause, however the page is held."""
     pauses = [0.1] + rng.sample([rng.uniform(0.1, 1.4), rng.uniform(1.6, 1.9)], 2)
     strokes = [(pause, 0.015, [(80 + 300 * i + 25 * step, rng.randint(60, 480)) for step in range(8)])
                for i, pause in enumerate(pauses)]

@@ -33,7 +33,7 @@ def find_chromium():
 
 
 class Tab:
-    """A tab that's driven by the DevTools protocol. Unlike a page test, it needn't wait for the page."""
+    """A tab that's driven by the DevTools protocol, and needn't wait for the page."""
 
     def __enter__(self):
         self.profile = tempfile.TemporaryDirectory(ignore_cleanup_errors=True)

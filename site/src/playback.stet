@@ -69,7 +69,11 @@ pub fn hold() {
   @progress = 0.0
 }
 
-pub live held_since: F64? = if @phase == :lining_up and not play.running { @lined_up_at } else { none }
+pub live held_since: F64? = if @phase == :lining_up and not play.running {
+  @lined_up_at
+} else {
+  none
+}
 
 // Stops the clock at some share of the shot's time.
 pub fn seek(share: F64) {

@@ -31,7 +31,11 @@ fn touches_of(event: PointerEvent) -> List<hand.Touch> {
 
   if moves.is_empty() { return [touch_of(event)] }
   (left, top) = (event.client_x - event.x, event.client_y - event.y)
-  moves.map(move => touch_of(PointerEvent { ..event, x: move.client_x - left, y: move.client_y - top }))
+  moves.map(move => touch_of(PointerEvent {
+    ..event,
+    x: move.client_x - left,
+    y: move.client_y - top,
+  }))
 }
 
 // On a Mac, a click with Ctrl held opens a menu, and its release is never reported.
@@ -102,7 +106,9 @@ view Arrangement(plan: Plan, shot: Shot) {
     at={shot.ball_at(game.rolled).at}
     is_pocketed={playback.is_over and shot.is_pocketed()}
   />
-  if playback.phase != :still { <Cue key={playback.takes} ball={shot.start} head_start={playback.head_start}/> }
+  if playback.phase != :still {
+    <Cue key={playback.takes} ball={shot.start} head_start={playback.head_start}/>
+  }
 }
 
 view Cushions(plan: Plan, shot: Shot) {
