@@ -6,7 +6,7 @@ one has only been tried in Chromium.
 
     stet run --watch       # serves it at http://127.0.0.1:8080, and needs Node 22.15 or later
     stet test              # runs the tests, many of them in Chromium
-    stet test --scripts    # also checks the built site's pixels and timing, and needs Python 3.10
+    stet test --scripts    # also checks the built site's pixels and timing, with Python 3.10 or later
     stet prove             # proves the claims
     stet release           # writes the site to site/dist
 
@@ -47,10 +47,10 @@ that return, and don't show that planning ends or never panics. They stop in thr
 - **At the geometry.** They take a distance or an angle as the code works it out. That those are
   right is only tested, against slow models in collision.tests, segment.tests and route.tests.
 - **At the choice of corners to move or drop.** What's proved of reducing a stroke, adding one and
-  filling the table is about the corners as they were drawn or enlarged. The planner then sets out
+  enlarging a figure is about the corners as they were drawn or enlarged. The planner then sets out
   the whole figure afresh, and may move or drop any of them, even one that it kept before. The page
-  marks a dropped corner, but the chalk may lose a dot, or have a spot in place of a line. Nothing
-  proves that a corner had to go, and sometimes it didn't have to (see Limits).
+  marks a dropped corner, but after a new stroke the chalk may lose a dot, or have a spot in place of
+  a line. Nothing proves that a corner had to go, and sometimes it didn't have to (see Limits).
 - **At the page.** That it passes the rules the right things, and draws their answers, is only
   tested. The page tests read the chalk, the cushions and the marks back, and test/paint.py checks
   that one of each, a spot and each badge are really painted in their colors.
@@ -135,16 +135,16 @@ not the table has been filled.
   them.
 - Proved: a stroke keeps every point that it's given, rounded and brought onto the cloth, unless
   that's under 4 units from the last or there are already 2,000.
-- Only tested: that no corner is left that a run could do without, and that a line that's gone
-  over several times keeps its turns.
+- Only tested: that reducing leaves no corner that a run could do without, and that a line that's
+  gone over several times keeps its turns.
 
 **What's drawn doesn't depend on how busy the page is.** The page reads every move that it missed,
 and counts the second and a half by when the hand let go and pressed. Planning uses up that time.
 - Only tested: test/busy.py draws with a mouse, a pen and a finger while the page is held up.
 
-**A touch that the system cancels changes nothing that's drawn.** It neither shortens nor lengthens
-the time in which a stroke joins. The cue waits while such a touch is down, and then strikes. A stroke
-that began under a resting touch counts in full, if the touch is canceled before the stroke ends.
+**A touch that the system cancels leaves the figure and the strike alone.** It neither shortens nor
+lengthens the time in which a stroke joins. The cue waits while such a touch is down, and then
+strikes. A stroke that began under it counts in full, if the touch is canceled before the stroke ends.
 - Only tested, with a palm before, across and after the strike and the next stroke.
 
 **A new stroke leaves the earlier corners as they were, unless they now have to move or be dropped.**
@@ -166,14 +166,14 @@ gives back the small one exactly as it was.
   order. None is added or lost. Each corner is still a corner, and no run gains one unless the
   scribble strays from it. Across the table and down it, every gap grows by the same factor, to
   within a unit, and none gets smaller. No corner is put under 50 units from a rail.
-- Proved: a figure is refused exactly when its box is already that large, is a single point or is
-  empty.
+- Proved: a figure can be enlarged unless its box is already that large, is a single point or is
+  empty, and then it can't.
 - Only tested: that points are whole numbers on the cloth, which those proofs take them for. That the
-  button is disabled just when a figure is refused, that it's one step for Undo and Redo, and that
-  Undo gives back the small figure with its scribble and its address.
+  button is disabled just when a figure can't be enlarged, that it's one step for Undo and Redo, and
+  that Undo gives back the small figure with its scribble and its address.
 
-**Filling the table never loses a line or a dot that the chalk showed** with nothing bumped. The large
-figure is planned first, and is refused if it would.
+**Filling the table never loses a line or a dot that the chalk showed** with nothing bumped. The
+large figure is planned first, and is refused if it would lose one.
 - Proved: a stroke that has two or more corners left in the small figure's plan has at least two in
   the large one's, and a stroke that has one left has at least one. A figure that can be enlarged is
   refused for no other reason.
