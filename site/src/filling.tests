@@ -2,8 +2,8 @@
 import math { tau }
 import test_tabs { BrowserTab, css, open_tab }
 import ./player {
-  all_follow, call, chalk, chalk_lines, follows, jobs, lines_in, points_in, skip_to_end, spots,
-  stroke, trace_out,
+  all_follow, begin_stroke, call, chalk, chalk_lines, follows, jobs, lines_in, points_in,
+  skip_to_end, spots, stroke, trace_out,
 }
 import ./rules/figures { broken_up, points, strokes_of, tangle }
 import ./rules/link
@@ -106,6 +106,22 @@ test "with Keep drawing off, a stroke that's begun at once starts a new figure" 
   expect all_follow(chalk_lines(tab), [small_peak]) and not tab.is_checked("Keep drawing")
 }
 
+test "a stroke that's held while the table is filled joins the small figure" {
+  tab = open_tab(small_link)
+  tab.click("Keep drawing")
+  begin_stroke(tab, [(600, 100), (700, 300)])
+  tab.press_in(fill, "enter")
+  tab.pointer_up()
+  skip_to_end(tab)
+  expect chalk_lines(tab) == [points(small_peak), points([(600, 100), (700, 300)])]
+  expect tab.address() == "/#5.AGQAyACWAGQAyADIglgAZAK8ASw"
+
+  play_after(tab, "Undo")
+  expect chalk_lines(tab) == [points(large_peak)] and tab.address() == large_link
+  play_after(tab, "Undo")
+  expect chalk_lines(tab) == [points(small_peak)] and tab.address() == small_link
+}
+
 test "there's nothing to enlarge on an empty table, in a wide figure or in a single point" {
   tab = open_tab(small_link)
   expect not tab.is_disabled(fill)
@@ -157,6 +173,30 @@ test "an arch that was too low for a corner goes through its peak once it fills 
   friend = open_tab(flat_link, browser: "friend")
   play_after(friend, fill)
   expect chalk(friend) == points([(50, 270), (950, 270)])
+}
+
+test "a link's line gains no corner, though a stroke that's added to it does" {
+  tab = open_tab("/#2.AZABVAH0AVQ")
+  tab.click("Keep drawing")
+  trace_out(tab, [(400, 300), (450, 293), (500, 300)])
+  expect chalk_lines(tab) == [points([(400, 340), (500, 340)]), points([(400, 300), (500, 300)])]
+
+  play_after(tab, fill)
+  expect chalk_lines(tab)
+    == [points([(50, 482), (950, 482)]), points([(50, 122), (500, 59), (950, 122)])]
+  expect tab.address() == "/#5.ADIB4gO2AeKAMgB6AfQAOwO2AHo"
+}
+
+test "a figure whose scribble fills the table can be enlarged a little more from its link" {
+  tab = drawn_alone([(200, 200), (198, 300), (200, 400), (650, 400)])
+  play_after(tab, fill)
+  expect chalk(tab) == points([(54, 71), (54, 469), (950, 469)])
+  expect tab.address() == "/#3.ADYARwA2AdUDtgHV" and tab.is_disabled(fill)
+
+  reopened = open_tab(tab.address())
+  expect not reopened.is_disabled(fill)
+  play_after(reopened, fill)
+  expect chalk(reopened) == points([(50, 70), (50, 470), (950, 470)])
 }
 
 test "a peak that ends up exactly 8 units from its run gets no corner" {
@@ -226,8 +266,9 @@ test "a dot is still there when it and another corner have to move for it" {
   expect spots(tab) is [spot] and spot.distance_to(Vector(673, 270)) <= 36.0
 }
 
+const crowded = "/#11.AhIAjIF8AHgBrgB4gMgA3AIIALQCMAB4gSIAbgIcAIKBNgB4AdYAZAGGAL4"
+
 test "a fill that would lose a line is refused, and changes nothing" {
-  crowded = "/#11.AhIAjIF8AHgBrgB4gMgA3AIIALQCMAB4gSIAbgIcAIKBNgB4AdYAZAGGAL4"
   tab = open_tab(crowded)
   tab.click("Star")
   play_after(tab, "Undo")
@@ -239,6 +280,14 @@ test "a fill that would lose a line is refused, and changes nothing" {
   expect (call(tab), chalk_lines(tab), spots(tab)) == before
   expect tab.count(css(".cushion.bumped")) == 1
   expect tab.is_disabled("Undo") and not tab.is_disabled("Redo")
+}
+
+test "a fill that's refused leaves both switches on" {
+  tab = open_tab(crowded)
+  tab.click("Keep drawing")
+  tab.click("Chalk only")
+  tab.click(fill)
+  expect tab.is_visible(refusal) and tab.is_checked("Keep drawing") and tab.is_checked("Chalk only")
 }
 
 // Reduced motion would move the next two tests to Chromium, where a page has 30 seconds to load,

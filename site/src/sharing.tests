@@ -218,6 +218,23 @@ test "a link that was sent before links had a count still opens" {
   expect call(tab) == ["Shot complete", "The ball hit both cushions in order, and nothing else."]
 }
 
+test "a link whose corners have to move for a line always puts them in the same places" {
+  tab = open_tab("/#6.ATcAgAFOAT2AMgGcAlMAr4DvAVUDtgFt")
+  skip_to_end(tab)
+  expect chalk_lines(tab) == [
+    [Vector(311, 128), Vector(328.8, 314)],
+    [Vector(50, 376), Vector(595, 175)],
+    [Vector(244, 349.7), Vector(950, 365)],
+  ]
+}
+
+test "a link whose corners have to move for a dot always puts them in the same places" {
+  tab = open_tab("/#5.AFUA6wO2AOuCoQEOgQIBMQAyATE")
+  skip_to_end(tab)
+  expect chalk_lines(tab) == [[Vector(85, 235), Vector(950, 235)], [Vector(258, 284), Vector(50, 305)]]
+  expect spots(tab) == [Vector(678, 278.7)]
+}
+
 test "an older link to the figure that's on the table leaves its scribble alone" {
   tab = open_tab("/")
   tab.click("Heart")

@@ -1,7 +1,10 @@
 import test_tabs { css, open_tab }
-import ../player { centers_of, chalk, follows, open_finished, points_in, star, trace_out }
+import ../player {
+  call, centers_of, chalk, follows, open_finished, points_in, skip_to_end, star, trace_out,
+}
 import ../rules/figures { tangle }
 import ../rules/strokes { Strokes }
+import ../rules/vector { Vector }
 
 with test_tabs
 
@@ -20,6 +23,19 @@ test "a corner that moved is marked where it was drawn, and the chalk goes where
   expect follows(chalk(tab), [(100, 100), (300, 510), (500, 100)])
   expect tab.texts(css(".key li"))
     == ["1 corner moved", "0 corners dropped", "0 cushions shifted", "0 cushions shortened"]
+}
+
+test "the house meets four corners twice, so four move and four cushions shift" {
+  tab = open_tab("/")
+  tab.click("House")
+  skip_to_end(tab)
+  expect call(tab)[0] == "Shot complete" and tab.count(css(".cushion")) == 7
+  expect tab.texts(css(".key li"))
+    == ["4 corners moved", "0 corners dropped", "4 cushions shifted", "0 cushions shortened"]
+  expect chalk(tab) == [
+    Vector(370, 480), Vector(370, 241), Vector(500, 55), Vector(630, 192), Vector(370, 220),
+    Vector(631.5, 482.6), Vector(630, 220), Vector(368.5, 482.6), Vector(630, 480),
+  ]
 }
 
 test "each corner of a crowded figure is either on the chalk line, or marked as dropped" {
