@@ -3,45 +3,31 @@
 
 A page test waits for the page after each step. A hand doesn't, so this sends its events on time.
 """
-import base64
 import random
-import struct
 import time
 
 from chromium import Tab, serve_site
-
-# A link adds this to the x of a corner that begins a new stroke.
-LIFT = 0x8000
+from links import LIFT, decode
 
 
 def open_cleared(tab, site, keeps_drawing):
-    tab.call("Page.navigate", url="about:blank")
-    tab.call("Page.navigate", url=site)
-    while not tab.evaluate("!!document.querySelector('.cushion')"):
-        time.sleep(0.05)
-
-    press(tab, "Clear")
+    tab.open(site)
+    tab.click("Clear")
     if keeps_drawing:
-        press(tab, "Keep drawing")
-
-
-def press(tab, label):
-    tab.evaluate(f"""[...document.querySelectorAll('button, label')]
-        .find(control => control.textContent.trim() == '{label}').click()""")
+        tab.click("Keep drawing")
 
 
 def draw(tab, pointer, strokes):
     """Each stroke is a pause, the time between its points, and the points. Times are in seconds."""
-    left, top, scale = tab.evaluate("""(table => [table.e, table.f, table.a])
-        (document.querySelector('svg.play').getScreenCTM())""")
+    on_screen = tab.cloth_to_screen()
     due = time.time()
     for pause, pace, points in strokes:
         due += pause
         steps = [("down", points[0]), *[("move", point) for point in points[1:]], ("up", points[-1])]
-        for step, (x, y) in steps:
+        for step, point in steps:
             due += pace if step == "move" else 0
             time.sleep(max(due - time.time(), 0))
-            send_step(tab, pointer, step, {"x": left + x * scale, "y": top + y * scale}, due)
+            send_step(tab, pointer, step, on_screen(point), due)
     tab.catch_up()
 
 
@@ -55,11 +41,6 @@ def send_step(tab, pointer, step, place, when):
                  buttons=int(step != "up"), clickCount=int(step != "move"), timestamp=when, **place)
 
 
-def corners_in_address(tab):
-    code = tab.evaluate("location.hash").split(".")[1]
-    return list(struct.iter_unpack(">HH", base64.urlsafe_b64decode(code + "==")))
-
-
 def check_v_after_shading(tab, site):
     patches = [(0.1, 0.03, [(x + 2 * i, 100 + 60 * (i % 2)) for i in range(41)])
                for x in range(100, 701, 150)]
@@ -69,14 +50,14 @@ def check_v_after_shading(tab, site):
     for patch in patches:
         draw(tab, "mouse", [patch])
     draw(tab, "mouse", [v])
-    unhurried = corners_in_address(tab)
+    unhurried = decode(tab.fragment())
 
-    press(tab, "Undo")
-    press(tab, "Undo")
+    tab.click("Undo")
+    tab.click("Undo")
     tab.call("Emulation.setCPUThrottlingRate", rate=4)
     draw(tab, "mouse", [patches[-1], v])
     tab.call("Emulation.setCPUThrottlingRate", rate=1)
-    hurried = corners_in_address(tab)
+    hurried = decode(tab.fragment())
     assert hurried[-3:] == [(LIFT + 700, 300), (760, 480), (820, 300)], f"The V is {hurried[-3:]}."
     assert hurried == unhurried, "The figure isn't the one that waiting gives."
 

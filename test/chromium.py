@@ -7,6 +7,7 @@ import subprocess
 import sys
 import tempfile
 import threading
+import time
 
 
 class Site(http.server.SimpleHTTPRequestHandler):
@@ -81,3 +82,27 @@ class Tab:
         answer = self.call("Runtime.evaluate", expression=script, returnByValue=True, awaitPromise=True)
         assert "exceptionDetails" not in answer, answer
         return answer["result"].get("value")
+
+    def open(self, address):
+        """Loads the page afresh, and waits for its cushions."""
+        self.call("Page.navigate", url="about:blank")
+        self.call("Page.navigate", url=address)
+        while not self.evaluate("!!document.querySelector('.cushion')"):
+            time.sleep(0.05)
+
+    def fragment(self):
+        return self.evaluate("location.hash.slice(1)")
+
+    def control(self, label):
+        """The script that finds a button or a switch."""
+        return f"""[...document.querySelectorAll('button, label')]
+            .find(control => control.textContent.trim() == '{label}')"""
+
+    def click(self, label):
+        self.evaluate(f"{self.control(label)}.click()")
+
+    def cloth_to_screen(self):
+        """A function from a place on the cloth to its pixel, which doesn't wait for the page."""
+        left, top, scale = self.evaluate("""(table => [table.e, table.f, table.a])
+            (document.querySelector('svg.play').getScreenCTM())""")
+        return lambda place: {"x": left + place[0] * scale, "y": top + place[1] * scale}

@@ -4,7 +4,6 @@
 A page test reads markup and layout, so it would miss a style that left a mark without color, or
 covered it up. This looks at Chromium's pixels instead.
 """
-import base64
 import os
 import struct
 import subprocess
@@ -13,6 +12,7 @@ import tempfile
 import zlib
 
 from chromium import find_chromium, serve_site
+from links import LIFT, encode
 
 # The rubber around the cloth is the only thing of its color, so it shows where the table is.
 RUBBER = bytes.fromhex("0d5540")
@@ -23,9 +23,6 @@ CLOTH_WIDTH = 1000
 CROWDED = [(60, 535), (60, 300), (60, 100)] + [(150 + 8 * i, 400 - 300 * (i % 2)) for i in range(100)]
 ONE_SHORTENED = [(500, 175), (40, 175), (300, 200), (40, 225), (500, 225), (500, 500)]
 ONE_SHIFTED = [(40, 300), (300, 400), (40, 425), (500, 425)]
-
-# A link adds this to the x of a corner that begins a new stroke.
-LIFT = 0x8000
 DOTTED = [(400, 250), (400, 400), (LIFT + 400, 180), (LIFT + 650, 250), (650, 400)]
 
 # For each figure: what should be seen, where on the cloth, and in what color.
@@ -110,9 +107,7 @@ def main():
     chromium, site = find_chromium(), serve_site()
     missing = []
     for figure, sights in CASES:
-        code = base64.urlsafe_b64encode(b"".join(struct.pack(">HH", *corner) for corner in figure))
-        address = f"{site}#{len(figure)}.{code.decode().rstrip('=')}"
-        rows = photograph(chromium, address)
+        rows = photograph(chromium, f"{site}#{encode(figure)}")
         missing += [what for what, place, color in sights if not is_painted(rows, place, color)]
 
     if missing:
