@@ -35,8 +35,8 @@ pub live can_redo = @history.can_redo()
 
 pub live can_fill = @drawing.can_be_enlarged()
 
-// Whether a stroke that began just now would join the figure, though Keep drawing is off.
-pub live invites_more = not @keeps_drawing and @is_first_take and playback.phase == :lining_up
+// Whether the strike is what closes the figure to more strokes.
+pub live is_open_until_strike = @is_first_take and not @keeps_drawing
 
 pub live plan: Plan? = @layout.plan
 pub live shot: Shot? = @plan.map(it => shoot(it, @bump))
@@ -54,13 +54,17 @@ pub live contacts_made = @shot?.contacts_by(@rolled).size else 0
 pub fn set_chalk_only(is_on: Bool) { @is_chalk_only = is_on }
 pub fn set_keeps_drawing(is_on: Bool) { @keeps_drawing = is_on }
 
-// Without Keep drawing, another stroke joins the figure only until the ball is struck. After that,
-// it starts a new one.
-pub fn takes_stroke_at(time: F64) -> Bool {
-  if @keeps_drawing {
-    not @drawing.figure.is_empty()
+// Whether a stroke joins the figure. Only Keep drawing lets one join after the strike.
+pub type Joining = starts_anew | joins_before_strike | joins_after_strike
+
+pub fn joining_at(pressed_at: F64) -> Joining {
+  is_open = @keeps_drawing and not @drawing.figure.is_empty()
+  if playback.phase.is_before_strike(pressed_at) and (is_open or @is_open_until_strike) {
+    :joins_before_strike
+  } else if is_open {
+    :joins_after_strike
   } else {
-    @is_first_take and playback.is_before_strike(time)
+    :starts_anew
   }
 }
 
@@ -70,7 +74,7 @@ pub fn replay() {
 }
 
 pub fn resume_held_shot() {
-  if playback.held_since is some(since) { play(since) }
+  if playback.phase is :held(since) { play(since) }
 }
 
 fn play(since: F64) {

@@ -1,5 +1,5 @@
 // What the pointer is doing on the table: tapping a cushion, pushing one, or drawing.
-import ./game
+import ./game { Joining }
 import ./playback
 import ./rules/bump { Bump, cushion_near }
 import ./rules/drawing { Drawing }
@@ -55,30 +55,27 @@ pub fn press(touch: Touch) {
   if @gesture is some(held) and held.has_begun { return }
 
   // While a figure takes more strokes, even a tap is one, so that dotting an i bumps nothing.
-  has_begun = game.takes_stroke_at(touch.time)
+  joining = game.joining_at(touch.time)
+  joins = joining is not :starts_anew
   @gesture = Gesture {
     start: touch,
-    intent: intent_at(touch),
+    intent: intent_at(touch, joins),
     bump_before: game.bump,
     figure: game.drawing.figure,
-    has_begun,
+    has_begun: joins,
   }
 
-  if has_begun { hold_or_end_shot(touch) }
+  if joins { hold_or_end_shot(joining) }
 }
 
 // A stroke that joins the figure may yet be canceled, so it doesn't skip a strike that's to come.
-fn hold_or_end_shot(press: Touch) {
-  if game.takes_stroke_at(press.time) and playback.is_before_strike(press.time) {
-    playback.hold()
-  } else {
-    playback.finish()
-  }
+fn hold_or_end_shot(joining: Joining) {
+  if joining is :joins_before_strike { playback.hold() } else { playback.finish() }
 }
 
-fn intent_at(touch: Touch) -> Intent {
+fn intent_at(touch: Touch, joins: Bool) -> Intent {
   stroke = Scribble.through([touch.at])
-  if game.takes_stroke_at(touch.time) { return :draw(stroke, game.drawing) }
+  if joins { return :draw(stroke, game.drawing) }
 
   index = cushion_under(touch, grab_distance) else return :draw(stroke, Drawing())
   :push(game.bump_of(index))
@@ -91,7 +88,8 @@ pub fn move(touch: Touch) {
   if edit @gesture is some(held) { held.follow(touch.at) }
   if @gesture is some(held) and held.has_begun {
     match held.intent {
-      :draw(_, _) => hold_or_end_shot(held.start)
+      // A key may have started another shot since the press.
+      :draw(_, _) => hold_or_end_shot(game.joining_at(held.start.time))
       :push(grabbed) => if held.is_on_same_figure() and not game.keeps_drawing {
         game.adjust(grabbed.pushed(touch.at - held.start.at))
       }

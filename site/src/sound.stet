@@ -30,7 +30,7 @@ task ring_contacts {
   restart on game.contacts_made
 
   first_new = replace(edit @contacts_passed, game.contacts_made)
-  if not @is_on or playback.has_jumped { return }
+  if not @is_on or playback.phase is :jumped { return }
   plan = game.plan else return
   shot = game.shot else return
   for index in first_new..game.contacts_made {

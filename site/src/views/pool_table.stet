@@ -106,7 +106,7 @@ view Arrangement(plan: Plan, shot: Shot) {
     at={shot.ball_at(game.rolled).at}
     is_pocketed={playback.is_over and shot.is_pocketed()}
   />
-  if playback.phase != :still {
+  if playback.phase is not :jumped and not playback.is_over {
     <Cue key={playback.takes} ball={shot.start} head_start={playback.head_start}/>
   }
 }

@@ -48,13 +48,13 @@ view Commentary(shot: Shot, plan: Plan) {
       {wording.explanation(@verdict, plan.cushions.size)}
       if @outcome is :crooked { " The bump bent the line." }
     </Call>
-  } else if game.invites_more {
-    <Call title="Lining up">"Not finished? Draw again now to add to it."</Call>
-  } else if playback.phase == :lining_up {
-    <Call title="Lining up">"{plan.cushions.size.with_noun("cushion")}, and one ball."</Call>
-  } else {
-    <Call title={if playback.phase == :rolling { "Rolling" } else { "Paused" }}>
+  } else if playback.phase is :struck(_) | :jumped {
+    <Call title={if playback.phase is :jumped { "Paused" } else { "Rolling" }}>
       "The shot is called when the ball stops."
     </Call>
+  } else if game.is_open_until_strike {
+    <Call title="Lining up">"Not finished? Draw again now to add to it."</Call>
+  } else {
+    <Call title="Lining up">"{plan.cushions.size.with_noun("cushion")}, and one ball."</Call>
   }
 }
