@@ -35,7 +35,7 @@ pub live can_redo = @history.can_redo()
 
 pub live can_fill = @drawing.can_be_enlarged()
 
-// Whether the strike is what closes the figure to more strokes.
+// Whether the figure takes more strokes only until the ball is struck.
 pub live is_open_until_strike = @is_first_take and not @keeps_drawing
 
 pub live plan: Plan? = @layout.plan
@@ -58,10 +58,10 @@ pub fn set_keeps_drawing(is_on: Bool) { @keeps_drawing = is_on }
 pub type Joining = starts_anew | joins_before_strike | joins_after_strike
 
 pub fn joining_at(pressed_at: F64) -> Joining {
-  is_open = @keeps_drawing and not @drawing.figure.is_empty()
-  if playback.phase.is_before_strike(pressed_at) and (is_open or @is_open_until_strike) {
+  stays_open = @keeps_drawing and not @drawing.figure.is_empty()
+  if playback.phase.is_before_strike(pressed_at) and (stays_open or @is_open_until_strike) {
     :joins_before_strike
-  } else if is_open {
+  } else if stays_open {
     :joins_after_strike
   } else {
     :starts_anew
@@ -81,33 +81,19 @@ fn play(since: F64) {
   if @shot is some(shot) { playback.play(shot.rest.rolled, since) } else { playback.finish() }
 }
 
-fn lay_out(next: Drawing) -> Layout {
-  if next == @drawing { @layout } else { Layout.of(next) }
-}
+pub fn draw(next: Drawing, let_go_at: F64) { change_figure(layout_for(next), :stroke(let_go_at)) }
 
-fn set_out(next: Layout) {
-  show(next)
-  update_address()
-}
-
-// The cue's time runs from when the hand let go, however long the figure takes to plan.
-pub fn draw(next: Drawing, let_go_at: F64) {
-  set_out(lay_out(next))
-  play(let_go_at)
-  @is_first_take = true
-}
-
-pub fn set_out_sample(sample: Drawing) {
+pub fn pick_sample(sample: Drawing) {
   @keeps_drawing = false
-  set_out(lay_out(sample))
+  change_figure(layout_for(sample), :button)
 }
 
-pub fn clear() { set_out(lay_out(Drawing())) }
+pub fn clear() { change_figure(layout_for(Drawing()), :button) }
 
 pub fn fill_table() {
   if not @can_fill { return }
   if @layout.filled() is some(large) {
-    set_out(large)
+    change_figure(large, :button)
   } else {
     toasts.show(
       "Filling would lose a line or a dot, so the table is left as it is.",
@@ -116,30 +102,45 @@ pub fn fill_table() {
   }
 }
 
+// A figure that came with the address plays without being asked for.
+pub fn open_from_address(arrived: Drawing) {
+  change_figure(layout_for(arrived), :address)
+  if Window.matches_media("(prefers-reduced-motion: reduce)") { playback.finish() }
+}
+
 pub fn undo_drawing() {
-  if not @history.undo(edit @layout) { return }
-  restore()
-  update_address()
+  if @history.undo(edit @layout) { play_new_figure(:button) }
 }
 
 pub fn redo_drawing() {
-  if not @history.redo(edit @layout) { return }
-  restore()
-  update_address()
-}
-
-// Sets out a figure that came with the address, and so plays without being asked for.
-pub fn open(arrived: Drawing) {
-  show(lay_out(arrived))
-  if Window.matches_media("(prefers-reduced-motion: reduce)") { playback.finish() }
+  if @history.redo(edit @layout) { play_new_figure(:button) }
 }
 
 pub fn update_address() { router.replace("#{link.encode(@drawing.figure)}") }
 
-fn show(next: Layout) {
+// Planning is slow, so the drawing that's already on the table isn't planned again.
+fn layout_for(next: Drawing) -> Layout {
+  if next == @drawing { @layout } else { Layout.of(next) }
+}
+
+// Where a figure came from.
+type Origin = stroke(let_go_at: F64) | button | address
+
+// This is one step for Undo, unless the drawing is the same or the table was empty.
+fn change_figure(next: Layout, origin: Origin) {
   if next.drawing != @drawing and not @drawing.figure.is_empty() { @history.record(@layout) }
   @layout = next
-  restore()
+  play_new_figure(origin)
+}
+
+// Plays the figure that has just come to the table, with nothing bumped.
+fn play_new_figure(origin: Origin) {
+  set_bump(none)
+  if origin is not :address { update_address() }
+  @is_first_take = origin is :stroke(_)
+
+  // The cue's time runs from when the hand let go, however long the figure took to plan.
+  if origin is :stroke(let_go_at) { play(let_go_at) } else { play(playback.time_now()) }
 }
 
 // The bump that a drag goes on from, which is one that does nothing if the cushion has none.

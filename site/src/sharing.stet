@@ -21,12 +21,12 @@ task open_address {
 
   if link.decode(router.fragment()) is some(figure) {
     // An older link spells the same figure another way, and mustn't cost it its scribble.
-    if figure != game.drawing.figure { game.open(Drawing.through(figure)) }
+    if figure != game.drawing.figure { game.open_from_address(Drawing.through(figure)) }
 
     // It gets its count now, so that Undo and Redo come back to this very address.
     game.update_address()
   } else {
-    game.open(Drawing.of(Sample.hello.scribble()))
+    game.open_from_address(Drawing.of(Sample.hello.scribble()))
     if not router.fragment().is_empty() {
       // A toast's time runs out even in a tab that's hidden.
       while not Window.is_visible() { await Window.wait_for(["visibilitychange"]) }

@@ -231,7 +231,8 @@ test "a link whose corners have to move for a line always puts them in the same 
 test "a link whose corners have to move for a dot always puts them in the same places" {
   tab = open_tab("/#5.AFUA6wO2AOuCoQEOgQIBMQAyATE")
   skip_to_end(tab)
-  expect chalk_lines(tab) == [[Vector(85, 235), Vector(950, 235)], [Vector(258, 284), Vector(50, 305)]]
+  expect chalk_lines(tab)
+    == [[Vector(85, 235), Vector(950, 235)], [Vector(258, 284), Vector(50, 305)]]
   expect spots(tab) == [Vector(678, 278.7)]
 }
 

@@ -19,7 +19,7 @@ view Thumbnail(sample: Sample) {
   <button
     class="plain"
     aria-label={sample.label}
-    on.click={game.set_out_sample(Drawing.of(@scribble))}
+    on.click={game.pick_sample(Drawing.of(@scribble))}
   >
     <svg viewBox="0 -20 1000 580" aria-hidden="true">
       <polyline points={listed(@scribble.points)}/>
