@@ -3,6 +3,11 @@ import ./cushion { Cushion, blocks, overlap }
 import ./segment { Segment }
 import ./vector { Vector }
 
+const most_cushions = 100
+
+// The ball's start and its end are stops too, and have no cushion.
+pub const most_stops: Int = most_cushions + 2
+
 const shortest_run = 10.0
 
 // The cosine of five degrees. A ball that turns by less would only graze its cushion.
@@ -23,6 +28,14 @@ pub fn Route.through(points: [Vector]) -> Route {
   route
 }
 
+// The index of a corner's stop, or none if the corner has been dropped.
+pub fn Route.index_of(self, corner: Int) -> Int? {
+  index = @stops_before(corner)
+  if @stops.get(index)?.corner == corner { index } else { none }
+}
+
+fn Route.stops_before(self, corner: Int) -> Int { @stops.partition_point(it => it.corner < corner) }
+
 pub fn Route.move(edit self, index: Int, to: Vector) {
   @stops[index].at = to
   @aim_around(index)
@@ -37,6 +50,47 @@ pub fn Route.remove(edit self, index: Int) {
   _ = @stops.remove(index)
   @aim_around(index)
 }
+
+// What a search makes of the place where it has put a stop.
+pub type Choice = stay | try_next | go_back
+
+// Moves a stop to each place in turn, until `choose` has it stay, and returns whether it did. If
+// not, the stop goes back to where it was. `choose` is given the route and the stop's index.
+pub fn Route.try_moving(
+  edit self,
+  index: Int,
+  places: [Vector],
+  choose: fn(edit Route, Int) -> Choice,
+) -> Bool {
+  current = copy @stops[index].at
+  for place in places {
+    @move(index, place)
+    match choose(edit self, index) {
+      :stay => return true
+      :try_next => continue
+      :go_back => break
+    }
+  }
+
+  @move(index, current)
+  false
+}
+
+// The same for a dropped corner, which is dropped again unless it stays.
+pub fn Route.try_adding(
+  edit self,
+  corner: Int,
+  places: [Vector],
+  choose: fn(edit Route, Int) -> Choice,
+) -> Bool {
+  index = @stops_before(corner)
+  @insert(index, corner, places[0])
+  has_stayed = @try_moving(index, places, choose)
+  if not has_stayed { @remove(index) }
+  has_stayed
+}
+
+pub fn Route.has_spare_cushion(self) -> Bool { @stops.size < most_stops }
 
 // A cushion's angle depends on the stops to each side, so one change turns three of them.
 fn Route.aim_around(edit self, changed: Int) {
@@ -53,14 +107,21 @@ pub fn Route.first_clash(self) -> Clash? { @clashes(0, @stops.size - 1, 1).first
 
 // How many clashes depend on where one stop is. It stops counting soon after `enough`.
 pub fn Route.clashes_around(self, index: Int, enough: Int = Int.max_value()) -> Int {
-  @clashes(max(index - 1, 0), min(index + 1, @stops.size - 1), enough).size
+  @clashes_depending_on(index, enough).size
 }
 
-// The other stops that are suspects in every one of those clashes, and so might mend them all.
+pub fn Route.is_clear_around(self, index: Int) -> Bool { @clashes_around(index, enough: 1) == 0 }
+
+// The other stops that are suspects in every clash around one, and so might mend them all.
 pub fn Route.in_way_of(self, index: Int) -> List<Int> {
-  clashes = @clashes(max(index - 1, 0), min(index + 1, @stops.size - 1), Int.max_value())
+  clashes = @clashes_depending_on(index, Int.max_value())
   first = clashes.first() else return []
   first.suspects.filter(stop => stop != index and clashes.all(clash => clash.suspects.has(stop)))
+}
+
+// Where a stop is decides its two runs, its own cushion and those of its neighbors.
+fn Route.clashes_depending_on(self, index: Int, enough: Int) -> List<Clash> {
+  @clashes(max(index - 1, 0), min(index + 1, @stops.size - 1), enough)
 }
 
 // The clashes of the stops from `first` to `last`, and of the runs between them, each listed once.

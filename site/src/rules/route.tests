@@ -82,3 +82,30 @@ test "after any change, a route has a clash just when a slow search finds one" (
     expect (changed.first_clash() is not none) == has_clash(line)
   }
 }
+
+test "a stop that's tried in other places stays where it's chosen to, or else goes back" {
+  start = route([(100, 100), (400, 100), (100, 300)])
+  places = [Vector(500, 100), Vector(600, 100), Vector(700, 100)]
+  second_choice = each(Choice.all)
+  var changed = copy start, seen = List<Vector>()
+  has_stayed = changed.try_moving(1, places, (edit tried, index) => {
+    seen.push(tried.stops[index].at)
+    if seen.size == 2 { second_choice } else { :try_next }
+  })
+
+  expect has_stayed == (second_choice is :stay)
+  expect seen == places[..if second_choice is :try_next { 3 } else { 2 }]
+  expect changed == if has_stayed { route([(100, 100), (600, 100), (100, 300)]) } else { start }
+}
+
+test "a dropped corner comes back between its neighbors, or else is dropped again" {
+  whole = route([(100, 100), (400, 100), (400, 400), (100, 400)])
+  var changed = copy whole
+  changed.remove(1)
+  without = copy changed
+  expect [0, 1, 2, 3].map(corner => changed.index_of(corner)) == [some(0), none, some(1), some(2)]
+
+  choice = each(Choice.all)
+  expect changed.try_adding(1, [Vector(400, 100)], (edit _, _) => choice) == (choice is :stay)
+  expect changed == if choice is :stay { whole } else { without }
+}

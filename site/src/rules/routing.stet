@@ -1,12 +1,10 @@
 // Moves and drops a figure's corners until every one has room for a cushion.
 import math { tau }
 import ./cloth
-import ./route { Clash, Route }
+import ./route { Choice, Clash, Route, most_stops }
 import ./segment { Segment }
 import ./strokes { Strokes }
 import ./vector { Vector }
-
-pub const most_cushions = 100
 
 // Corners stay this far from the rails, which leaves room for a cushion and avoids the pockets.
 const margin = 30.0
@@ -30,7 +28,7 @@ pub fn place_corners(figure: Strokes) -> List<Vector?> {
   claim result.size == figure.points.size
 
   var route = Route.through(figure.points.map(within_margin))
-  while route.stops.size > most_cushions + 2 {
+  while route.stops.size > most_stops {
     route.remove(least_missed(route, List.filled_by(route.stops.size, i => i), figure))
   }
 
@@ -40,8 +38,7 @@ pub fn place_corners(figure: Strokes) -> List<Vector?> {
   take_back_all_changes(edit route, figure)
   if save_marks(edit route, figure) { take_back_all_changes(edit route, figure) }
 
-  corners = List.filled_by(figure.points.size, i => i)
-  corners.map(corner => route.stops.first_where(it => it.corner == corner)?.at)
+  List.filled_by(figure.points.size, corner => route.index_of(corner).map(i => route.stops[i].at))
 }
 
 // Dots and the ends of strokes are the last to be dropped. A lone stroke's ends aren't spared,
@@ -80,21 +77,19 @@ fn mend(edit route: Route, clash: Clash, figure: Strokes) {
 
 // The nearest of the places that leave the fewest clashes. The route is left as it was.
 fn best_move(edit route: Route, index: Int, drawn: Vector) -> Move? {
-  current = copy route.stops[index].at
   before = route.clashes_around(index)
   var best: Move? = none, fewest = before
-  for to in places_for(drawn) {
-    route.move(index, to)
-    left = route.clashes_around(index, enough: fewest)
+  _ = route.try_moving(index, places_for(drawn), (edit tried, _) => {
+    left = tried.clashes_around(index, enough: fewest)
     if left < fewest {
+      to = tried.stops[index].at
       best = Move { index, to, gain: before - left, distance: drawn.distance_to(to) }
       fewest = left
     }
 
-    if fewest == 0 { break }
-  }
+    if fewest == 0 { :go_back } else { :try_next }
+  })
 
-  route.move(index, current)
   best
 }
 
@@ -121,42 +116,29 @@ fn take_back_all_changes(edit route: Route, figure: Strokes) {
     or take_back_changes(edit route, figure, others) {}
 }
 
-// Of some corners, puts back each dropped one that now has room, and brings each moved one as near
-// home as it can go. Returns whether anything changed.
+// Returns whether anything changed.
 fn take_back_changes(edit route: Route, figure: Strokes, corners: [Int]) -> Bool {
   var has_changed = false
   for corner in corners {
-    drawn = figure.points[corner]
-    index = route.stops.partition_point(stop => stop.corner < corner)
-    if route.stops.get(index)?.corner == corner {
-      current = copy route.stops[index].at
-      nearer = places_for(drawn).filter(to => drawn.distance_to(to) < drawn.distance_to(current))
-      if settle(edit route, index, nearer) {
-        has_changed = true
-      } else {
-        route.move(index, current)
-      }
-    } else if route.stops.size < most_cushions + 2 {
-      route.insert(index, corner, drawn)
-      if settle(edit route, index, places_for(drawn)) {
-        has_changed = true
-      } else {
-        route.remove(index)
-      }
-    }
+    if take_back_change(edit route, corner, figure.points[corner]) { has_changed = true }
   }
 
   has_changed
 }
 
-// Moves a stop to the first of the places where nothing clashes, and returns whether there was one.
-fn settle(edit route: Route, index: Int, places: [Vector]) -> Bool {
-  for place in places {
-    route.move(index, place)
-    if route.clashes_around(index, enough: 1) == 0 { return true }
+// Brings a moved corner as near home as it can go, or puts back a dropped one if it now has room.
+fn take_back_change(edit route: Route, corner: Int, drawn: Vector) -> Bool {
+  if route.index_of(corner) is some(index) {
+    moved_by = drawn.distance_to(route.stops[index].at)
+    nearer = places_for(drawn).filter(to => drawn.distance_to(to) < moved_by)
+    route.try_moving(index, nearer, stay_if_clear)
+  } else {
+    route.has_spare_cushion() and route.try_adding(corner, places_for(drawn), stay_if_clear)
   }
+}
 
-  false
+fn stay_if_clear(edit route: Route, index: Int) -> Choice {
+  if route.is_clear_around(index) { :stay } else { :try_next }
 }
 
 // Where a stroke has lost its line or its dot, puts back any corner that a second one can make way
@@ -167,9 +149,9 @@ fn save_marks(edit route: Route, figure: Strokes) -> Bool {
 
   var has_changed = false, tries_left = most_work / route.stops.size
   for corner, stroke in figure.numbers {
-    is_dropped = route.stops.all(stop => stop.corner != corner)
+    is_dropped = route.index_of(corner) is none
     is_lost = route.stops.count(stop => figure.numbers[stop.corner] == stroke) < 2
-    if is_dropped and is_lost and route.stops.size < most_cushions + 2 {
+    if is_dropped and is_lost and route.has_spare_cushion() {
       if squeeze_in(edit route, figure, corner, edit tries_left) { has_changed = true }
     }
   }
@@ -180,29 +162,25 @@ fn save_marks(edit route: Route, figure: Strokes) -> Bool {
 // Puts back a dropped corner, as near home as it can go with one other stop moved out of its way.
 // If there's no such place, the route is left as it was.
 fn squeeze_in(edit route: Route, figure: Strokes, corner: Int, edit tries_left: Int) -> Bool {
-  index = route.stops.partition_point(stop => stop.corner < corner)
-  route.insert(index, corner, figure.points[corner])
-  for place in places_for(figure.points[corner]) {
-    if tries_left <= 0 { break }
+  route.try_adding(corner, places_for(figure.points[corner]), (edit tried, index) => {
+    if tries_left <= 0 { return :go_back }
     tries_left -= 1
-    route.move(index, place)
-    if route.clashes_around(index, enough: 1) == 0 { return true }
+    fits = tried.is_clear_around(index) or make_way(edit tried, figure, index, edit tries_left)
+    if fits { :stay } else { :try_next }
+  })
+}
 
-    for other in route.in_way_of(index) {
-      current = copy route.stops[other].at
-      for to in places_for(figure.points[route.stops[other].corner]) {
-        tries_left -= 1
-        route.move(other, to)
-        if route.clashes_around(index, enough: 1) == 0
-            and route.clashes_around(other, enough: 1) == 0 {
-          return true
-        }
-      }
+// Moves one other stop to where neither it nor this one clashes, and returns whether it could.
+fn make_way(edit route: Route, figure: Strokes, index: Int, edit tries_left: Int) -> Bool {
+  for other in route.in_way_of(index) {
+    places = places_for(figure.points[route.stops[other].corner])
+    has_moved = route.try_moving(other, places, (edit tried, _) => {
+      tries_left -= 1
+      if tried.is_clear_around(index) and tried.is_clear_around(other) { :stay } else { :try_next }
+    })
 
-      route.move(other, current)
-    }
+    if has_moved { return true }
   }
 
-  route.remove(index)
   false
 }
