@@ -10,24 +10,26 @@ import ./vector { Vector }
 // A stroke that begins this close to where the last one ended continues it.
 const widest_join = 8.0
 
-// `figure` has the ends of each of the scribble's strokes, and the corners between them. `kept` has
-// each one's index in the scribble.
-pub type Drawing { pub readonly scribble: Strokes, pub readonly figure: Strokes, kept: List<Int> }
-  claim are_corners(@scribble.points, @kept) and @scribble.has_ends_among(@kept)
-  claim @kept.size == @figure.points.size and every i, index in @kept {
+// `figure` has the ends of each of the scribble's strokes, and the corners between them. `indexes`
+// says where each one is in the scribble.
+pub type Drawing {
+  pub readonly scribble: Strokes,
+  pub readonly figure: Strokes,
+  indexes: List<Int>,
+}
+  claim are_corners(@scribble.points, @indexes) and @scribble.has_ends_among(@indexes)
+  claim @indexes.size == @figure.points.size and every i, index in @indexes {
     identical(@figure.points[i], @scribble.points[index])
       and @figure.numbers[i] == @scribble.numbers[index]
   }
   // However a drawing was made, every point of its scribble is within 8 units of its run.
-  claim stays_close(@scribble.points, @kept)
+  claim stays_close(@scribble.points, @indexes)
   // The limit is for all the strokes together, so a figure is never too long for its link.
   claim @figure.points.size <= @scribble.points.size <= 2000
-  // A box around the scribble is around the corners too.
-  claim every corner in @figure.points {
-    any point in @scribble.points { identical(corner, point) }
-  }
 
-pub fn Drawing.new() -> Drawing { Drawing { scribble: Strokes(), figure: Strokes(), kept: [] } }
+pub fn Drawing.new() -> Drawing {
+  Drawing { scribble: Strokes(), figure: Strokes(), indexes: [] }
+}
 
 pub fn Drawing.of(stroke: Scribble) -> Drawing { Drawing().plus(stroke) }
 
@@ -35,13 +37,13 @@ pub fn Drawing.of(stroke: Scribble) -> Drawing { Drawing().plus(stroke) }
 pub fn Drawing.through(figure: Strokes) -> Drawing {
   require figure.points.size <= most_points
 
-  Drawing { scribble: figure, figure, kept: List.filled_by(figure.points.size, i => i) }
+  Drawing { scribble: figure, figure, indexes: List.filled_by(figure.points.size, i => i) }
 }
 
 // The scribble as it would be with one more stroke. This is quick, so it can follow the hand.
 pub fn Drawing.sketch(self, stroke: Scribble) -> Strokes {
   var scribble = @scribble
-  scribble.extend(@new_points(stroke), is_apart: @end_continued_by(stroke) is none)
+  scribble.extend(@new_points(stroke), is_apart: not @is_continued_by(stroke))
   scribble
 }
 
@@ -76,13 +78,13 @@ pub fn Drawing.plus(self, stroke: Scribble) -> Drawing {
   (first_new, last) = (@scribble.points.size, scribble.points.size - 1)
   if last < first_new { return self }
 
-  kept = if @end_continued_by(stroke) is none {
-    @kept + [first_new] + corners_after(scribble.points, first_new, last)
+  indexes = if @is_continued_by(stroke) {
+    @indexes + corners_after(scribble.points, first_new - 1, last)
   } else {
-    @kept + corners_after(scribble.points, first_new - 1, last)
+    @indexes + [first_new] + corners_after(scribble.points, first_new, last)
   }
 
-  Drawing { scribble, figure: scribble.only(kept), kept }
+  Drawing { scribble, figure: scribble.only(indexes), indexes }
 }
 
 pub fn Drawing.can_be_enlarged(self) -> Bool { Enlargement.to_fill(@scribble.points) is not none }
@@ -100,8 +102,8 @@ pub fn Drawing.enlarged(self) -> Drawing? {
 
   // Each corner is still one, and a run only gains corners if the scribble now strays from it.
   claim if result is some(large) {
-    (every index in @kept { large.kept.has(index) }) and every index in large.kept {
-      @kept.has(index) or is_on_stray_run(large.scribble.points, @kept, index)
+    (every index in @indexes { large.indexes.has(index) }) and every index in large.indexes {
+      @indexes.has(index) or is_on_stray_run(large.scribble.points, @indexes, index)
     }
   }
 
@@ -112,19 +114,20 @@ pub fn Drawing.enlarged(self) -> Drawing? {
 
   enlargement = try Enlargement.to_fill(@scribble.points)
   scribble = @scribble.moved_to(@scribble.points.map(point => enlargement.apply(point)))
-  kept = refine(scribble.points, @kept)
-  Drawing { scribble, figure: scribble.only(kept), kept }
+  indexes = refine(scribble.points, @indexes)
+  Drawing { scribble, figure: scribble.only(indexes), indexes }
 }
 
-fn Drawing.end_continued_by(self, stroke: Scribble) -> Vector? {
-  (end, start) = (try @figure.points.last(), try stroke.points.first())
-  if end.distance_to(start) <= widest_join { end } else { none }
+fn Drawing.is_continued_by(self, stroke: Scribble) -> Bool {
+  end = @figure.points.last() else return false
+  start = stroke.points.first() else return false
+  end.distance_to(start) <= widest_join
 }
 
 // The points that a stroke adds, as far as the chalk lasts. If it continues the last stroke, that
 // one's end stands in for its first point.
 fn Drawing.new_points(self, stroke: Scribble) -> List<Vector> {
-  from = if @end_continued_by(stroke) is none { 0 } else { 1 }
+  from = if @is_continued_by(stroke) { 1 } else { 0 }
   to = if stroke.is_dot { min(stroke.points.size, 1) } else { stroke.points.size }
   stroke.points[from..min(to, from + most_points - @scribble.points.size)]
 }

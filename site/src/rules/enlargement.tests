@@ -31,7 +31,7 @@ test "a figure is left alone if it's large enough, a single point or nothing" {
   expect filled([]) is none
 }
 
-// The ticket's words, in floats. Dividing last keeps a half exact.
+// README.md's rule for filling, in floats. Dividing last keeps a half exact.
 fn plainly_filled(small: [Vector]) -> List<Vector>? {
   (xs, ys) = (small.map(point => point.x).sorted(), small.map(point => point.y).sorted())
   (first, last) = (Vector(try xs.first(), try ys.first()), Vector(try xs.last(), try ys.last()))

@@ -16,22 +16,22 @@ pub fn Layout.filled(self) -> Layout? {
   claim if result is some(large) { identical(some(large.drawing), @drawing.enlarged()) }
 
   // Every line of chalk is still a line, and every spot is still at least a spot.
-  claim if result is some(large) { keeps_marks(self, large) }
+  claim if result is some(large) { keeps_lines_and_spots(self, large) }
 
   // It's refused for no other reason.
   claim if result is none and @drawing.enlarged() is some(enlarged) {
-    not keeps_marks(self, Layout.of(enlarged))
+    not keeps_lines_and_spots(self, Layout.of(enlarged))
   }
 
   large = Layout.of(try @drawing.enlarged())
-  loses_a_mark = any stroke in 0..@drawing.figure.count() {
+  loses_a_line_or_spot = any stroke in 0..@drawing.figure.count() {
     large.corners_left(stroke) < min(@corners_left(stroke), 2)
   }
 
-  if loses_a_mark { none } else { large }
+  if loses_a_line_or_spot { none } else { large }
 }
 
-spec fn keeps_marks(small: Layout, large: Layout) -> Bool {
+spec fn keeps_lines_and_spots(small: Layout, large: Layout) -> Bool {
   every stroke in 0..small.drawing.figure.count() {
     (if small.corners_left(stroke) >= 2 { large.corners_left(stroke) >= 2 })
       and (if small.corners_left(stroke) == 1 { large.corners_left(stroke) >= 1 })

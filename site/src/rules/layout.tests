@@ -14,7 +14,7 @@ fn lines_and_spots(layout: Layout) -> (Int, Int) {
 type CornerCount = Int where 4 <= it <= 24
 type Stride = Int where 10 <= it <= 400
 
-test "a figure that fills the table has no fewer lines than it had, and no fewer marks in all" (
+test "a figure that fills the table has no fewer lines, and no fewer lines and spots in all" (
   seed: u32,
   size: CornerCount,
   stride: Stride,

@@ -36,7 +36,8 @@ test "a bounce that's off makes a shot crooked, even if the ball stops in the ri
   expect Outcome.of(shot, plan) == :crooked
 }
 
-// The rule as the owner gave it. It goes by a second shot, and not by the route or the path.
+// How far a bounce, or the place where the ball stops, is at most from where it would be unbumped.
+// This goes by a second shot, and not by the route or the path.
 fn furthest_off(shot: Shot, unbumped: Shot) -> F64 {
   var furthest = shot.rest.at.distance_to(unbumped.rest.at)
   for i, contact in shot.contacts {

@@ -3,18 +3,18 @@ import ./segment { Segment }
 import ./vector { Vector }
 
 // No run strays further than this from the part of the scribble that it stands for.
-pub const tolerance = 8.0
+const tolerance = 8.0
 
 // The corners are points of the scribble, in the order drawn, and they include both ends.
-pub spec fn are_corners(scribble: [Vector], kept: [Int]) -> Bool {
-  (every index in kept { 0 <= index < scribble.size })
-    and (every i in 1..kept.size { kept[i - 1] < kept[i] })
-    and (scribble.size == 0 or (kept.first() == 0 and kept.last() == scribble.size - 1))
+pub spec fn are_corners(scribble: [Vector], indexes: [Int]) -> Bool {
+  (every index in indexes { 0 <= index < scribble.size })
+    and (every i in 1..indexes.size { indexes[i - 1] < indexes[i] })
+    and (scribble.size == 0 or (indexes.first() == 0 and indexes.last() == scribble.size - 1))
 }
 
 // Each point between two corners is close to the run that joins them.
-pub spec fn stays_close(scribble: [Vector], kept: [Int]) -> Bool {
-  every i in 1..kept.size { is_close(scribble, kept[i - 1], kept[i]) }
+pub spec fn stays_close(scribble: [Vector], indexes: [Int]) -> Bool {
+  every i in 1..indexes.size { is_close(scribble, indexes[i - 1], indexes[i]) }
 }
 
 spec fn is_close(scribble: [Vector], from: Int, to: Int) -> Bool {
@@ -24,16 +24,16 @@ spec fn is_close(scribble: [Vector], from: Int, to: Int) -> Bool {
 }
 
 // So no part of what was drawn is lost.
-pub proof fn nothing_is_lost(scribble: [Vector], kept: [Int]) {
-  require are_corners(scribble, kept), stays_close(scribble, kept)
+pub proof fn nothing_is_lost(scribble: [Vector], indexes: [Int]) {
+  require are_corners(scribble, indexes), stays_close(scribble, indexes)
 
-  spec corners = kept.map(i => scribble[i])
+  spec corners = indexes.map(i => scribble[i])
   claim every point in scribble { is_covered(corners, point) }
 
   // A point is either the next corner, or on the way to it.
   prove every at in 0..scribble.size { is_covered(corners, scribble[at]) } by {
-    if kept.find_where(index => index >= at) is some(next) {
-      prove if kept[next] == at {
+    if indexes.find_where(index => index >= at) is some(next) {
+      prove if indexes[next] == at {
         identical(corners[next], scribble[at])
       } else {
         next > 0 and Segment(corners[next - 1], corners[next]).distance_to(scribble[at]) <= 8.0
@@ -49,32 +49,34 @@ spec fn is_covered(corners: [Vector], point: Vector) -> Bool {
 }
 
 // The same corners, with more wherever the scribble strays from a run.
-pub fn refine(scribble: [Vector], kept: [Int]) -> List<Int> {
-  proved require are_corners(scribble, kept)
+pub fn refine(scribble: [Vector], indexes: [Int]) -> List<Int> {
+  proved require are_corners(scribble, indexes)
   claim are_corners(scribble, result)
     and stays_close(scribble, result)
     and result.size <= scribble.size
-  claim every index in kept { result.has(index) }
-  claim every index in result { kept.has(index) or is_on_stray_run(scribble, kept, index) }
+  claim every index in indexes { result.has(index) }
+  claim every index in result {
+    indexes.has(index) or is_on_stray_run(scribble, indexes, index)
+  }
 
   var refined = List<Int>()
-  for i, to in kept {
-    invariant refined.last() == kept[..i].last() and refined.first() == kept[..i].first()
+  for i, to in indexes {
+    invariant refined.last() == indexes[..i].last() and refined.first() == indexes[..i].first()
     invariant refined.size <= (refined.last() else -1) + 1
 
-    if i == 0 or can_join(scribble, kept[i - 1], to) {
+    if i == 0 or can_join(scribble, indexes[i - 1], to) {
       refined.push(to)
     } else {
-      refined.extend(corners_after(scribble, kept[i - 1], to))
+      refined.extend(corners_after(scribble, indexes[i - 1], to))
     }
   }
 
   refined
 }
 
-pub spec fn is_on_stray_run(scribble: [Vector], kept: [Int], index: Int) -> Bool {
-  any i in 1..kept.size {
-    kept[i - 1] < index < kept[i] and not is_close(scribble, kept[i - 1], kept[i])
+pub spec fn is_on_stray_run(scribble: [Vector], indexes: [Int], index: Int) -> Bool {
+  any i in 1..indexes.size {
+    indexes[i - 1] < index < indexes[i] and not is_close(scribble, indexes[i - 1], indexes[i])
   }
 }
 
@@ -95,18 +97,18 @@ pub fn corners_after(scribble: [Vector], from: Int, to: Int) -> List<Int> {
 pub fn corner_indexes(scribble: [Vector]) -> List<Int> {
   claim are_corners(scribble, result) and stays_close(scribble, result)
 
-  var kept = List.filled_by(scribble.size, i => i)
-  var costs = List.filled_by(kept.size, i => removal_cost(scribble, kept, i))
-  while kept.size > 2 {
+  var indexes = List.filled_by(scribble.size, i => i)
+  var costs = List.filled_by(indexes.size, i => removal_cost(scribble, indexes, i))
+  while indexes.size > 2 {
     at = cheapest_inner(costs)
-    if not can_join(scribble, kept[at - 1], kept[at + 1]) { break }
-    _ = kept.remove(at)
+    if not can_join(scribble, indexes[at - 1], indexes[at + 1]) { break }
+    _ = indexes.remove(at)
     _ = costs.remove(at)
-    costs[at - 1] = removal_cost(scribble, kept, at - 1)
-    costs[at] = removal_cost(scribble, kept, at)
+    costs[at - 1] = removal_cost(scribble, indexes, at - 1)
+    costs[at] = removal_cost(scribble, indexes, at)
   }
 
-  kept
+  indexes
 }
 
 // Whether one straight run can stand for the scribble from one index to another.
@@ -119,9 +121,9 @@ fn can_join(scribble: [Vector], from: Int, to: Int) -> Bool {
 }
 
 // How far the scribble would be from the run that's left if this point were taken out.
-fn removal_cost(scribble: [Vector], kept: [Int], at: Int) -> F64 {
-  if at == 0 or at == kept.size - 1 { return F64.infinity() }
-  (from, to) = (kept[at - 1], kept[at + 1])
+fn removal_cost(scribble: [Vector], indexes: [Int], at: Int) -> F64 {
+  if at == 0 or at == indexes.size - 1 { return F64.infinity() }
+  (from, to) = (indexes[at - 1], indexes[at + 1])
   run = Segment(scribble[from], scribble[to])
   var furthest = 0.0
   for point in scribble[from + 1..to] { furthest = max(furthest, run.distance_to(point)) }

@@ -56,9 +56,9 @@ test "no corner is left that one straight run could do without" (
   seed: u32,
 ) {
   scribble = by_hand(corners.map(((x, y)) => Vector(F64(x), F64(y))), seed)
-  kept = corner_indexes(scribble)
-  for i in 2..kept.size {
-    shortcut = Segment(scribble[kept[i - 2]], scribble[kept[i]])
-    expect scribble[kept[i - 2]..kept[i]].any(point => shortcut.distance_to(point) > 8.0)
+  indexes = corner_indexes(scribble)
+  for i in 2..indexes.size {
+    shortcut = Segment(scribble[indexes[i - 2]], scribble[indexes[i]])
+    expect scribble[indexes[i - 2]..indexes[i]].any(point => shortcut.distance_to(point) > 8.0)
   }
 }

@@ -110,7 +110,7 @@ test "a figure of one stroke still loses its slightest corners, even if one is a
   expect List.filled_by(104, i => i).filter(i => places[i] is none) == [0, 102]
 }
 
-test "when there are too many ends as well, no other corner is kept" {
+test "when there are too many ends as well, every other corner is dropped" {
   // Each stroke's middle corner is far out of line, and its ends are a tooth of the zigzag.
   figure = strokes_of(List.filled_by(55, i => {
     points([(60 + 16 * i, 100), (64 + 16 * i, 490), (68 + 16 * i, 300)])

@@ -4,8 +4,8 @@ import ./route { Route }
 import ./strokes { Strokes }
 
 // The search has to be too short to notice. A try takes longer the more stops there are, so it's
-// tries times stops that are limited. Whatever it saves, each dropped corner is then tried again, so
-// it's left out where there are many of those.
+// tries times stops that are limited. Whatever it saves, each dropped corner is then tried again,
+// so it's left out where there are many of those.
 const most_work = 150_000
 const most_dropped = 30
 

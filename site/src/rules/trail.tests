@@ -63,7 +63,7 @@ test "with nothing bumped, each stroke is a line or a spot through the corners t
   expect are_near(trail.spots, left.filter(corners => corners.size == 1).map(dot => dot[0]))
 }
 
-// The rule as the owner gave it. It looks back from a run for the latest cushion that had a job.
+// A slow model, which looks back from a run for the latest cushion that had a job.
 fn has_chalk(run: Int, shot: Shot, plan: Plan) -> Bool {
   strokes = plan.corners.filter(corner => corner.placed is not none).map(corner => corner.stroke)
   for contact in reverse shot.contacts[..run] {
