@@ -4,12 +4,13 @@ import ../rules/jobs { Job }
 import ../rules/segment { Segment }
 import ../rules/vector { Vector }
 import ./chalk { Track }
+import ./coordinates { rounded }
 
 // It goes behind the cushion, so it hides neither a short one nor the ball's line.
 pub view Badge(job: Job, spine: Segment) {
   at = (spine.from + spine.to) / 2.0 + spine.direction().perpendicular() * 13.0
 
-  <g class="on-cloth" transform="translate({at.x.to_fixed(1)} {at.y.to_fixed(1)})">
+  <g class="on-cloth" transform="translate({rounded(at)})">
     <Shape job={job}/>
   </g>
 }

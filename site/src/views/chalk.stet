@@ -1,6 +1,7 @@
 // Lines and spots of chalk, and the track of a ball that has none.
 import random
 import ../rules/vector { Vector }
+import ./coordinates { listed, rounded }
 
 // The side of a tile of specks, which repeats all along a line.
 const tile = 64
@@ -9,16 +10,11 @@ const specks: Text = scatter_specks()
 fn scatter_specks() -> Text {
   var rng = random.new(8), path = ""
   for _ in 0..620 {
-    (x, y) = (rng.float() * F64(tile), rng.float() * F64(tile))
-    path.add("M{x.to_fixed(1)} {y.to_fixed(1)}h.1")
+    speck = Vector(rng.float(), rng.float()) * F64(tile)
+    path.add("M{rounded(speck)}h.1")
   }
 
   path
-}
-
-// The points as a polyline's attribute takes them.
-pub fn listed(points: [Vector]) -> Text {
-  points.map(point => "{point.x.to_fixed(1)},{point.y.to_fixed(1)}").join(" ")
 }
 
 // Draw this once, in the picture that has the chalk.
@@ -52,7 +48,7 @@ pub view Chalk(points: List<Vector>) {
 
 // Its loose dust is wider than the ball, so a spot shows even when the ball rests on it.
 pub view Spot(at: Vector) {
-  <g class="spot" transform="translate({at.x.to_fixed(1)} {at.y.to_fixed(1)})">
+  <g class="spot" transform="translate({rounded(at)})">
     <circle class="haze" r="13"/>
     <circle class="loose" r="10.5" fill="url(#dust)"/>
     <circle class="core" r="6"/>

@@ -1,6 +1,7 @@
 // What the planner had to change: marks on the cloth, and a key that counts them.
 import ../rules/plan { Corner, Plan }
 import ../rules/vector { Vector }
+import ./coordinates { rounded }
 
 // A moved corner has a ring where it was drawn, and a line to where it went. A dropped one has a
 // cross.
@@ -18,7 +19,7 @@ pub view CornerMarks(corners: List<Corner>) {
 
 view Ring(at: Vector, to: Vector) {
   <g class="moved">
-    <path d="M {at.x} {at.y} L {to.x.to_fixed(1)} {to.y.to_fixed(1)}"/>
+    <path d="M {at.x} {at.y} L {rounded(to)}"/>
     <circle cx={at.x} cy={at.y} r="5.5"/>
   </g>
 }

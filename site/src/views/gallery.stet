@@ -2,7 +2,7 @@
 import ../game
 import ../rules/drawing { Drawing }
 import ../samples { Sample }
-import ./chalk { listed }
+import ./coordinates { listed }
 
 pub view Gallery() {
   <section>

@@ -3,7 +3,7 @@ import ../game
 import ../rules/plan { Plan }
 import ../rules/shot { Shot }
 import ../rules/verdict { judge }
-import ./chalk { listed }
+import ./coordinates { listed }
 
 // The way that the ball should have gone, and the place where the cushion should be.
 pub view Intended(plan: Plan, bumped: Int) {

@@ -6,6 +6,7 @@ import ../rules/jobs { Job }
 import ../rules/segment { Segment }
 import ../rules/vector { Vector }
 import ./badges { Badge }
+import ./coordinates { rounded }
 
 // `turn` says when it's set out, from zero for the first cushion to one for the last.
 pub view CushionPiece(
@@ -16,7 +17,7 @@ pub view CushionPiece(
   is_bumped: Bool,
   is_hit: Bool,
 ) {
-  live outline = "M {spine.from.x.to_fixed(1)} {spine.from.y.to_fixed(1)} L {spine.to.x.to_fixed(1)} {spine.to.y.to_fixed(1)}"
+  live outline = "M {rounded(spine.from)} L {rounded(spine.to)}"
 
   <g
     class="cushion {fit.name}"
@@ -35,7 +36,7 @@ pub view BallPiece(at: Vector, is_pocketed: Bool) {
   <g
     class="ball"
     class.pocketed={is_pocketed}
-    transform="translate({at.x.to_fixed(1)} {at.y.to_fixed(1)})"
+    transform="translate({rounded(at)})"
   >
     <radialGradient id="ivory" cx="0.35" cy="0.3" r="0.8">
       <stop offset="0.25" stop-color="#ffffff"/>

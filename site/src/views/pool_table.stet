@@ -1,5 +1,4 @@
 // The table, with whatever is on it.
-import browser
 import ../game
 import ../hand
 import ../playback
@@ -7,39 +6,13 @@ import ../rules/plan { Plan }
 import ../rules/shot { Shot }
 import ../rules/strokes { Strokes }
 import ../rules/trail { Trail }
-import ../rules/vector { Vector }
-import ./chalk { Chalk, ChalkDust, Spot, Track, listed }
+import ./chalk { Chalk, ChalkDust, Spot, Track }
 import ./changes { CornerMarks }
+import ./coordinates { listed }
 import ./furniture { Furniture }
 import ./mishap { Intended, Mishap }
 import ./pieces { BallPiece, Cue, CushionPiece }
-
-// The event gives pixels on the screen, and the table may be drawn at any size.
-fn touch_of(event: PointerEvent) -> hand.Touch {
-  pixel = furniture.outer_width / event.width
-  at = Vector(event.x, event.y) * pixel - Vector(furniture.rail, furniture.rail)
-  hand.Touch { id: event.id, at, pixel, time: event.time_stamp }
-}
-
-// A busy page gets one event for all the moves that it missed. A browser that doesn't list them, as
-// on a site without https, gives only the last.
-fn touches_of(event: PointerEvent) -> List<hand.Touch> {
-  moves = match browser.event_of(event.handle)?.as<browser.PointerEvent>() {
-    some(all) if all.supports("getCoalescedEvents") => all.get_coalesced_events()
-    else => []
-  }
-
-  if moves.is_empty() { return [touch_of(event)] }
-  (left, top) = (event.client_x - event.x, event.client_y - event.y)
-  moves.map(move => touch_of(PointerEvent {
-    ..event,
-    x: move.client_x - left,
-    y: move.client_y - top,
-  }))
-}
-
-// On a Mac, a click with Ctrl held opens a menu, and its release is never reported.
-fn is_main_button(event: PointerEvent) -> Bool { event.button == 0 and not event.ctrl }
+import ./pointer { is_main_button, touch_of, touches_of }
 
 pub view PoolTable() {
   <div class="pool-table">
