@@ -1,7 +1,8 @@
 import test_tabs { css, open_blank_tab, open_tab, wait }
 import ./player {
-  begin_stroke, call, chalk, follows, points_in, skip_to_end, star, stroke, table_top, trace_out,
+  begin_stroke, call, chalk, follows, points_in, skip_to_end, stroke, table_top, trace_out,
 }
+import ./rules/figures { star }
 import ./rules/vector { Vector }
 
 with test_tabs

@@ -1,8 +1,9 @@
 import test_tabs { BrowserTab, css, open_tab, wait }
 import ./player {
   all_follow, begin_stroke, call, chalk, chalk_lines, follows, lines_in, points_in, posts,
-  skip_to_end, spots, star, stroke, trace_out,
+  skip_to_end, spots, stroke, trace_out,
 }
+import ./rules/figures { star }
 import ./rules/strokes { Strokes }
 import ./rules/vector { Vector }
 

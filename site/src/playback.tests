@@ -1,5 +1,6 @@
 import test_tabs { css, open_tab, wait }
-import ./player { call, chalk, follows, points_in, star, stroke, trace_out }
+import ./player { call, chalk, follows, points_in, stroke, trace_out }
+import ./rules/figures { star }
 
 with test_tabs
 

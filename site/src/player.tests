@@ -7,8 +7,6 @@ import ./rules/vector { Vector }
 
 pub const table_top = css("svg.play")
 
-pub const star = [(300, 450), (450, 50), (600, 450), (230, 200), (670, 200), (300, 450)]
-
 // Three strokes, each drawn downward.
 pub const posts: List<List<(Int, Int)>> = [
   [(250, 150), (250, 400)],

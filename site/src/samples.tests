@@ -1,9 +1,9 @@
 import ./rules/drawing { Drawing }
-import ./rules/plan { Plan }
+import ./rules/figures { plan_of }
 
 test "every sample can be traced without dropping a corner" {
   sample = each(Sample.all)
-  plan = Plan.of(Drawing.of(sample.scribble()).figure) else panic("there's no plan")
+  plan = plan_of(Drawing.of(sample.scribble()).figure)
   expect plan.cushions.size >= 4
   expect plan.corners.all(corner => corner.fate() != :dropped)
 }

@@ -1,8 +1,9 @@
 import test_tabs { BrowserTab, css, open_blank_tab, open_tab, wait }
 import ./player {
-  all_follow, call, chalk, chalk_lines, dotted, follows, jobs, points_in, skip_to_end, spots, star,
+  all_follow, call, chalk, chalk_lines, dotted, follows, jobs, points_in, skip_to_end, spots,
   stroke, trace_out,
 }
+import ./rules/figures { star }
 import ./rules/vector { Vector }
 
 with test_tabs

@@ -1,10 +1,7 @@
 import random
-import ./figures { points, star, tangle }
+import ./figures { planned, points, star, tangle }
 import ./segment { runs_through }
-import ./strokes { Strokes }
 import ./verdict { Verdict, judge }
-
-fn planned(figure: [Vector]) -> Plan { Plan.of(Strokes.one(figure)) else panic("there's no plan") }
 
 // The ball goes 200 east, and comes 100 straight back off an upright cushion.
 fn there_and_back() -> Plan { planned(points([(100, 200), (300, 200), (200, 200)])) }
@@ -28,7 +25,7 @@ test "a bump that still leaves every contact in order doesn't spoil the shot" {
 }
 
 test "a bump sends a star astray, from that cushion on" {
-  expect verdict_of(planned(star()), Bump { cushion: 1, twist: 6 }) is :strayed(2, _)
+  expect verdict_of(planned(points(star)), Bump { cushion: 1, twist: 6 }) is :strayed(2, _)
 }
 
 test "a cushion slides only so far, and never off the cloth" {

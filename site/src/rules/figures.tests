@@ -1,6 +1,7 @@
-// Figures that several files' tests share.
+// The figures that several files' tests share, and ways to make and plan others.
 import random
 import ./cloth
+import ./plan { Plan }
 import ./reduction { corner_indexes }
 import ./strokes { Strokes }
 import ./vector { Vector }
@@ -11,13 +12,12 @@ pub const pocket_centers = [
   Vector(1000, 540),
 ]
 
+pub const star = [(300, 450), (450, 50), (600, 450), (230, 200), (670, 200), (300, 450)]
+pub const peak = [(200, 400), (500, 100), (800, 400)]
+
 pub fn points(pairs: [(Int, Int)]) -> List<Vector> { pairs.map(((x, y)) => Vector(F64(x), F64(y))) }
 
 pub fn reduce(scribble: [Vector]) -> List<Vector> { corner_indexes(scribble).map(i => scribble[i]) }
-
-pub fn star() -> List<Vector> {
-  points([(300, 450), (450, 50), (600, 450), (230, 200), (670, 200), (300, 450)])
-}
 
 // Corners all over the table and up against its rails. A small `stride` makes a tight knot.
 pub fn tangle(seed: u32, size: Int, stride: F64) -> List<Vector> {
@@ -44,3 +44,8 @@ pub fn broken_up(corners: [Vector], seed: u32) -> Strokes {
   for corner in corners { strokes.extend([corner], is_apart: rng.below(3) == 0) }
   strokes
 }
+
+pub fn plan_of(figure: Strokes) -> Plan { Plan.of(figure) else panic("there's no plan") }
+
+// The plan for a figure of one stroke.
+pub fn planned(corners: [Vector]) -> Plan { plan_of(Strokes.one(corners)) }

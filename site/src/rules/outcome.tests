@@ -1,30 +1,25 @@
 import random
 import ./bump { Bump, Twist, shoot }
-import ./figures { points, star, tangle }
-import ./strokes { Strokes }
+import ./figures { peak, planned, points, star, tangle }
 import ./vector { Vector }
-
-fn planned(figure: [Vector]) -> Plan { Plan.of(Strokes.one(figure)) else panic("there's no plan") }
 
 fn outcome_of(figure: [Vector], bump: Bump?) -> Outcome {
   plan = planned(figure)
   Outcome.of(shoot(plan, bump), plan)
 }
 
-fn peak() -> List<Vector> { points([(200, 400), (500, 100), (800, 400)]) }
-
 fn slid(right: F64, down: F64) -> Bump { Bump { cushion: 0, slide: Vector(right, down) } }
 
-expect outcome_of(star(), none) == :clean
-expect outcome_of(star(), Bump { cushion: 1, twist: 6 }) == :incomplete
-expect outcome_of(peak(), Bump { cushion: 0, twist: 6 }) == :crooked
-expect outcome_of(peak(), slid(10, 0)) == :clean
+expect outcome_of(points(star), none) == :clean
+expect outcome_of(points(star), Bump { cushion: 1, twist: 6 }) == :incomplete
+expect outcome_of(points(peak), Bump { cushion: 0, twist: 6 }) == :crooked
+expect outcome_of(points(peak), slid(10, 0)) == :clean
 
 test "a line that's exactly 8 units off isn't crooked, and one that's any further is" {
   // The ball stops twice as far off as the peak's cushion is slid.
   way = each(1.0, -1.0)
-  expect outcome_of(peak(), slid(0, way * 4.0)) == :clean
-  expect outcome_of(peak(), slid(0, way * 4.001)) == :crooked
+  expect outcome_of(points(peak), slid(0, way * 4.0)) == :clean
+  expect outcome_of(points(peak), slid(0, way * 4.001)) == :crooked
 }
 
 test "a bounce that's off makes a shot crooked, even if the ball stops in the right place" {

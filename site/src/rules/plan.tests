@@ -1,10 +1,8 @@
 import ./cushion { Fit }
-import ./figures { points, star, tangle }
+import ./figures { planned, points, star, tangle }
 
 type CornerCount = Int where 2 <= it <= 30
 type Stride = Int where 20 <= it <= 400
-
-fn planned(figure: [Vector]) -> Plan { Plan.of(Strokes.one(figure)) else panic("there's no plan") }
 
 fn fits(figure: [Vector]) -> List<Fit> { planned(figure).cushions.map(cushion => cushion.fit()) }
 
@@ -16,8 +14,8 @@ fn expect_traced(plan: Plan) {
 }
 
 test "a star gets four full cushions, and keeps its corners" {
-  plan = planned(star())
-  expect fits(star()) == [:full, :full, :full, :full]
+  plan = planned(points(star))
+  expect fits(points(star)) == [:full, :full, :full, :full]
   expect plan.corners.all(corner => corner.fate() == :kept)
   expect_traced(plan)
 }
@@ -66,7 +64,7 @@ test "the largest scribble is traced, with as many cushions as there are" {
 }
 
 test "a figure that's drawn three times over is traced" {
-  expect_traced(planned(star() + star() + star()))
+  expect_traced(planned(points(star[..] + star + star)))
 }
 
 // On a coarse grid, corners coincide and runs lie exactly along each other.
@@ -76,10 +74,10 @@ test "a figure on a grid is traced" (first: (u8, u8), rest: List<(u8, u8)>) {
 }
 
 test "a shot that makes every contact but misses a corner doesn't follow its route" {
-  plan = planned(star())
-  expect follows(roll(plan.setup), star())
+  plan = planned(points(star))
+  expect follows(roll(plan.setup), points(star))
 
   soft = roll(Setup { ..plan.setup, range: plan.setup.range - 0.02 })
-  expect judge(soft.contacts, 4) == :complete and not follows(soft, star())
-  expect not follows(roll(plan.setup), star()[..5])
+  expect judge(soft.contacts, 4) == :complete and not follows(soft, points(star))
+  expect not follows(roll(plan.setup), points(star)[..5])
 }

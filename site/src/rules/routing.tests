@@ -6,7 +6,7 @@ type Stride = Int where 0 <= it <= 400
 fn place_one(stroke: [Vector]) -> List<Vector?> { place_corners(Strokes.one(stroke)) }
 
 test "a figure that has room is left as it was drawn" {
-  expect place_one(star()) == star().map(corner => some(corner))
+  expect place_one(points(star)) == points(star).map(corner => some(corner))
 }
 
 test "a corner that's against a rail moves in" {

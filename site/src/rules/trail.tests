@@ -1,14 +1,11 @@
 import random
 import ./bump { Bump, Twist, shoot }
-import ./figures { broken_up, points, strokes_of, tangle }
+import ./figures { broken_up, plan_of, planned, points, strokes_of, tangle }
 import ./plan { Plan }
 import ./segment { runs_through }
-import ./strokes { Strokes }
 
 type CornerCount = Int where 2 <= it <= 24
 type Stride = Int where 5 <= it <= 300
-
-fn planned(figure: Strokes) -> Plan { Plan.of(figure) else panic("there's no plan") }
 
 fn finished(plan: Plan, bump: Bump?) -> Trail {
   shot = shoot(plan, bump)
@@ -20,7 +17,7 @@ fn are_near(found: [Vector], expected: [Vector]) -> Bool {
 }
 
 test "a dot at either end is a spot, but the last isn't there until the ball stops" {
-  plan = planned(strokes_of([[Vector(100, 100)], [Vector(400, 100)]]))
+  plan = plan_of(strokes_of([[Vector(100, 100)], [Vector(400, 100)]]))
   shot = shoot(plan, none)
   expect Trail.of(shot, plan.jobs, 0).spots == [Vector(100, 100)]
   expect Trail.of(shot, plan.jobs, 299.9).spots == [Vector(100, 100)]
@@ -29,7 +26,7 @@ test "a dot at either end is a spot, but the last isn't there until the ball sto
 }
 
 test "after a bump, the last dot is wherever the ball stops, unless that's in a pocket" {
-  plan = planned(strokes_of([points([(500, 400), (500, 100)]), [Vector(500, 300)]]))
+  plan = plan_of(strokes_of([points([(500, 400), (500, 100)]), [Vector(500, 300)]]))
   short = finished(plan, Bump { cushion: 0, slide: Vector(0, 20) })
   expect are_near(short.spots, [Vector(500, 340)])
 
@@ -39,7 +36,7 @@ test "after a bump, the last dot is wherever the ball stops, unless that's in a 
 
 test "a dab takes the chalk off a ball that missed its wipe, and the spot is at the bounce" {
   jobs = Jobs { starts_on_dot: false, cushions: [:dabs], ends_on_dot: false }
-  plan = planned(Strokes.one(points([(100, 200), (300, 200), (200, 200)])))
+  plan = planned(points([(100, 200), (300, 200), (200, 200)]))
   trail = Trail.of(shoot(plan, none), jobs, 300)
   expect trail.is_chalked == [true, false] and trail.spots == [Vector(300, 200)]
 }
@@ -51,7 +48,7 @@ test "with nothing bumped, each stroke is a line or a spot through the corners t
   stride: Stride,
 ) {
   figure = broken_up(tangle(seed, size, F64(stride)), seed)
-  plan = planned(figure)
+  plan = plan_of(figure)
   left = List.filled_by(figure.count(), stroke => {
     plan.corners.filter(corner => corner.stroke == stroke).filter_map(corner => corner.placed)
   })
@@ -80,7 +77,7 @@ test "after any bump and at any moment, each run is chalk or track by the cushio
   twist: Twist,
 ) {
   var rng = random.new(seed)
-  plan = planned(broken_up(tangle(seed, 12, 80), seed))
+  plan = plan_of(broken_up(tangle(seed, 12, 80), seed))
   for cushion in 0..plan.cushions.size {
     shot = shoot(plan, Bump { cushion, twist, slide: Vector(rng.normal(), rng.normal()) * 10.0 })
     rolled = shot.rest.rolled * min(rng.float() * 2.0, 1.0)

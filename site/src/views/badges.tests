@@ -1,5 +1,6 @@
 import test_tabs { css }
-import ../player { centers_of, dotted, figure_of, jobs, open_finished, posts, star }
+import ../player { centers_of, dotted, figure_of, jobs, open_finished, posts }
+import ../rules/figures { star }
 import ../rules/vector { Vector }
 
 with test_tabs

@@ -1,7 +1,8 @@
 import test_tabs { BrowserTab, css, open_tab }
 import ../player {
-  call, chalk, follows, numbers_in, points_in, skip_to_end, star, stroke, table_top, trace_out,
+  call, chalk, follows, numbers_in, points_in, skip_to_end, stroke, table_top, trace_out,
 }
+import ../rules/figures { star }
 import ../rules/vector { Vector }
 
 with test_tabs

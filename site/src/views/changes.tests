@@ -1,8 +1,8 @@
 import test_tabs { css, open_tab }
 import ../player {
-  call, centers_of, chalk, follows, open_finished, points_in, skip_to_end, star, trace_out,
+  call, centers_of, chalk, follows, open_finished, points_in, skip_to_end, trace_out,
 }
-import ../rules/figures { tangle }
+import ../rules/figures { star, tangle }
 import ../rules/strokes { Strokes }
 import ../rules/vector { Vector }
 

@@ -33,11 +33,7 @@ pub view CushionPiece(
 }
 
 pub view BallPiece(at: Vector, is_pocketed: Bool) {
-  <g
-    class="ball"
-    class.pocketed={is_pocketed}
-    transform="translate({rounded(at)})"
-  >
+  <g class="ball" class.pocketed={is_pocketed} transform="translate({rounded(at)})">
     <radialGradient id="ivory" cx="0.35" cy="0.3" r="0.8">
       <stop offset="0.25" stop-color="#ffffff"/>
       <stop offset="1" stop-color="#9fb4b8"/>

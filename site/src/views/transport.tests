@@ -5,13 +5,12 @@ import ../player {
   open_finished, point_at, points_in, posts, skip_to_end, spots, stroke, table_top, trace_out,
   tracks,
 }
-import ../rules/figures { broken_up, tangle }
+import ../rules/figures { broken_up, peak, tangle }
 import ../rules/vector { Vector }
 
 with test_tabs
 
 const peak_link = "/#3.AMgBkAH0AGQDIAGQ"
-const peak = [(200, 400), (500, 100), (800, 400)]
 
 // Each shot is skipped to its end, so only the switch can make the next stroke join the figure.
 fn tab_with(strokes: [List<(Int, Int)>]) -> BrowserTab {
