@@ -1,6 +1,7 @@
 import test_tabs { css, open_blank_tab, open_tab, wait }
 import ./player {
-  begin_stroke, call, chalk, follows, points_in, skip_to_end, stroke, table_top, trace_out,
+  begin_stroke, call, chalk, matches, only_cushion, points_in, skip_to_end, stroke, table_top,
+  trace_out,
 }
 import ./rules/figures { star }
 import ./rules/vector { Vector }
@@ -11,20 +12,20 @@ test "a star that's drawn gets a cushion at each corner, and is traced in chalk"
   tab = open_tab("/")
   trace_out(tab, star)
   expect tab.count(css(".cushion")) == 4
-  expect follows(chalk(tab), star)
+  expect matches(chalk(tab), star)
 }
 
 test "a cushion stands behind its corner, square to the turn" {
   tab = open_tab("/")
   stroke(tab, [(100, 100), (400, 200), (100, 300)])
-  expect follows(points_in(tab, ".cushion .body", "d"), [(410, 220), (410, 180)])
+  expect matches(only_cushion(tab), [(410, 220), (410, 180)])
 }
 
 test "the table is empty but for the stroke while it's being drawn" {
   tab = open_tab("/")
   trace_out(tab, star)
   begin_stroke(tab, [(100, 100), (200, 100), (200, 300)])
-  expect follows(points_in(tab, ".sketch", "points"), [(100, 100), (200, 100), (200, 300)])
+  expect matches(points_in(tab, ".sketch", "points"), [(100, 100), (200, 100), (200, 300)])
   expect tab.count(css(".cushion")) == 0 and tab.count(css(".chalk")) == 0
   expect call(tab)[0] == "Drawing" and not tab.is_visible("Making it fit")
   tab.pointer_up()
@@ -42,7 +43,7 @@ test "a stray tap leaves the figure alone" {
   tab = open_tab("/")
   trace_out(tab, star)
   stroke(tab, [(850, 400), (855, 405)])
-  expect follows(chalk(tab), star)
+  expect matches(chalk(tab), star)
 }
 
 test "starting a stroke stops the shot that was playing" {
@@ -64,7 +65,7 @@ test "a second finger doesn't join in, and a stroke that's interrupted is forgot
   sketch = points_in(tab, ".sketch", "points")
   expect sketch.last() == Vector(200, 300) and sketch.all(point => point.x <= 200.0)
   tab.cancel_touch()
-  expect follows(chalk(tab), star)
+  expect matches(chalk(tab), star)
 }
 
 // A menu that opens during a stroke swallows the release, so the page next hears another press.
@@ -74,7 +75,7 @@ test "a stroke whose release was never reported is played at the next click" {
   tab.fire_event(table_top, "pointerdown")
   tab.pointer_up()
   skip_to_end(tab)
-  expect follows(chalk(tab), star)
+  expect matches(chalk(tab), star)
 }
 
 test "the page opens with a signature, which plays by itself" {
@@ -97,7 +98,7 @@ test "a sample replaces the figure, and choosing it twice is one step to undo" {
   tab.click("Star")
   tab.click("Star")
   skip_to_end(tab)
-  expect follows(chalk(tab), [
+  expect matches(chalk(tab), [
     (641, 486), (272, 218), (728, 218), (359, 486), (500, 52), (641, 486),
   ])
   tab.click("Undo")

@@ -2,8 +2,8 @@
 import math { tau }
 import test_tabs { BrowserTab, css, open_tab }
 import ./player {
-  all_follow, begin_stroke, call, chalk, chalk_lines, follows, jobs, lines_in, points_in,
-  skip_to_end, spots, stroke, trace_out,
+  all_match, begin_stroke, call, chalk, chalk_lines, jobs, leads, lines_in, skip_to_end, spots,
+  stroke, tab_with, trace_out,
 }
 import ./rules/figures { broken_up, points, strokes_of, tangle }
 import ./rules/link
@@ -57,13 +57,8 @@ test "an upright goes by its height" {
 }
 
 test "strokes and dots stay apart, and Keep drawing adds to the large figure" {
-  tab = open_tab("/")
-  tab.click("Clear")
-  tab.click("Keep drawing")
-  trace_out(tab, [(100, 150), (100, 200)])
-  trace_out(tab, [(100, 90)])
-  trace_out(tab, [(200, 150), (200, 200)])
-
+  small: List<List<(Int, Int)>> = [[(100, 150), (100, 200)], [(100, 90)], [(200, 150), (200, 200)]]
+  tab = tab_with(small, keeps_drawing: true)
   play_after(tab, fill)
   uprights = [points([(300, 290), (300, 490)]), points([(700, 290), (700, 490)])]
   expect chalk_lines(tab) == uprights and spots(tab) == points([(300, 50)])
@@ -103,7 +98,7 @@ test "with Keep drawing off, a stroke that's begun at once starts a new figure" 
   tab.click(fill)
   expect call(tab) == ["Lining up", "1 cushion, and one ball."]
   trace_out(tab, small_peak)
-  expect all_follow(chalk_lines(tab), [small_peak]) and not tab.is_checked("Keep drawing")
+  expect all_match(chalk_lines(tab), [small_peak]) and not tab.is_checked("Keep drawing")
 }
 
 test "a stroke that's held while the table is filled joins the small figure" {
@@ -146,17 +141,10 @@ test "a sample's scribble is enlarged with its corners, and Undo brings both bac
   expect (lines_in(tab, ".scribble"), chalk(tab), tab.address()) == small
 }
 
-fn drawn_alone(places: [(Int, Int)]) -> BrowserTab {
-  tab = open_tab("/")
-  tab.click("Clear")
-  trace_out(tab, places)
-  tab
-}
-
 test "an arch that was too low for a corner goes through its peak once it fills the table" {
   (flat_link, arch_link) = ("/#2.AZABLAH0ASw", "/#3.ADIBLgH0AO8DtgEu")
   (low_arch, arch) = ([(400, 300), (450, 293), (500, 300)], [(50, 302), (500, 239), (950, 302)])
-  tab = drawn_alone(low_arch)
+  tab = tab_with([low_arch])
   expect chalk(tab) == points([(400, 300), (500, 300)]) and tab.address() == flat_link
 
   play_after(tab, fill)
@@ -188,7 +176,7 @@ test "a link's line gains no corner, though a stroke that's added to it does" {
 }
 
 test "a figure whose scribble fills the table can be enlarged a little more from its link" {
-  tab = drawn_alone([(200, 200), (198, 300), (200, 400), (650, 400)])
+  tab = tab_with([[(200, 200), (198, 300), (200, 400), (650, 400)]])
   play_after(tab, fill)
   expect chalk(tab) == points([(54, 71), (54, 469), (950, 469)])
   expect tab.address() == "/#3.ADYARwA2AdUDtgHV" and tab.is_disabled(fill)
@@ -200,7 +188,7 @@ test "a figure whose scribble fills the table can be enlarged a little more from
 }
 
 test "a peak that ends up exactly 8 units from its run gets no corner" {
-  tab = drawn_alone([(200, 300), (425, 296), (650, 300)])
+  tab = tab_with([[(200, 300), (425, 296), (650, 300)]])
   play_after(tab, fill)
   expect lines_in(tab, ".scribble") == [points([(50, 274), (500, 266), (950, 274)])]
   expect chalk(tab) == points([(50, 274), (950, 274)])
@@ -211,11 +199,12 @@ fn figure_in(address: Str) -> Strokes {
 }
 
 test "a small circle keeps its corners when it fills the table, and gets more between them" {
-  tab = drawn_alone(List.filled_by(37, i => {
+  circle = List.filled_by(37, i => {
     (x, y) = (30.0 * (tau * F64(i) / 36.0).cos(), 30.0 * (tau * F64(i) / 36.0).sin())
     (500 + x.round().to_int_clamped(), 270 + y.round().to_int_clamped())
-  }))
+  })
 
+  tab = tab_with([circle])
   (small_scribble, small) = (lines_in(tab, ".scribble")[0], figure_in(tab.address()).points)
   play_after(tab, fill)
   (scribble, large) = (lines_in(tab, ".scribble")[0], figure_in(tab.address()).points)
@@ -253,11 +242,7 @@ test "three lines are still three lines when two corners have to move for them" 
 
   (ends, drawn) = (chalk_lines(tab).flat_map(line => line), figure_in(large).points)
   moved = drawn.filter(corner => not ends.has(corner))
-  rings = List.filled_by(tab.count(css(".play .moved")), i => {
-    points_in(tab, ".marks .moved:nth-of-type({i + 1}) path", "d")[0]
-  })
-
-  expect rings == moved and not moved.is_empty()
+  expect leads(tab).map(lead => lead[0]) == moved and not moved.is_empty()
 }
 
 test "a dot is still there when it and another corner have to move for it" {

@@ -1,7 +1,7 @@
 import test_tabs { BrowserTab, css, open_tab, wait }
 import ./player {
-  all_follow, begin_stroke, call, chalk, chalk_lines, follows, lines_in, points_in, posts,
-  skip_to_end, spots, stroke, trace_out,
+  all_match, begin_stroke, call, chalk, chalk_lines, cushion_ends, lines_in, matches,
+  older_peak_link, peak_link, points_in, posts, skip_to_end, spots, stroke, trace_out,
 }
 import ./rules/figures { star }
 import ./rules/strokes { Strokes }
@@ -21,11 +21,11 @@ test "a stroke that begins while the cue is lining up joins the figure, and Undo
   wait(3s)
   tab.pointer_up()
   skip_to_end(tab)
-  expect all_follow(chalk_lines(tab), [first_stroke, second_stroke])
+  expect all_match(chalk_lines(tab), [first_stroke, second_stroke])
 
   tab.click("Undo")
   skip_to_end(tab)
-  expect follows(chalk(tab), first_stroke)
+  expect matches(chalk(tab), first_stroke)
 }
 
 test "a dot that's added beside a cushion joins the figure, and bumps nothing" {
@@ -42,9 +42,9 @@ test "strokes in quick succession stay apart, and one after the strike starts a 
   for post in posts { stroke(tab, post) }
   skip_to_end(tab)
   expect call(tab) == ["Shot complete", "The ball hit all 4 cushions in order, and nothing else."]
-  expect all_follow(chalk_lines(tab), posts)
+  expect all_match(chalk_lines(tab), posts)
   trace_out(tab, first_stroke)
-  expect all_follow(chalk_lines(tab), [first_stroke])
+  expect all_match(chalk_lines(tab), [first_stroke])
 }
 
 test "the scribble doesn't join strokes, even while one is being drawn" {
@@ -53,9 +53,9 @@ test "the scribble doesn't join strokes, even while one is being drawn" {
   stroke(tab, [(400, 50)])
   begin_stroke(tab, second_stroke)
   drawn: List<List<(Int, Int)>> = [first_stroke, [(400, 50), (400, 50)], second_stroke]
-  expect all_follow(lines_in(tab, ".sketch"), drawn)
+  expect all_match(lines_in(tab, ".sketch"), drawn)
   tab.pointer_up()
-  expect all_follow(lines_in(tab, ".scribble"), drawn)
+  expect all_match(lines_in(tab, ".scribble"), drawn)
 }
 
 test "once the ball has been struck, a stroke starts a new figure" {
@@ -63,12 +63,12 @@ test "once the ball has been struck, a stroke starts a new figure" {
   stroke(tab, first_stroke)
   wait(1600ms)
   trace_out(tab, second_stroke)
-  expect follows(chalk(tab), second_stroke)
+  expect matches(chalk(tab), second_stroke)
 
   tab.click("Replay")
   expect call(tab) == ["Lining up", "1 cushion, and one ball."]
   trace_out(tab, first_stroke)
-  expect follows(chalk(tab), first_stroke)
+  expect matches(chalk(tab), first_stroke)
 }
 
 test "Clear empties the table in the middle of a shot, and Undo brings the figure back unbumped" {
@@ -83,7 +83,7 @@ test "Clear empties the table in the middle of a shot, and Undo brings the figur
 
   tab.click("Undo")
   skip_to_end(tab)
-  expect call(tab)[0] == "Shot complete" and follows(chalk(tab), star)
+  expect call(tab)[0] == "Shot complete" and matches(chalk(tab), star)
 }
 
 test "cushions that are put away can't be tapped, and a new figure brings them back" {
@@ -123,9 +123,7 @@ fn table_in(tab: BrowserTab) -> Table {
     address: tab.address(),
     scribble: points_in(tab, ".scribble", "points"),
     chalk: chalk(tab),
-    cushions: List.filled_by(tab.count(css(".cushion")), i => {
-      points_in(tab, ".cushion:nth-child({i + 1}) .body", "d")
-    }),
+    cushions: cushion_ends(tab),
     changes: tab.texts(css(".key li")),
     mark_count: tab.count(css(".marks > *")),
   }
@@ -217,11 +215,11 @@ test "Redo is beside Undo on a phone" {
 
 test "Redo comes back to the address that an older link was opened at" {
   tab = open_tab("/")
-  tab.visit("/#AMgBkAH0AGQDIAGQ")
+  tab.visit(older_peak_link)
   opened = table_in(tab)
   tab.click("Undo")
   tab.click("Redo")
-  expect table_in(tab) == opened and opened.address == "/#3.AMgBkAH0AGQDIAGQ"
+  expect table_in(tab) == opened and opened.address == peak_link
 }
 
 type Source = star | house | older_link | clear
@@ -237,7 +235,7 @@ fn take_step(tab: BrowserTab, step: Step) {
   match step {
     :set_out(:star) => tab.click("Star")
     :set_out(:house) => tab.click("House")
-    :set_out(:older_link) => tab.visit("/#AMgBkAH0AGQDIAGQ")
+    :set_out(:older_link) => tab.visit(older_peak_link)
     :set_out(:clear) => click_if_enabled(tab, "Clear")
     :undo => click_if_enabled(tab, "Undo")
     :redo => click_if_enabled(tab, "Redo")
@@ -249,7 +247,7 @@ fn take_step(tab: BrowserTab, step: Step) {
 
 test "Undo and Redo agree with a plain list of the tables that have been seen" (steps: Steps) {
   set_time_limit(120s)
-  tab = open_tab("/#AMgBkAH0AGQDIAGQ")
+  tab = open_tab(older_peak_link)
   var seen: List<(Source, Table)> = [(:older_link, table_in(tab))], at = 0
   for step in steps {
     take_step(tab, step)

@@ -1,6 +1,6 @@
 import test_tabs { BrowserTab, open_tab, wait }
 import ./player {
-  all_follow, begin_stroke, call, chalk, chalk_lines, follows, point_at, posts, skip_to_end, spots,
+  all_match, begin_stroke, call, chalk, chalk_lines, matches, point_at, posts, skip_to_end, spots,
   stroke, table_top, trace_out,
 }
 
@@ -51,7 +51,7 @@ test "whatever happens during a stroke, all of it is played when the hand lets g
   skip_to_end(tab)
   var drawn: List<List<(Int, Int)>> = [[(100, 100), (300, 400), (500, 100), (700, 400)]]
   if is_joined { drawn.insert(0, [(50, 500), (200, 500)]) }
-  expect all_follow(chalk_lines(tab), drawn)
+  expect all_match(chalk_lines(tab), drawn)
 }
 
 fn after_first_post() -> BrowserTab {
@@ -73,7 +73,7 @@ test "a palm that's canceled between two posts doesn't part them" {
   brush_with_palm(tab)
   wait(300ms)
   trace_out(tab, posts[1])
-  expect all_follow(chalk_lines(tab), posts[..2]) and spots(tab) == []
+  expect all_match(chalk_lines(tab), posts[..2]) and spots(tab) == []
 }
 
 test "after a canceled palm the ball is still struck, and a stroke then starts a new figure" {
@@ -84,7 +84,7 @@ test "after a canceled palm the ball is still struck, and a stroke then starts a
   wait(600ms)
   expect call(tab)[0] == "Rolling" and 150.0 < chalk(tab)[1].y < 400.0
   trace_out(tab, posts[1])
-  expect all_follow(chalk_lines(tab), posts[1..2])
+  expect all_match(chalk_lines(tab), posts[1..2])
 }
 
 type Act = palm_lands | palm_slides | palm_is_canceled | post_begins
@@ -118,7 +118,7 @@ test "whenever a palm is canceled, a post joins just if it began within a second
   act_out(tab, any_palm() + [(begins, Act.post_begins)])
   tab.pointer_up()
   skip_to_end(tab)
-  expect all_follow(chalk_lines(tab), if begins < 1500 { posts[..2] } else { posts[1..2] })
+  expect all_match(chalk_lines(tab), if begins < 1500 { posts[..2] } else { posts[1..2] })
   expect spots(tab) == []
 }
 
@@ -148,5 +148,5 @@ test "a finger that rests on the cloth shuts out a stroke, if it's lifted and no
   point_at(tab, (600, 400))
   tab.pointer_up()
   skip_to_end(tab)
-  expect all_follow(chalk_lines(tab), posts[..1]) and follows(spots(tab), [(800, 450)])
+  expect all_match(chalk_lines(tab), posts[..1]) and matches(spots(tab), [(800, 450)])
 }

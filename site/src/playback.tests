@@ -1,5 +1,5 @@
 import test_tabs { css, open_tab, wait }
-import ./player { call, chalk, follows, points_in, stroke, trace_out }
+import ./player { call, chalk, matches, points_in, stroke, trace_out }
 import ./rules/figures { star }
 
 with test_tabs
@@ -14,14 +14,14 @@ test "a shot plays by itself, and is only called once the ball has stopped" {
   tab.set_frame_rate(10)
   stroke(tab, star)
   expect call(tab)[0] == "Lining up" and tab.count(css(".cue")) == 1
-  expect follows(chalk(tab), [star[0], star[0]])
+  expect matches(chalk(tab), [star[0], star[0]])
 
   wait(4500ms)
   expect call(tab)[0] == "Rolling" and tab.count(css(".beads .to-come")) == 0
 
   wait(2s)
   expect call(tab) == complete and tab.count(css(".cue")) == 0
-  expect follows(chalk(tab), star)
+  expect matches(chalk(tab), star)
 }
 
 test "partway through, the chalk, the ball and the beads agree" {
@@ -31,8 +31,8 @@ test "partway through, the chalk, the ball and the beads agree" {
   // With 0.26 of the time left, the ball has 0.26^1.5 of its 1600 to go, which is 212.
   tab.type("Progress of the shot", "740")
   expect call(tab)[0] == "Paused"
-  expect follows(chalk(tab), [(100, 100), (700, 100), (700, 400), (212, 400)])
-  expect follows(points_in(tab, ".ball", "transform"), [(212, 400)])
+  expect matches(chalk(tab), [(100, 100), (700, 100), (700, 400), (212, 400)])
+  expect matches(points_in(tab, ".ball", "transform"), [(212, 400)])
   expect tab.texts(css(".beads .planned")) == ["1", "2"]
   expect tab.count(css(".beads .to-come")) == 1 and tab.count(css(".cushion.hit")) == 2
 
@@ -48,7 +48,7 @@ test "Replay starts over, however often it's pressed" {
   wait(3s)
   tab.click("Replay")
   wait(1s)
-  expect follows(chalk(tab), [star[0], star[0]])
+  expect matches(chalk(tab), [star[0], star[0]])
   wait(6s)
   expect call(tab) == complete
   expect tab.texts(css(".beads li")) == ["1", "2", "3", "4"]

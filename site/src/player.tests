@@ -1,11 +1,15 @@
 // What the page's tests do at the table, and what they read from it. Places are on the cloth.
-import test_tabs { BrowserTab, css, open_blank_tab }
+import test_tabs { BrowserTab, css, open_blank_tab, open_tab }
 import ./rules/figures { points, strokes_of }
 import ./rules/link
 import ./rules/strokes { Strokes }
 import ./rules/vector { Vector }
 
 pub const table_top = css("svg.play")
+
+// The link to `peak`, and its older kind, which has no count.
+pub const peak_link = "/#3.AMgBkAH0AGQDIAGQ"
+pub const older_peak_link = "/#AMgBkAH0AGQDIAGQ"
 
 // Three strokes, each drawn downward.
 pub const posts: List<List<(Int, Int)>> = [
@@ -30,6 +34,16 @@ pub fn open_finished(figure: Strokes) -> BrowserTab {
   tab = open_blank_tab()
   tab.set_reduced_motion(true)
   tab.visit("/#{link.encode(figure)}")
+  tab
+}
+
+// Draws on a cleared table. Each shot is skipped to its end, so only Keep drawing can make the next
+// stroke join the figure.
+pub fn tab_with(strokes: [List<(Int, Int)>], keeps_drawing: Bool = false) -> BrowserTab {
+  tab = open_tab("/")
+  if keeps_drawing { tab.click("Keep drawing") }
+  tab.click("Clear")
+  for places in strokes { trace_out(tab, places) }
   tab
 }
 
@@ -97,6 +111,25 @@ pub fn spots(tab: BrowserTab) -> List<Vector> {
   })
 }
 
+// Each cushion's two ends.
+pub fn cushion_ends(tab: BrowserTab) -> List<List<Vector>> {
+  List.filled_by(tab.count(css(".cushion")), i => {
+    points_in(tab, ".cushion:nth-child({i + 1}) .body", "d")
+  })
+}
+
+pub fn only_cushion(tab: BrowserTab) -> List<Vector> {
+  [ends] = cushion_ends(tab) else panic("there isn't just one cushion")
+  ends
+}
+
+// Each ring's lead, from where its corner was drawn to where it went.
+pub fn leads(tab: BrowserTab) -> List<List<Vector>> {
+  List.filled_by(tab.count(css(".play .moved")), i => {
+    points_in(tab, ".marks .moved:nth-of-type({i + 1}) path", "d")
+  })
+}
+
 // What each cushion's badge says that it does.
 pub fn jobs(tab: BrowserTab) -> List<Text> {
   kinds: List<Text> = ["wipes", "chalks", "dabs"]
@@ -108,13 +141,13 @@ pub fn jobs(tab: BrowserTab) -> List<Text> {
 // This is for a table that has only one line of chalk.
 pub fn chalk(tab: BrowserTab) -> List<Vector> { points_in(tab, ".chalk .core", "points") }
 
-// Whether a line goes through these places, to the nearest unit.
-pub fn follows(line: [Vector], places: [(Int, Int)]) -> Bool {
-  line.size == places.size and every i in 0..line.size {
-    line[i].distance_to(Vector(F64(places[i].0), F64(places[i].1))) < 1.0
+// Whether some points are at these places, in order and to the nearest unit.
+pub fn matches(found: [Vector], places: [(Int, Int)]) -> Bool {
+  found.size == places.size and every i in 0..found.size {
+    found[i].distance_to(Vector(F64(places[i].0), F64(places[i].1))) < 1.0
   }
 }
 
-pub fn all_follow(lines: [List<Vector>], strokes: [List<(Int, Int)>]) -> Bool {
-  lines.size == strokes.size and every i, line in lines { follows(line, strokes[i]) }
+pub fn all_match(lines: [List<Vector>], strokes: [List<(Int, Int)>]) -> Bool {
+  lines.size == strokes.size and every i, line in lines { matches(line, strokes[i]) }
 }

@@ -1,7 +1,7 @@
 import test_tabs { BrowserTab, css, open_blank_tab, open_tab, wait }
 import ./player {
-  all_follow, call, chalk, chalk_lines, dotted, follows, jobs, points_in, skip_to_end, spots,
-  stroke, trace_out,
+  all_match, call, chalk, chalk_lines, cushion_ends, dotted, jobs, matches, peak_link, points_in,
+  skip_to_end, spots, stroke, tab_with, trace_out,
 }
 import ./rules/figures { star }
 import ./rules/vector { Vector }
@@ -39,14 +39,14 @@ test "a reload keeps the figure that's on the table, even after Undo" {
   tab.click("Undo")
   tab.reload()
   skip_to_end(tab)
-  expect follows(chalk(tab), star)
+  expect matches(chalk(tab), star)
 }
 
 test "a link that's opened in the same tab replaces the figure" {
   tab = open_tab("/")
   tab.visit("/#AGQAZAH0AMgAZAEs")
   skip_to_end(tab)
-  expect follows(chalk(tab), [(100, 100), (500, 200), (100, 300)])
+  expect matches(chalk(tab), [(100, 100), (500, 200), (100, 300)])
 }
 
 test "a damaged link says so, and the page still works" {
@@ -66,7 +66,7 @@ fn open_behind(address: Str) -> BrowserTab {
 
 test "a cut link that's opened behind another tab warns when it's seen, and a whole one doesn't" {
   is_cut = each(true, false)
-  tab = open_behind(if is_cut { "/#3.AMgBkAH0AGQDI" } else { "/#3.AMgBkAH0AGQDIAGQ" })
+  tab = open_behind(if is_cut { peak_link[..peak_link.size - 3] } else { peak_link })
   wait(10s)
   tab.show()
   expect tab.is_visible(unreadable) == is_cut
@@ -83,10 +83,9 @@ test "whenever a tab is first seen, it warns for five seconds just if its link i
   arrivals: Arrivals,
 ) {
   set_time_limit(120s)
-  whole = "/#3.AMgBkAH0AGQDIAGQ"
   tab = open_behind("/")
   for (cut, hidden_for) in arrivals {
-    tab.visit(whole[..whole.size - cut])
+    tab.visit(peak_link[..peak_link.size - cut])
     wait(Duration.from_ms(hidden_for))
   }
 
@@ -113,7 +112,7 @@ test "a link that's copied while a cushion is bumped has the figure without the 
 
   friend = open_tab("/#{code}", browser: "friend")
   skip_to_end(friend)
-  expect call(friend)[0] == "Shot complete" and follows(chalk(friend), star)
+  expect call(friend)[0] == "Shot complete" and matches(chalk(friend), star)
 }
 
 test "a stroke that comes to a single point is still there after a reload" {
@@ -127,7 +126,7 @@ test "a link that has lost its last corner isn't taken for a shorter figure" {
   code = copy_code(open_tab(old_link))
   whole = open_tab("/#{code}", browser: "friend")
   skip_to_end(whole)
-  expect follows(chalk(whole), zigzag) and not whole.is_visible(unreadable)
+  expect matches(chalk(whole), zigzag) and not whole.is_visible(unreadable)
 
   clipped = open_tab("/#{code[..code.size - 6]}", browser: "another friend")
   expect clipped.is_visible(unreadable)
@@ -166,56 +165,45 @@ test "wherever the address is cut, the page warns and shows its own figure" {
   expect_whole_or_nothing(code_in(tab.address()), [chalk(tab)])
 }
 
-fn tab_with_dotted() -> BrowserTab {
-  tab = open_tab("/")
-  tab.click("Clear")
-  tab.click("Keep drawing")
-  for places in dotted { trace_out(tab, places) }
-  tab
-}
-
 test "a link opens with all its strokes and dots, or not at all" {
   set_time_limit(120s)
-  tab = tab_with_dotted()
+  tab = tab_with(dotted, keeps_drawing: true)
   code = copy_code(tab)
   expect_whole_or_nothing(code, chalk_lines(tab))
 
   friend = open_tab("/#{code}", browser: "another friend")
   skip_to_end(friend)
-  expect all_follow(chalk_lines(friend), [dotted[0], dotted[2]])
-    and follows(spots(friend), dotted[1])
+  expect all_match(chalk_lines(friend), [dotted[0], dotted[2]])
+    and matches(spots(friend), dotted[1])
   expect jobs(friend) == ["wipes", "dabs", "chalks"]
-  for i in 1..=3 {
-    body = ".cushion:nth-child({i}) .body"
-    expect points_in(friend, body, "d") == points_in(tab, body, "d")
-  }
+  expect cushion_ends(friend) == cushion_ends(tab)
 }
 
 test "Undo and Redo keep the strokes apart, on the table and in the address" {
-  tab = tab_with_dotted()
+  tab = tab_with(dotted, keeps_drawing: true)
   address = tab.address()
   for _ in 0..2 { tab.click("Undo") }
   skip_to_end(tab)
-  expect all_follow(chalk_lines(tab), dotted[..1]) and spots(tab) == []
+  expect all_match(chalk_lines(tab), dotted[..1]) and spots(tab) == []
   expect tab.address() == "/#2.AZAA-gGQAZA"
 
   for _ in 0..2 { tab.click("Redo") }
   skip_to_end(tab)
-  expect all_follow(chalk_lines(tab), [dotted[0], dotted[2]]) and follows(spots(tab), dotted[1])
+  expect all_match(chalk_lines(tab), [dotted[0], dotted[2]]) and matches(spots(tab), dotted[1])
   expect tab.address() == address
 }
 
 test "a link to the same corners in other strokes is another figure" {
-  tab = open_tab("/#3.AMgBkAH0AGQDIAGQ")
+  tab = open_tab(peak_link)
   tab.visit("/#3.AMgBkIH0AGQDIAGQ")
   skip_to_end(tab)
-  expect follows(chalk(tab), [(500, 100), (800, 400)]) and follows(spots(tab), [(200, 400)])
+  expect matches(chalk(tab), [(500, 100), (800, 400)]) and matches(spots(tab), [(200, 400)])
 }
 
 test "a link that was sent before links had a count still opens" {
   tab = open_tab(old_link)
   skip_to_end(tab)
-  expect follows(chalk(tab), zigzag) and not tab.is_visible(unreadable)
+  expect matches(chalk(tab), zigzag) and not tab.is_visible(unreadable)
   expect call(tab) == ["Shot complete", "The ball hit both cushions in order, and nothing else."]
 }
 

@@ -1,5 +1,5 @@
 import test_tabs { css, open_tab, wait }
-import ./player { call, chalk, open_finished, skip_to_end, stroke, trace_out }
+import ./player { call, chalk, open_finished, skip_to_end, stroke, tab_with }
 import ./rules/figures { tangle }
 import ./rules/strokes { Strokes }
 
@@ -23,9 +23,7 @@ Ear is Speaker {
 }
 
 test "a ball that drops into a pocket knocks" with test_tabs, Speaker = Ear {} {
-  tab = open_tab("/")
-  tab.click("Clear")
-  trace_out(tab, [(500, 400), (500, 100), (500, 300)])
+  tab = tab_with([[(500, 400), (500, 100), (500, 300)]])
   stroke(tab, [(500, 90), (545, 90)])
   tab.click("Sound")
   tab.click("Replay")

@@ -1,6 +1,7 @@
 import test_tabs { BrowserTab, css, open_tab }
 import ../player {
-  call, chalk, follows, numbers_in, points_in, skip_to_end, stroke, table_top, trace_out,
+  call, chalk, matches, numbers_in, only_cushion, points_in, skip_to_end, stroke, tab_with,
+  table_top, trace_out,
 }
 import ../rules/figures { star }
 import ../rules/vector { Vector }
@@ -10,16 +11,9 @@ with test_tabs
 // The ball goes 400 east, and 300 straight back off an upright cushion at x = 510.5.
 const there_and_back = [(100, 200), (500, 200), (200, 200)]
 
-fn tab_with(figure: [(Int, Int)]) -> BrowserTab {
-  tab = open_tab("/")
-  tab.click("Clear")
-  trace_out(tab, figure)
-  tab
-}
-
 // These two are for a table that has only one cushion.
 fn cushion_middle(tab: BrowserTab) -> Vector {
-  ends = points_in(tab, ".cushion .body", "d")
+  ends = only_cushion(tab)
   (ends[0] + ends[1]) / 2.0
 }
 
@@ -30,13 +24,13 @@ fn drag_cushion(tab: BrowserTab, right: Int, down: Int) {
 }
 
 test "tapping a cushion spoils the star, and Restore brings it back for the replay" {
-  tab = tab_with(star)
+  tab = tab_with([star])
   expect tab.is_disabled("Restore")
   stroke(tab, [(610, 460)])
   expect call(tab)[0] == "Lining up"
   skip_to_end(tab)
   expect call(tab) == ["Not complete", "Cushion 3 was next, but the ball hit the rail."]
-  expect follows(chalk(tab)[..2], star[..2])
+  expect matches(chalk(tab)[..2], star[..2])
   expect tab.texts(css(".beads .planned")) == ["1", "2"] and tab.texts(css(".stray"))[0] == "rail"
   expect tab.texts(css(".tag")) == ["2", "3"] and tab.texts(css(".tag.bumped")) == ["2"]
 
@@ -44,17 +38,17 @@ test "tapping a cushion spoils the star, and Restore brings it back for the repl
   // = 173.
   expect numbers_in(tab, ".wrong-contact", "cx")[0].round() == 173.0
   expect numbers_in(tab, ".wrong-contact", "cy")[0].round() == 7.0
-  expect follows(points_in(tab, ".intended", "points"), star)
+  expect matches(points_in(tab, ".intended", "points"), star)
 
   tab.click("Restore")
   expect call(tab)[0] == "Lining up"
   skip_to_end(tab)
-  expect call(tab)[0] == "Shot complete" and follows(chalk(tab), star)
+  expect call(tab)[0] == "Shot complete" and matches(chalk(tab), star)
   expect tab.count(css(".bumped, .intended, .wrong-contact")) == 0
 }
 
 test "only one cushion is bumped at a time, and a second tap restores it" {
-  tab = tab_with(star)
+  tab = tab_with([star])
   stroke(tab, [(610, 460)])
   stroke(tab, [(450, 40)])
   expect tab.count(css(".cushion.bumped")) == 1 and tab.texts(css(".tag.bumped")) == ["1"]
@@ -63,87 +57,87 @@ test "only one cushion is bumped at a time, and a second tap restores it" {
 }
 
 test "the chalk follows a cushion that's dragged, and a second drag goes on from the first" {
-  tab = tab_with(there_and_back)
+  tab = tab_with([there_and_back])
   stroke(tab, [(510, 200), (490, 200)])
-  expect follows(chalk(tab), [(100, 200), (480, 200), (160, 200)])
+  expect matches(chalk(tab), [(100, 200), (480, 200), (160, 200)])
   expect call(tab)[0] == "Complete, but crooked"
 
   stroke(tab, [(490, 200), (490, 240)])
-  expect follows(points_in(tab, ".cushion .body", "d"), [(490, 260), (490, 220)])
-  expect follows(chalk(tab), [(100, 200), (800, 200)])
+  expect matches(only_cushion(tab), [(490, 260), (490, 220)])
+  expect matches(chalk(tab), [(100, 200), (800, 200)])
   expect call(tab) == ["Not complete", "The ball stopped without reaching cushion 1."]
 }
 
 test "a drag that's interrupted leaves the cushion where it was" {
-  tab = tab_with(there_and_back)
+  tab = tab_with([there_and_back])
   tab.finger_down(table_top, 510, 200)
   tab.finger_move(table_top, 510, 240)
   expect call(tab)[0] == "Not complete"
   tab.cancel_touch()
-  expect follows(chalk(tab), there_and_back) and tab.is_disabled("Restore")
+  expect matches(chalk(tab), there_and_back) and tab.is_disabled("Restore")
 }
 
 test "a cushion can be bumped and twisted without the pointer" {
-  tab = tab_with(there_and_back)
+  tab = tab_with([there_and_back])
   tab.type("Bumped cushion", "Cushion 1")
   tab.type("Twist", "-15")
 
   // The ball meets the face 0.4 early, and leaves 30 degrees off its line with 300.4 to go.
   expect tab.is_visible("Twist -15°")
-  expect follows(chalk(tab), [(100, 200), (500, 200), (239, 350)])
+  expect matches(chalk(tab), [(100, 200), (500, 200), (239, 350)])
 
   tab.type("Bumped cushion", "None bumped")
   skip_to_end(tab)
-  expect follows(chalk(tab), there_and_back)
+  expect matches(chalk(tab), there_and_back)
 }
 
 test "a cushion can be slid without the pointer" {
-  tab = tab_with(there_and_back)
+  tab = tab_with([there_and_back])
   tab.type("Bumped cushion", "Cushion 1")
   tab.type("Twist", "0")
   tab.type("Slide right", "-20")
-  expect follows(chalk(tab), [(100, 200), (480, 200), (160, 200)])
+  expect matches(chalk(tab), [(100, 200), (480, 200), (160, 200)])
 
   tab.type("Slide down", "40")
-  expect follows(points_in(tab, ".cushion .body", "d"), [(490, 260), (490, 220)])
+  expect matches(only_cushion(tab), [(490, 260), (490, 220)])
   expect call(tab) == ["Not complete", "The ball stopped without reaching cushion 1."]
 }
 
 test "wherever the pointer can put a cushion, the panel shows how, and can put it there too" {
   set_time_limit(120s)
-  tab = tab_with(there_and_back)
+  tab = tab_with([there_and_back])
   if each(true, false) { drag_cushion(tab, 0, 0) }
   (right, down) = each((25, -10), (-40, 30), (300, 100))
   drag_cushion(tab, right, down)
-  pointed = points_in(tab, ".cushion .body", "d")
+  pointed = only_cushion(tab)
   sliders = ["Twist", "Slide right", "Slide down"]
   settings = sliders.map(slider => tab.value(slider))
 
   tab.press_in("Restore", "enter")
   tab.type("Bumped cushion", "Cushion 1")
   for i, slider in sliders { tab.type(slider, settings[i]) }
-  for i, end in points_in(tab, ".cushion .body", "d") { expect end.distance_to(pointed[i]) < 1.0 }
+  for i, end in only_cushion(tab) { expect end.distance_to(pointed[i]) < 1.0 }
 }
 
 test "a new figure starts with nothing bumped" {
-  tab = tab_with(star)
+  tab = tab_with([star])
   stroke(tab, [(610, 460)])
   trace_out(tab, [(100, 100), (200, 400), (300, 100), (400, 400)])
   expect call(tab)[0] == "Shot complete" and tab.is_disabled("Restore")
 }
 
 test "a cushion that was dragged as far as it goes comes back as soon as it's dragged again" {
-  tab = tab_with(there_and_back)
+  tab = tab_with([there_and_back])
   stroke(tab, [(510, 200), (800, 200)])
   stroke(tab, [(570, 200), (550, 200)])
-  expect follows(points_in(tab, ".cushion .body", "d"), [(550, 220), (550, 180)])
+  expect matches(only_cushion(tab), [(550, 220), (550, 180)])
 }
 
 test "a cushion that was dragged into a rail comes back as soon as it's dragged again" {
-  tab = tab_with([(500, 200), (40, 200), (300, 200)])
+  tab = tab_with([[(500, 200), (40, 200), (300, 200)]])
   stroke(tab, [(30, 200), (-35, 200)])
   stroke(tab, [(4, 200), (34, 200)])
-  expect follows(points_in(tab, ".cushion .body", "d"), [(34, 180), (34, 220)])
+  expect matches(only_cushion(tab), [(34, 180), (34, 220)])
 }
 
 test "whatever stopped a cushion, the next drag moves it just as far as the hand goes" {
@@ -158,7 +152,7 @@ test "whatever stopped a cushion, the next drag moves it just as far as the hand
     ((300, 100), (300, 500), (0, 1)),
     ((447, 200), (500, 200), (-1, 0)),
   )
-  tab = tab_with([start, corner, start])
+  tab = tab_with([[start, corner, start]])
   drag_cushion(tab, 70 * x, 70 * y)
   stopped = cushion_middle(tab)
   drag_cushion(tab, -20 * x, -20 * y)
@@ -166,25 +160,28 @@ test "whatever stopped a cushion, the next drag moves it just as far as the hand
 }
 
 test "a cushion that's hit out of turn is named, and tagged on the cloth" {
-  tab = tab_with([(100, 200), (300, 200), (300, 400), (600, 400), (600, 200), (700, 100)])
+  tab = tab_with([[(100, 200), (300, 200), (300, 400), (600, 400), (600, 200), (700, 100)]])
   stroke(tab, [(307, 193), (307, 143)])
   expect call(tab) == ["Not complete", "Cushion 1 was next, but the ball hit cushion 4."]
   expect tab.texts(css(".tag")) == ["1", "4"] and tab.texts(css(".beads li"))[0] == "4"
 }
 
 test "a ball that misses its cushion can drop into a pocket" {
-  tab = tab_with([(500, 400), (500, 100), (500, 300)])
+  tab = tab_with([[(500, 400), (500, 100), (500, 300)]])
   expect tab.count(css(".ball.pocketed")) == 0
   stroke(tab, [(500, 90), (545, 90)])
   expect call(tab) == ["Not complete", "Cushion 1 was next, but the ball dropped into a pocket."]
-  expect follows(chalk(tab), [(500, 400), (500, 14), (500, 14)])
+  expect matches(chalk(tab), [(500, 400), (500, 14), (500, 14)])
   expect tab.count(css(".ball.pocketed")) == 1
 }
 
 test "a long run of stray contacts is cut short, and the rest are counted" {
   tab = tab_with([
-    (100, 100), (100, 400), (900, 400), (900, 340), (200, 340), (200, 280), (900, 280), (900, 220),
-    (200, 220), (200, 160), (900, 160), (900, 100), (200, 100),
+    [
+      (100, 100), (100, 400), (900, 400), (900, 340), (200, 340), (200, 280), (900, 280),
+      (900, 220),
+      (200, 220), (200, 160), (900, 160), (900, 100), (200, 100),
+    ],
   ])
 
   // The ball has 4900 to roll. It meets a rail after 433, and then after every 526: nine in all.
@@ -193,7 +190,7 @@ test "a long run of stray contacts is cut short, and the rest are counted" {
 }
 
 test "a drag that's still held when the figure is replaced doesn't bump the new one" {
-  tab = tab_with(star)
+  tab = tab_with([star])
   stroke(tab, [(610, 460)])
   tab.finger_down(table_top, 610, 460)
   tab.finger_move(table_top, 630, 460)

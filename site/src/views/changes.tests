@@ -1,6 +1,7 @@
 import test_tabs { css, open_tab }
 import ../player {
-  call, centers_of, chalk, follows, open_finished, points_in, skip_to_end, trace_out,
+  all_match, call, centers_of, chalk, leads, matches, open_finished, points_in, skip_to_end,
+  trace_out,
 }
 import ../rules/figures { star, tangle }
 import ../rules/strokes { Strokes }
@@ -18,9 +19,9 @@ test "a figure that had room has no marks" {
 test "a corner that moved is marked where it was drawn, and the chalk goes where it moved to" {
   tab = open_tab("/")
   trace_out(tab, [(100, 100), (300, 535), (500, 100)])
-  expect follows(points_in(tab, ".play .moved path", "d"), [(300, 535), (300, 510)])
+  expect all_match(leads(tab), [[(300, 535), (300, 510)]])
   expect tab.attribute(css(".play .moved circle"), "cy") == "535"
-  expect follows(chalk(tab), [(100, 100), (300, 510), (500, 100)])
+  expect matches(chalk(tab), [(100, 100), (300, 510), (500, 100)])
   expect tab.texts(css(".key li"))
     == ["1 corner moved", "0 corners dropped", "0 cushions shifted", "0 cushions shortened"]
 }
@@ -46,7 +47,7 @@ test "each corner of a crowded figure is either on the chalk line, or marked as 
   expect tab.texts(css(".key li"))[1] == "8 corners dropped"
 
   cross = points_in(tab, ".play .dropped:first-of-type", "transform")
-  expect zigzag.any(place => follows(cross, [place]))
+  expect zigzag.any(place => matches(cross, [place]))
   expect chalk(tab).all(point => point.distance_to(cross[0]) > 1.0)
 }
 
@@ -79,7 +80,7 @@ test "every corner has a cross, a ring that leads to the chalk, or the chalk its
   tab = open_finished(Strokes.one(figure))
   line = chalk(tab)
   crosses = centers_of(tab, ".play .dropped")
-  rings = centers_of(tab, ".play .moved circle")
+  (rings, moves) = (centers_of(tab, ".play .moved circle"), leads(tab))
 
   var dropped = 0, moved = 0, chalked = 0
   for corner in figure {
@@ -89,8 +90,8 @@ test "every corner has a cross, a ring that leads to the chalk, or the chalk its
     }
 
     if rings.get(moved) is some(ring) and ring.distance_to(corner) < 0.2 {
+      lead = moves[moved]
       moved += 1
-      lead = points_in(tab, ".marks .moved:nth-of-type({moved}) path", "d")
       expect lead[0] == corner and lead[1] != corner
       expect lead[1].distance_to(line[chalked]) < 0.15
     } else {
@@ -110,7 +111,7 @@ test "a wobble that's smoothed away has no mark, but shows in the scribble under
   tab = open_tab("/")
   wobbly = [(100, 100), (300, 106), (500, 100), (300, 400)]
   trace_out(tab, wobbly)
-  expect follows(chalk(tab), [(100, 100), (500, 100), (300, 400)])
-  expect follows(points_in(tab, ".scribble", "points"), wobbly)
+  expect matches(chalk(tab), [(100, 100), (500, 100), (300, 400)])
+  expect matches(points_in(tab, ".scribble", "points"), wobbly)
   expect tab.count(css(".play .moved, .play .dropped")) == 0
 }

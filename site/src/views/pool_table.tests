@@ -1,7 +1,7 @@
 // These read the cushions, the pockets, the chalk and the call off the page, and check that they
 // tell one story. They use none of the code that plans or rolls a shot.
 import test_tabs { BrowserTab, css, open_tab }
-import ../player { call, centers_of, chalk, numbers_in, points_in, skip_to_end }
+import ../player { call, centers_of, chalk, cushion_ends, numbers_in, points_in, skip_to_end }
 import ../rules/figures { pocket_centers, tangle }
 import ../rules/link
 import ../rules/segment { Segment, runs_through }
@@ -14,10 +14,7 @@ with test_tabs
 const rounding = 0.2
 
 fn drawn_cushions(tab: BrowserTab) -> List<Segment> {
-  List.filled_by(tab.count(css(".cushion")), i => {
-    ends = points_in(tab, ".cushion:nth-child({i + 1}) .body", "d")
-    Segment(ends[0], ends[1])
-  })
+  cushion_ends(tab).map(ends => Segment(ends[0], ends[1]))
 }
 
 // What a ball is touching, by the names on the beads.

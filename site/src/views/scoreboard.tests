@@ -1,10 +1,9 @@
-import test_tabs { BrowserTab, css, open_tab, wait }
-import ../player { begin_stroke, call, chalk, follows, point_at, skip_to_end, stroke }
+import test_tabs { css, open_tab, wait }
+import ../player {
+  begin_stroke, call, chalk, matches, older_peak_link, point_at, skip_to_end, stroke,
+}
 
 with test_tabs
-
-// The figure goes through (200, 400), (500, 100) and (800, 400).
-fn open_peak() -> BrowserTab { open_tab("/#AMgBkAH0AGQDIAGQ") }
 
 const clean: List<Text> = ["Shot complete", "The ball hit its one cushion, and nothing else."]
 
@@ -14,14 +13,14 @@ const crooked: List<Text> = [
 ]
 
 test "a tap that bends the line is called crooked once the ball stops, until it's restored" {
-  tab = open_peak()
+  tab = open_tab(older_peak_link)
   tab.set_frame_rate(10)
   stroke(tab, [(500, 90)])
   expect call(tab) == ["Lining up", "1 cushion, and one ball."]
   wait(3s)
   expect call(tab) == ["Rolling", "The shot is called when the ball stops."]
   wait(2s)
-  expect call(tab) == crooked and follows(chalk(tab), [(200, 400), (500, 100), (731, 456)])
+  expect call(tab) == crooked and matches(chalk(tab), [(200, 400), (500, 100), (731, 456)])
 
   tab.click("Restore")
   wait(5s)
@@ -29,22 +28,22 @@ test "a tap that bends the line is called crooked once the ball stops, until it'
 }
 
 test "the call keeps up with the sliders, and turns crooked past 8 units" {
-  tab = open_peak()
+  tab = open_tab(older_peak_link)
   tab.type("Bumped cushion", "Cushion 1")
   tab.type("Twist", "0")
   tab.type("Slide down", "3")
-  expect call(tab) == clean and follows(chalk(tab), [(200, 400), (497, 103), (800, 406)])
+  expect call(tab) == clean and matches(chalk(tab), [(200, 400), (497, 103), (800, 406)])
   tab.type("Slide down", "5")
-  expect call(tab) == crooked and follows(chalk(tab), [(200, 400), (495, 105), (800, 410)])
+  expect call(tab) == crooked and matches(chalk(tab), [(200, 400), (495, 105), (800, 410)])
   tab.type("Slide down", "-4")
-  expect call(tab) == clean and follows(chalk(tab), [(200, 400), (504, 96), (800, 392)])
+  expect call(tab) == clean and matches(chalk(tab), [(200, 400), (504, 96), (800, 392)])
   tab.type("Slide down", "0")
   tab.type("Slide right", "10")
-  expect call(tab) == clean and follows(chalk(tab), [(200, 400), (500, 100), (800, 400)])
+  expect call(tab) == clean and matches(chalk(tab), [(200, 400), (500, 100), (800, 400)])
 }
 
 test "the call keeps up with a drag" {
-  tab = open_peak()
+  tab = open_tab(older_peak_link)
   begin_stroke(tab, [(500, 90), (500, 100)])
   expect call(tab) == crooked
   point_at(tab, (500, 92))
@@ -66,7 +65,7 @@ test "a star is crooked if its last cushion is knocked, and not complete if it's
 }
 
 test "each call has a style of its own" {
-  tab = open_peak()
+  tab = open_tab(older_peak_link)
   skip_to_end(tab)
   expect tab.texts(css(".good h2")) == ["Shot complete"]
   tab.type("Bumped cushion", "Cushion 1")

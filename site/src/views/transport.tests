@@ -1,28 +1,17 @@
 // Keep drawing, and the figures that it's for.
-import test_tabs { BrowserTab, css, open_tab, wait }
+import test_tabs { css, open_tab, wait }
 import ../player {
-  all_follow, begin_stroke, call, centers_of, chalk, chalk_lines, dotted, follows, jobs,
-  open_finished, point_at, points_in, posts, skip_to_end, spots, stroke, table_top, trace_out,
-  tracks,
+  all_match, begin_stroke, call, centers_of, chalk, chalk_lines, dotted, jobs, leads, matches,
+  older_peak_link, open_finished, peak_link, point_at, points_in, posts, skip_to_end, spots, stroke,
+  tab_with, table_top, trace_out, tracks,
 }
 import ../rules/figures { broken_up, peak, tangle }
 import ../rules/vector { Vector }
 
 with test_tabs
 
-const peak_link = "/#3.AMgBkAH0AGQDIAGQ"
-
-// Each shot is skipped to its end, so only the switch can make the next stroke join the figure.
-fn tab_with(strokes: [List<(Int, Int)>]) -> BrowserTab {
-  tab = open_tab("/")
-  tab.click("Keep drawing")
-  tab.click("Clear")
-  for places in strokes { trace_out(tab, places) }
-  tab
-}
-
 test "posts that are drawn five seconds apart make one shot, with chalk on just the posts" {
-  tab = tab_with([])
+  tab = tab_with([], keeps_drawing: true)
   tab.set_frame_rate(4)
   for post in posts {
     stroke(tab, post)
@@ -32,38 +21,38 @@ test "posts that are drawn five seconds apart make one shot, with chalk on just 
 
   expect call(tab) == ["Shot complete", "The ball hit all 4 cushions in order, and nothing else."]
   expect jobs(tab) == ["wipes", "chalks", "wipes", "chalks"] and tab.count(css(".marks > *")) == 0
-  expect all_follow(chalk_lines(tab), posts) and tracks(tab).size == 2
+  expect all_match(chalk_lines(tab), posts) and tracks(tab).size == 2
 }
 
 test "a tap is a dot, where the ball stops, or is dabbed once another stroke follows" {
-  tab = tab_with(dotted[..2])
-  expect jobs(tab) == ["wipes"] and all_follow(chalk_lines(tab), dotted[..1])
-  expect follows(points_in(tab, ".ball", "transform"), dotted[1]) and follows(spots(tab), dotted[1])
+  tab = tab_with(dotted[..2], keeps_drawing: true)
+  expect jobs(tab) == ["wipes"] and all_match(chalk_lines(tab), dotted[..1])
+  expect matches(points_in(tab, ".ball", "transform"), dotted[1]) and matches(spots(tab), dotted[1])
 
   trace_out(tab, dotted[2])
   expect jobs(tab) == ["wipes", "dabs", "chalks"] and call(tab)[0] == "Shot complete"
-  expect all_follow(chalk_lines(tab), [dotted[0], dotted[2]]) and follows(spots(tab), dotted[1])
+  expect all_match(chalk_lines(tab), [dotted[0], dotted[2]]) and matches(spots(tab), dotted[1])
 }
 
 test "a tiny first stroke is still forgotten" {
-  tab = tab_with([])
+  tab = tab_with([], keeps_drawing: true)
   stroke(tab, [(400, 180), (410, 180)])
   expect call(tab)[0] == "The table is yours"
 }
 
 test "a stroke that begins by the last one's end continues it, and is a step of its own to undo" {
-  tab = tab_with([[(300, 150), (300, 400)], [(305, 400), (550, 400)]])
-  expect follows(chalk(tab), [(300, 150), (300, 400), (550, 400)]) and jobs(tab) == ["plain"]
+  tab = tab_with([[(300, 150), (300, 400)], [(305, 400), (550, 400)]], keeps_drawing: true)
+  expect matches(chalk(tab), [(300, 150), (300, 400), (550, 400)]) and jobs(tab) == ["plain"]
   tab.click("Undo")
   skip_to_end(tab)
-  expect follows(chalk(tab), [(300, 150), (300, 400)])
+  expect matches(chalk(tab), [(300, 150), (300, 400)])
 }
 
 test "of two dashes in line, a corner moves so that the ball can turn" {
-  tab = tab_with([[(200, 270), (400, 270)], [(600, 270), (800, 270)]])
+  tab = tab_with([[(200, 270), (400, 270)], [(600, 270), (800, 270)]], keeps_drawing: true)
   expect call(tab)[0] == "Shot complete" and tab.count(css(".play .dropped")) == 0
   expect tab.count(css(".play .moved")) == 1
-  (lines, lead) = (chalk_lines(tab), points_in(tab, ".play .moved path", "d"))
+  (lines, lead) = (chalk_lines(tab), leads(tab)[0])
   drawn = [200, 400, 600, 800].map(x => Vector(F64(x), 270))
   expect lines.map(line => line.size) == [2, 2]
   expect lines[0] + lines[1]
@@ -74,18 +63,15 @@ test "of two dashes in line, a corner moves so that the ball can turn" {
 test "in a knot of strokes, each is a line, a spot or just crosses, by the corners that it has left" {
   knot: List<List<(Int, Int)>> =
     List.filled_by(11, i => [(450 + 10 * i, 220), (550 - 10 * i, 320)].list())
-  tab = tab_with(knot)
+  tab = tab_with(knot, keeps_drawing: true)
   expect call(tab)[0] == "Shot complete"
   crosses = centers_of(tab, ".play .dropped")
-  leads = List.filled_by(tab.count(css(".play .moved")), i => {
-    points_in(tab, ".marks .moved:nth-of-type({i + 1}) path", "d")
-  })
-
+  moves = leads(tab)
   left = knot.map(ends => {
     ends
       .map(((x, y)) => Vector(F64(x), F64(y)))
       .filter(corner => crosses.all(cross => cross.distance_to(corner) > 0.2))
-      .map(corner => leads.first_where(lead => lead[0] == corner)?.last() else corner)
+      .map(corner => moves.first_where(lead => lead[0] == corner)?.last() else corner)
   })
 
   expect chalk_lines(tab) == left.filter(corners => corners.size == 2)
@@ -94,11 +80,11 @@ test "in a knot of strokes, each is a line, a spot or just crosses, by the corne
 }
 
 test "a link turns Keep drawing off, and while it's on a tap on a cushion is a dot" {
-  tab = tab_with([])
+  tab = tab_with([], keeps_drawing: true)
   tab.visit(peak_link)
   skip_to_end(tab)
   expect not tab.is_checked("Keep drawing") and tab.address() == peak_link
-  expect follows(chalk(tab), peak)
+  expect matches(chalk(tab), peak)
 
   tab.click("Keep drawing")
   trace_out(tab, [(500, 90)])
@@ -106,7 +92,7 @@ test "a link turns Keep drawing off, and while it's on a tap on a cushion is a d
 
   tab.click("Undo")
   skip_to_end(tab)
-  expect follows(chalk(tab), peak) and spots(tab) == [] and tab.address() == peak_link
+  expect matches(chalk(tab), peak) and spots(tab) == [] and tab.address() == peak_link
   expect tab.is_checked("Keep drawing")
 
   tab.click("Keep drawing")
@@ -124,7 +110,7 @@ test "a sample or any link turns Keep drawing off, and Clear, Undo and Redo leav
   }
 
   // Two of these links are to the figure that's on the table, and the last is to none.
-  way = each("Star", "/#AMgBkAH0AGQDIAGQ", peak_link, "/#3.AMgB")
+  way = each("Star", older_peak_link, peak_link, "/#3.AMgB")
   if way == "Star" { tab.click(way) } else { tab.visit(way) }
   expect not tab.is_checked("Keep drawing")
 }
