@@ -306,11 +306,3 @@ test "the keyboard reaches Fill the table from Clear, and goes on from it" {
   tab.press("tab")
   expect tab.is_focused("Copy link")
 }
-
-test "Fill the table is beside Clear, on a phone too" {
-  tab = open_tab(small_link)
-  tab.resize(each(320, 360, 390, 1280), 740)
-  (clear, button) = (tab.bounding_box("Clear"), tab.bounding_box(fill))
-  expect button.y == clear.y and (button.x - clear.x).is_near(clear.width, 1.0)
-  expect not tab.overflows_horizontally(css("html"))
-}

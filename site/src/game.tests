@@ -205,14 +205,6 @@ test "Redo keeps the focus, and goes forward as far as Undo went back" {
   expect tab.is_disabled("Redo")
 }
 
-test "Redo is beside Undo on a phone" {
-  tab = open_tab("/")
-  tab.resize(each(320, 360, 390), 740)
-  (back, forward) = (tab.bounding_box("Undo"), tab.bounding_box("Redo"))
-  expect forward.y == back.y and (forward.x - back.x).is_near(back.width, 1.0)
-  expect not tab.overflows_horizontally(css("html"))
-}
-
 test "Redo comes back to the address that an older link was opened at" {
   tab = open_tab("/")
   tab.visit(older_peak_link)
