@@ -1,7 +1,6 @@
 import test_tabs { css, open_blank_tab, open_tab, wait }
 import ./player {
-  begin_stroke, call, chalk, matches, only_cushion, points_in, skip_to_end, stroke, table_top,
-  trace_out,
+  begin_stroke, call, chalk, matches, only_cushion, points_in, skip_to_end, stroke, trace_out,
 }
 import ./rules/figures { star }
 import ./rules/vector { Vector }
@@ -37,45 +36,6 @@ test "a stroke that never reaches the cloth gets a word of help" {
   stroke(tab, [(300, -38), (300, -3)])
   expect call(tab) == ["No shot in that", "Try a larger figure, in the middle of the cloth."]
   expect tab.is_disabled("Replay") and not tab.is_disabled("Undo")
-}
-
-test "a stray tap leaves the figure alone" {
-  tab = open_tab("/")
-  trace_out(tab, star)
-  stroke(tab, [(850, 400), (855, 405)])
-  expect matches(chalk(tab), star)
-}
-
-test "starting a stroke stops the shot that was playing" {
-  tab = open_tab("/")
-  tab.finger_down(table_top, 900, 60)
-  tab.finger_move(table_top, 800, 60)
-  tab.cancel_touch()
-  expect call(tab)[0] == "Shot complete"
-}
-
-test "a second finger doesn't join in, and a stroke that's interrupted is forgotten" {
-  tab = open_tab("/")
-  trace_out(tab, star)
-  tab.finger_down(table_top, 100, 100)
-  tab.finger_move(table_top, 200, 300)
-  tab.finger_down(table_top, 900, 400, finger: 2)
-  tab.finger_move(table_top, 900, 100, finger: 2)
-  tab.finger_up(finger: 2)
-  sketch = points_in(tab, ".sketch", "points")
-  expect sketch.last() == Vector(200, 300) and sketch.all(point => point.x <= 200.0)
-  tab.cancel_touch()
-  expect matches(chalk(tab), star)
-}
-
-// A menu that opens during a stroke swallows the release, so the page next hears another press.
-test "a stroke whose release was never reported is played at the next click" {
-  tab = open_tab("/")
-  begin_stroke(tab, star)
-  tab.fire_event(table_top, "pointerdown")
-  tab.pointer_up()
-  skip_to_end(tab)
-  expect matches(chalk(tab), star)
 }
 
 test "the page opens with a signature, which plays by itself" {

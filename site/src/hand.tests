@@ -1,10 +1,53 @@
-import test_tabs { BrowserTab, open_tab, wait }
+// What pointers do at the table: strokes first, then palms, and then taps and drags on cushions.
+import test_tabs { BrowserTab, css, open_tab, wait }
 import ./player {
-  all_match, begin_stroke, call, chalk, chalk_lines, matches, point_at, posts, skip_to_end, spots,
-  stroke, table_top, trace_out,
+  all_match, begin_stroke, call, chalk, chalk_lines, cushion_middle, drag_cushion, matches,
+  numbers_in, only_cushion, point_at, points_in, posts, skip_to_end, spots, stroke, tab_with,
+  table_top, there_and_back, trace_out,
 }
+import ./rules/figures { star }
+import ./rules/vector { Vector }
 
 with test_tabs
+
+test "a stray tap leaves the figure alone" {
+  tab = open_tab("/")
+  trace_out(tab, star)
+  stroke(tab, [(850, 400), (855, 405)])
+  expect matches(chalk(tab), star)
+}
+
+test "starting a stroke stops the shot that was playing" {
+  tab = open_tab("/")
+  tab.finger_down(table_top, 900, 60)
+  tab.finger_move(table_top, 800, 60)
+  tab.cancel_touch()
+  expect call(tab)[0] == "Shot complete"
+}
+
+test "a second finger doesn't join in, and a stroke that's interrupted is forgotten" {
+  tab = open_tab("/")
+  trace_out(tab, star)
+  tab.finger_down(table_top, 100, 100)
+  tab.finger_move(table_top, 200, 300)
+  tab.finger_down(table_top, 900, 400, finger: 2)
+  tab.finger_move(table_top, 900, 100, finger: 2)
+  tab.finger_up(finger: 2)
+  line = points_in(tab, ".sketch", "points")
+  expect line.last() == Vector(200, 300) and line.all(point => point.x <= 200.0)
+  tab.cancel_touch()
+  expect matches(chalk(tab), star)
+}
+
+// A menu that opens during a stroke swallows the release, so the page next hears another press.
+test "a stroke whose release was never reported is played at the next click" {
+  tab = open_tab("/")
+  begin_stroke(tab, star)
+  tab.fire_event(table_top, "pointerdown")
+  tab.pointer_up()
+  skip_to_end(tab)
+  expect matches(chalk(tab), star)
+}
 
 // Something that can happen in the middle of a stroke without the hand having let go.
 type Disturbance =
@@ -149,4 +192,140 @@ test "a finger that rests on the cloth shuts out a stroke, if it's lifted and no
   tab.pointer_up()
   skip_to_end(tab)
   expect all_match(chalk_lines(tab), posts[..1]) and matches(spots(tab), [(800, 450)])
+}
+
+test "tapping a cushion spoils the star, and Restore brings it back for the replay" {
+  tab = tab_with([star])
+  expect tab.is_disabled("Restore")
+  stroke(tab, [(610, 460)])
+  expect call(tab)[0] == "Lining up"
+  skip_to_end(tab)
+  expect call(tab) == ["Not complete", "Cushion 3 was next, but the ball hit the rail."]
+  expect matches(chalk(tab)[..2], star[..2])
+  expect tab.texts(css(".beads .planned")) == ["1", "2"] and tab.texts(css(".stray"))[0] == "rail"
+  expect tab.texts(css(".tag")) == ["2", "3"] and tab.texts(css(".tag.bumped")) == ["2"]
+
+  // The third run should climb at 34 degrees. It climbs at 46, and so meets the top rail at x
+  // = 173.
+  expect numbers_in(tab, ".wrong-contact", "cx")[0].round() == 173.0
+  expect numbers_in(tab, ".wrong-contact", "cy")[0].round() == 7.0
+  expect matches(points_in(tab, ".intended", "points"), star)
+
+  tab.click("Restore")
+  expect call(tab)[0] == "Lining up"
+  skip_to_end(tab)
+  expect call(tab)[0] == "Shot complete" and matches(chalk(tab), star)
+  expect tab.count(css(".bumped, .intended, .wrong-contact")) == 0
+}
+
+test "only one cushion is bumped at a time, and a second tap restores it" {
+  tab = tab_with([star])
+  stroke(tab, [(610, 460)])
+  stroke(tab, [(450, 40)])
+  expect tab.count(css(".cushion.bumped")) == 1 and tab.texts(css(".tag.bumped")) == ["1"]
+  stroke(tab, [(450, 40)])
+  expect tab.count(css(".cushion.bumped")) == 0
+}
+
+test "the chalk follows a cushion that's dragged, and a second drag goes on from the first" {
+  tab = tab_with([there_and_back])
+  stroke(tab, [(510, 200), (490, 200)])
+  expect matches(chalk(tab), [(100, 200), (480, 200), (160, 200)])
+  expect call(tab)[0] == "Complete, but crooked"
+
+  stroke(tab, [(490, 200), (490, 240)])
+  expect matches(only_cushion(tab), [(490, 260), (490, 220)])
+  expect matches(chalk(tab), [(100, 200), (800, 200)])
+  expect call(tab) == ["Not complete", "The ball stopped without reaching cushion 1."]
+}
+
+test "a drag that's interrupted leaves the cushion where it was" {
+  tab = tab_with([there_and_back])
+  tab.finger_down(table_top, 510, 200)
+  tab.finger_move(table_top, 510, 240)
+  expect call(tab)[0] == "Not complete"
+  tab.cancel_touch()
+  expect matches(chalk(tab), there_and_back) and tab.is_disabled("Restore")
+}
+
+test "a new figure starts with nothing bumped" {
+  tab = tab_with([star])
+  stroke(tab, [(610, 460)])
+  trace_out(tab, [(100, 100), (200, 400), (300, 100), (400, 400)])
+  expect call(tab)[0] == "Shot complete" and tab.is_disabled("Restore")
+}
+
+test "a cushion that was dragged as far as it goes comes back as soon as it's dragged again" {
+  tab = tab_with([there_and_back])
+  stroke(tab, [(510, 200), (800, 200)])
+  stroke(tab, [(570, 200), (550, 200)])
+  expect matches(only_cushion(tab), [(550, 220), (550, 180)])
+}
+
+test "a cushion that was dragged into a rail comes back as soon as it's dragged again" {
+  tab = tab_with([[(500, 200), (40, 200), (300, 200)]])
+  stroke(tab, [(30, 200), (-35, 200)])
+  stroke(tab, [(4, 200), (34, 200)])
+  expect matches(only_cushion(tab), [(34, 180), (34, 220)])
+}
+
+test "whatever stopped a cushion, the next drag moves it just as far as the hand goes" {
+  set_time_limit(120s)
+
+  // Each figure's one cushion is pushed one way: into the open, into each rail, or at the ball.
+  (start, corner, (x, y)) = each(
+    ((100, 200), (500, 200), (1, 0)),
+    ((500, 200), (40, 200), (-1, 0)),
+    ((500, 200), (960, 200), (1, 0)),
+    ((300, 400), (300, 40), (0, -1)),
+    ((300, 100), (300, 500), (0, 1)),
+    ((447, 200), (500, 200), (-1, 0)),
+  )
+  tab = tab_with([[start, corner, start]])
+  drag_cushion(tab, 70 * x, 70 * y)
+  stopped = cushion_middle(tab)
+  drag_cushion(tab, -20 * x, -20 * y)
+  expect cushion_middle(tab).distance_to(stopped - Vector(F64(x), F64(y)) * 20.0) < 1.0
+}
+
+test "a drag that's still held when the figure is replaced doesn't bump the new one" {
+  tab = tab_with([star])
+  stroke(tab, [(610, 460)])
+  tab.finger_down(table_top, 610, 460)
+  tab.finger_move(table_top, 630, 460)
+  tab.press_in("House", "enter")
+  tab.finger_move(table_top, 650, 460)
+  expect tab.is_disabled("Restore")
+
+  if each(true, false) { tab.finger_up() } else { tab.cancel_touch() }
+  skip_to_end(tab)
+  expect tab.is_disabled("Restore") and call(tab)[0] == "Shot complete"
+}
+
+test "a tap that's still held when the figure is replaced doesn't bump the new one" {
+  tab = open_tab("/")
+  tab.click("House")
+
+  // The house and the star each have a cushion here.
+  tab.finger_down(table_top, 500, 42)
+  tab.press_in("Star", "enter")
+  tab.finger_up()
+  expect tab.is_disabled("Restore")
+}
+
+test "whatever a finger was doing, a figure that arrives under it is left unbumped" {
+  set_time_limit(120s)
+  tab = open_tab("/")
+  tab.click("Star")
+  tab.click("House")
+
+  // The finger is on a cushion of both figures, near one, or on one that only the star has.
+  (x, y) = each((500.0, 42.0), (500.0, 26.0), (738.0, 215.0))
+  tab.finger_down(table_top, x, y)
+  tab.press_in(each("Star", "Undo"), "enter")
+  tab.finger_move(table_top, x + each(0.0, 15.0), y)
+  if each(true, false) { tab.finger_up() } else { tab.cancel_touch() }
+
+  skip_to_end(tab)
+  expect tab.is_disabled("Restore") and call(tab)[0] == "Shot complete"
 }

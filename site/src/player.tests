@@ -11,6 +11,9 @@ pub const table_top = css("svg.play")
 pub const peak_link = "/#3.AMgBkAH0AGQDIAGQ"
 pub const older_peak_link = "/#AMgBkAH0AGQDIAGQ"
 
+// The ball goes 400 east, and 300 straight back off an upright cushion at x = 510.5.
+pub const there_and_back = [(100, 200), (500, 200), (200, 200)]
+
 // Three strokes, each drawn downward.
 pub const posts: List<List<(Int, Int)>> = [
   [(250, 150), (250, 400)],
@@ -69,6 +72,13 @@ pub fn trace_out(tab: BrowserTab, places: [(Int, Int)]) {
   skip_to_end(tab)
 }
 
+// This is for a table that has only one cushion.
+pub fn drag_cushion(tab: BrowserTab, right: Int, down: Int) {
+  middle = cushion_middle(tab)
+  (x, y) = (middle.x.to_int_clamped(), middle.y.to_int_clamped())
+  stroke(tab, [(x, y), (x + right, y + down)])
+}
+
 pub fn skip_to_end(tab: BrowserTab) { tab.type("Progress of the shot", "1000") }
 
 pub fn call(tab: BrowserTab) -> List<Text> { tab.texts(css(".call > *")) }
@@ -121,6 +131,11 @@ pub fn cushion_ends(tab: BrowserTab) -> List<List<Vector>> {
 pub fn only_cushion(tab: BrowserTab) -> List<Vector> {
   [ends] = cushion_ends(tab) else panic("there isn't just one cushion")
   ends
+}
+
+pub fn cushion_middle(tab: BrowserTab) -> Vector {
+  ends = only_cushion(tab)
+  (ends[0] + ends[1]) / 2.0
 }
 
 // Each ring's lead, from where its corner was drawn to where it went.

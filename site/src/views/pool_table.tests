@@ -1,7 +1,10 @@
 // These read the cushions, the pockets, the chalk and the call off the page, and check that they
 // tell one story. They use none of the code that plans or rolls a shot.
 import test_tabs { BrowserTab, css, open_tab }
-import ../player { call, centers_of, chalk, cushion_ends, numbers_in, points_in, skip_to_end }
+import ../player {
+  call, centers_of, chalk, cushion_ends, matches, numbers_in, points_in, skip_to_end, stroke,
+  tab_with,
+}
 import ../rules/figures { pocket_centers, tangle }
 import ../rules/link
 import ../rules/segment { Segment, runs_through }
@@ -110,4 +113,13 @@ test "each cushion is colored by its own length and place" {
   }
 
   expect kinds.size == 3
+}
+
+test "a ball that misses its cushion can drop into a pocket" {
+  tab = tab_with([[(500, 400), (500, 100), (500, 300)]])
+  expect tab.count(css(".ball.pocketed")) == 0
+  stroke(tab, [(500, 90), (545, 90)])
+  expect call(tab) == ["Not complete", "Cushion 1 was next, but the ball dropped into a pocket."]
+  expect matches(chalk(tab), [(500, 400), (500, 14), (500, 14)])
+  expect tab.count(css(".ball.pocketed")) == 1
 }
