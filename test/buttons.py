@@ -13,7 +13,7 @@ CTRL = 2
 
 
 def state_of(tab):
-    """The address, whether Undo is disabled, and how many strokes are in hand or cushions bumped."""
+    """The address, whether Undo is disabled, and how many things are being drawn or bumped."""
     return (tab.fragment(), tab.evaluate(f"{tab.control('Undo')}.disabled"),
             tab.evaluate("document.querySelectorAll('.sketch, .cushion.bumped').length"))
 
@@ -25,7 +25,8 @@ def drag(tab, places, button, modifiers=0):
     tab.call("Input.dispatchMouseEvent", type="mousePressed", clickCount=1, **mouse, **start)
     tab.call("Input.dispatchMouseEvent", type="mouseMoved", **mouse, **end)
     held = state_of(tab)
-    tab.call("Input.dispatchMouseEvent", type="mouseReleased", clickCount=1, **mouse | {"buttons": 0}, **end)
+    mouse["buttons"] = 0
+    tab.call("Input.dispatchMouseEvent", type="mouseReleased", clickCount=1, **mouse, **end)
     return held, state_of(tab)
 
 
@@ -40,6 +41,7 @@ with Tab() as tab:
 
     # The same drags do something with the main button alone.
     tab.open(address)
-    assert drag(tab, ACROSS_THE_CLOTH, "left") == ((PEAK, True, 1), (encode(ACROSS_THE_CLOTH), False, 0))
+    drawn = (encode(ACROSS_THE_CLOTH), False, 0)
+    assert drag(tab, ACROSS_THE_CLOTH, "left") == ((PEAK, True, 1), drawn)
     tab.open(address)
     assert drag(tab, FROM_THE_CUSHION, "left") == ((PEAK, True, 1), (PEAK, True, 1))

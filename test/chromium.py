@@ -102,7 +102,7 @@ class Tab:
         self.evaluate(f"{self.control(label)}.click()")
 
     def cloth_to_screen(self):
-        """A function from a place on the cloth to its pixel, which doesn't wait for the page."""
+        """A function from a place on the cloth to its pixel. Calling it doesn't wait for the page."""
         left, top, scale = self.evaluate("""(table => [table.e, table.f, table.a])
             (document.querySelector('svg.play').getScreenCTM())""")
         return lambda place: {"x": left + place[0] * scale, "y": top + place[1] * scale}

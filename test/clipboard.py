@@ -1,5 +1,5 @@
 #!/usr/bin/env python3
-"""Checks Copy link in a browser that refuses to write to the clipboard, as a page test's never does."""
+"""Checks Copy link in a browser that refuses to copy, which a page test's never does."""
 import time
 
 from chromium import Tab, serve_site
