@@ -1,8 +1,9 @@
 import test_tabs { css, open_blank_tab, open_tab, wait }
 import ./player {
-  begin_stroke, call, chalk, matches, only_cushion, points_in, skip_to_end, stroke, trace_out,
+  begin_stroke, call, chalk, matches, only_cushion, peak_link, points_in, skip_to_end, stroke,
+  trace_out,
 }
-import ./rules/figures { star }
+import ./rules/figures { peak, star }
 import ./rules/vector { Vector }
 
 with test_tabs
@@ -12,6 +13,28 @@ test "a star that's drawn gets a cushion at each corner, and is traced in chalk"
   trace_out(tab, star)
   expect tab.count(css(".cushion")) == 4
   expect matches(chalk(tab), star)
+}
+
+test "README.md's example goes as it says" {
+  traced: List<Text> = ["Shot complete", "The ball hit its one cushion, and nothing else."]
+  tab = open_tab(peak_link)
+  tab.set_frame_rate(10)
+  expect call(tab)[0] == "Lining up"
+  wait(2s)
+  expect call(tab)[0] == "Rolling"
+  wait(3s)
+  expect call(tab) == traced
+
+  stroke(tab, [(500, 90)])
+  wait(5s)
+  expect call(tab) == [
+    "Complete, but crooked",
+    "The ball hit its one cushion, and nothing else. The bump bent the line.",
+  ]
+
+  tab.click("Restore")
+  wait(5s)
+  expect call(tab) == traced and matches(chalk(tab), peak)
 }
 
 test "a cushion stands behind its corner, square to the turn" {
